@@ -24,3 +24,7 @@ pub fn Cell.step(self, heading: Heading) -> Cell { Cell { x: @x + heading.dx, y:
 
 pub fn Cell.plus(self, other: Cell) -> Cell { Cell { x: @x + other.x, y: @y + other.y } }
 pub fn Cell.minus(self, other: Cell) -> Cell { Cell { x: @x - other.x, y: @y - other.y } }
+
+pub fn Cell.distance_squared(self, other: Cell) -> Int {
+  (@x - other.x).pow(2) + (@y - other.y).pow(2)
+}
