@@ -1,0 +1,72 @@
+// A desk as it's laid out before the first folding.
+import ./cube { Face }
+import ./erasers { are_apart }
+import ./grid { Cell, Heading }
+import ./stamps { Stamp }
+
+pub data Desk {
+  width: Int,
+  height: Int,
+  start: Cell,
+  envelope: Cell,
+  pins: List<Cell>,
+  erasers: List<Cell>,
+  stamps: List<Stamp>,
+}
+
+// Whether the cell is on the mat.
+pub fn Desk.has(self, cell: Cell) -> Bool { 0 <= cell.x < @width and 0 <= cell.y < @height }
+
+// Whether nothing starts out on top of something that it couldn't have been moved to.
+pub fn Desk.is_tidy(self) -> Bool {
+  @has(@start)
+    and not @pins.has(@start)
+    and are_apart(@erasers)
+    and @erasers.all(eraser => not @pins.has(eraser))
+}
+
+// Reads a drawing that's written in the source, with a word for each square:
+//
+//     .  empty     *  a pin     =  an eraser     C  the cube     E  the envelope
+//
+// A stamp is the first letter of its face's color, and then ^, >, v or < for where its top points.
+// A capital letter asks for it to be stuck on upright.
+pub fn Desk.read(drawing: Str) -> Desk {
+  var words = List<(Cell, Str)>()
+  for y, line in drawing.lines() {
+    for x, word in line.words().list() { words.push((Cell { x, y }, word)) }
+  }
+
+  (last, _) = words.last() else panic("a desk has squares")
+  Desk {
+    width: last.x + 1,
+    height: last.y + 1,
+    start: cells_of(words, "C")[0],
+    envelope: cells_of(words, "E")[0],
+    pins: cells_of(words, "*"),
+    erasers: cells_of(words, "="),
+    stamps: words
+      .filter(((_, word)) => word.size == 2)
+      .map(((cell, word)) => read_stamp(cell, word)),
+  }
+}
+
+fn cells_of(words: [(Cell, Str)], wanted: Str) -> List<Cell> {
+  words.filter(((_, word)) => word == wanted).map(((cell, _)) => cell)
+}
+
+fn read_stamp(cell: Cell, word: Str) -> Stamp {
+  initial = word.first_bytes(1).lower_ascii()
+  Stamp {
+    cell,
+    heading: Heading.all["^>v<".bytes.find(word[1]) else panic("a stamp has a heading")],
+    requested: Face.all.first_where(face => face.name.starts_with(initial))
+      else panic("a stamp has a color"),
+    must_be_upright: word[0] is 'A'..='Z',
+  }
+}
+
+// The name that's printed along the mat's edges, such as C4.
+pub fn name_of(cell: Cell) -> Text { "{column_name(cell.x)}{cell.y + 1}" }
+
+pub fn column_name(x: Int) -> Text { "{Char("ABCDEFGHIJKL"[x])}" }

@@ -1,0 +1,125 @@
+// The cube's way across a desk. The only moves are to unfold it and to close it again.
+import ./cube { Cube }
+import ./desk { Desk }
+import ./erasers { Jam, are_apart, shoved }
+import ./grid { Cell }
+import ./nets { Layout, Net }
+import ./sheet { Sheet }
+import ./stamps { Stamp }
+
+pub type Refusal = covers_pin(Cell) | jams(Jam) | leaves_mat(Cell)
+
+pub type Journey {
+  pub readonly desk: Frozen<Desk>,
+  pub readonly cube: Cube,
+  pub readonly sheet: Sheet?,  // This is none while the cube is closed.
+  pub readonly erasers: List<Cell>,
+  pub readonly stamps: List<Stamp>,
+  pub readonly foldings: List<Net>,
+}
+  // Nothing is ever on a pin, and the paper is never off the mat.
+  claim @desk.has(@cube.cell) and not @desk.pins.has(@cube.cell)
+  claim if @sheet is some(sheet) { fits(sheet, @desk) }
+  claim every eraser in @erasers { not @desk.pins.has(eraser) }
+  // No eraser is ever lost, or pushed onto another.
+  claim @erasers.size == @desk.erasers.size and are_apart(@erasers)
+
+spec fn fits(sheet: Sheet, desk: Desk) -> Bool {
+  every square in sheet.squares { desk.has(square.cell) and not desk.pins.has(square.cell) }
+}
+
+pub fn Journey.new(desk: Desk) -> Journey {
+  require desk.is_tidy()
+
+  Journey {
+    desk: Frozen.of(desk),
+    cube: Cube { cell: desk.start },
+    sheet: none,
+    erasers: desk.erasers,
+    stamps: desk.stamps,
+    foldings: [],
+  }
+}
+
+pub fn Journey.unfolded(self, layout: Layout) -> Journey fails Refusal {
+  require @sheet is none
+  claim if not fits(layout.open(@cube), @desk) { fails }
+
+  // A shape that fits is only ever refused on account of an eraser beneath it.
+  claim if fits(layout.open(@cube), @desk) and fails {
+    any square in layout.open(@cube).squares { @erasers.has(square.cell) }
+  }
+
+  claim if succeeds { result.sheet == layout.open(@cube) and result.cube == @cube }
+  claim if succeeds {
+    result.sheet is some(sheet) and result.stamps == @stamps.map(stamp => stamp.under(sheet))
+  }
+
+  claim if succeeds { result.foldings == @foldings + [layout.net] }
+
+  sheet = layout.open(@cube)
+  if sheet.squares.first_where(square => @desk.pins.has(square.cell)) is some(square) {
+    fail Refusal.covers_pin(square.cell)
+  }
+
+  if sheet.squares.first_where(square => not @desk.has(square.cell)) is some(square) {
+    fail Refusal.leaves_mat(square.cell)
+  }
+
+  erasers = swept(@erasers, sheet, @desk.pins) catch jam { fail Refusal.jams(jam) }
+  stamps = @stamps.map(stamp => stamp.under(sheet))
+  Journey { ..self, sheet, erasers, stamps, foldings: @foldings + [layout.net] }
+}
+
+// The flaps land one after another. An eraser that's pushed to where a later flap will land is
+// pushed on again by that one.
+fn swept(erasers: [Cell], sheet: Sheet, pins: [Cell]) -> List<Cell> {
+  proved require are_apart(erasers) and every eraser in erasers { not pins.has(eraser) }
+  claim if succeeds { result.size == erasers.size and are_apart(result) }
+  claim if succeeds {
+    every eraser in result { not pins.has(eraser) }
+  }
+
+  claim if fails {
+    any square in sheet.squares { erasers.has(square.cell) }
+  }
+
+  var moved: List<Cell> = erasers
+  for square in sheet.squares {
+    crease = square.crease else continue
+    moved = shoved(moved, square.cell, crease.heading, pins)
+  }
+
+  moved
+}
+
+// Closes the cube around the flap on this cell. It has to be a flap, since the cube travels by
+// closing around a different face.
+pub fn Journey.closed(self, cell: Cell) -> Journey? {
+  claim (result is not none)
+    == (@sheet is some(sheet) and sheet.covers(cell) and cell != @cube.cell)
+  claim if result is some(after) {
+    after.sheet is none
+      and after.cube.cell == cell
+      and after.cube == @sheet?.square_at(cell)?.cube()
+  }
+
+  // Each stamp keeps its face and its orientation through the fold.
+  claim if result is some(after) { after.stamps == @stamps and after.erasers == @erasers }
+
+  kept = try (try @sheet).square_at(cell)
+  if cell == @cube.cell { return none }
+  Journey { ..self, cube: kept.cube(), sheet: none }
+}
+
+pub fn Journey.is_delivered(self) -> Bool {
+  claim if result {
+    every stamp in @stamps { stamp.stuck?.face == stamp.requested }
+  }
+
+  @sheet is none
+    and @cube.cell == @desk.envelope
+    and @stamps.all(stamp => stamp.status() == :placed)
+}
+
+pub fn Journey.spoiled_stamp(self) -> Stamp? { @stamps.first_where(stamp => stamp.is_spoiled()) }
