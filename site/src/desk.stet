@@ -2,6 +2,7 @@
 import ./cube { Face }
 import ./erasers { are_apart }
 import ./grid { Cell, Heading }
+import ./nets { Layout, layouts }
 import ./stamps { Stamp }
 
 pub data Desk {
@@ -16,6 +17,11 @@ pub data Desk {
 
 // Whether the cell is on the mat.
 pub fn Desk.has(self, cell: Cell) -> Bool { 0 <= cell.x < @width and 0 <= cell.y < @height }
+
+// The layouts that would stay on the mat and miss every pin, for a cube on this cell.
+pub fn Desk.clear_layouts(self, from: Cell) -> List<Layout> {
+  layouts.filter(layout => layout.cells(from).all(cell => @has(cell) and not @pins.has(cell)))
+}
 
 // Whether nothing starts out on top of something that it couldn't have been moved to.
 pub fn Desk.is_tidy(self) -> Bool {
