@@ -48,7 +48,7 @@ pub fn Search.advance(edit self) {
 
   for layout in copy @clear_layouts[cell] {
     open = journey.unfolded(layout) catch _ { continue }
-    @reach(open, route + [:unfold(layout)])
+    @reach(open, (copy route) + [:unfold(layout)])
   }
 }
 
