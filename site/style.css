@@ -20,6 +20,8 @@ body {
     #d6a66c;
 }
 
+.note { position: relative; padding: .85rem 1rem; border-radius: 4px; background: var(--paper); box-shadow: var(--paper-shadow) }
+
 /* Each face has a tint for its paper, and an ink for its print and its stamp. */
 .face-red { --tint: #fb8a94; --ink: #b81f3c }
 .face-orange { --tint: #ffb163; --ink: #c2560a }

@@ -1,10 +1,15 @@
 import site
-import ./rules/journey { Journey }
-import ./rules/levels { levels }
+import ./controls { Controls }
 import ./stage { Stage }
+import ./tray { Tray }
 
 const config = site.Config { base: "./" }
 
 view Page() {
-  <main><Stage journey={Journey(levels[7].desk())}/></main>
+  <main class="light">
+    <header><h1>"The Unfolding Traveler"</h1></header>
+    <Stage/>
+    <Tray/>
+    <Controls/>
+  </main>
 }

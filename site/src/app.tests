@@ -1,8 +1,55 @@
 import test_tabs { css, open_tab }
+import ./helpers { choice, play, remark }
 
-test "a desk is drawn with all that's on it" with test_tabs {
+with test_tabs
+
+test "a desk is drawn with all that's on it, and the eleven shapes" {
   tab = open_tab("/")
-  expect tab.count(css(".pin")) == 8 and tab.count(css(".eraser")) == 2
-  expect tab.count(css(".loose")) == 3 and tab.count(css(".paper")) == 3
+  expect tab.count(css(".pin")) == 4 and tab.count(css(".eraser")) == 1
+  expect tab.count(css(".paper")) == 3 and tab.count(css(".tray button")) == 11
   expect tab.attribute(css(".envelope"), "data-cell") == "H4"
+}
+
+test "the cube opens over the square that's aimed at, and closes around it" {
+  tab = open_tab("/")
+  play(tab, ["E4", "Cross", "Unfold"])
+  expect tab.count(css(".paper")) == 6 and tab.is_disabled("Cross")
+  expect choice(tab) == "Keep orange on E4"
+  play(tab, ["E4"])
+
+  // Three quarter turns to the east leave blue on top, and green to the east.
+  for face in ["blue", "yellow", "green"] { expect tab.count(css(".paper.face-{face}")) == 1 }
+}
+
+test "it won't close around the square that it opened from, or one that it doesn't cover" {
+  tab = open_tab("/")
+  play(tab, ["Unfold", "H1", "B4", "Fold up"])
+  expect remark(tab) == "It has to close around a different face."
+  expect tab.count(css(".paper")) == 6
+}
+
+test "an unfolding over a pin is refused" {
+  tab = open_tab("/")
+  play(tab, ["C5", "Unfold"])
+  expect remark(tab) == "A flap would cover the pin on C5." and choice(tab) == "0 ways to C5"
+  expect tab.count(css(".paper")) == 3 and tab.is_disabled("Undo")
+}
+
+test "the tray counts each shape's ways to the square that's aimed at" {
+  tab = open_tab("/")
+  play(tab, ["F3"])
+  expect tab.texts(css(".tray small")) == List<Text>.filled(10, "0 ways") + ["1 way"]
+  expect tab.attribute("Bolt", "aria-pressed") == "true" and choice(tab) == "Way 1 of 1 to F3"
+  play(tab, ["H4"])
+  expect remark(tab) == "H4 is too far for one folding. Try a square with a dot."
+}
+
+test "Undo takes back a closing and then an unfolding, and Restart takes back everything" {
+  tab = open_tab("/")
+  play(tab, ["F3", "Unfold", "Fold up", "Undo"])
+  expect tab.count(css(".paper")) == 6
+  play(tab, ["Undo"])
+  expect choice(tab) == "Way 1 of 1 to F3" and tab.is_disabled("Undo")
+  play(tab, ["Unfold", "Fold up", "Restart", "F3"])
+  expect choice(tab) == "Way 1 of 1 to F3" and tab.is_disabled("Undo")
 }

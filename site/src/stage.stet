@@ -1,15 +1,43 @@
 // The picture of the desk.
+import ./game
 import ./picture/clutter { Envelope }
 import ./picture/frame { at_rest }
 import ./picture/pieces { LooseStamps, Pieces }
 import ./picture/scenery { Scenery, view_box }
-import ./rules/journey { Journey }
+import ./picture/space { lying_on }
+import ./rules/desk { name_of }
+import ./rules/grid { Cell }
 
-pub view Stage(journey: Journey) {
-  <svg class="stage" viewBox={view_box(journey.desk)} role="img" aria-label="The desk">
+pub view Stage() {
+  journey = game.journey
+
+  <svg class="stage" viewBox={view_box(journey.desk)} role="group" aria-label="The desk">
     <Scenery desk={journey.desk}/>
     <Envelope cell={journey.desk.envelope}/>
     <LooseStamps stamps={journey.stamps}/>
     <Pieces frame={at_rest(journey)}/>
+    for y in 0..journey.desk.height {
+      for x in 0..journey.desk.width { <Target cell={Cell { x, y }}/> }
+    }
   </svg>
+}
+
+// An invisible square that takes the pointer, over whatever is drawn there.
+view Target(cell: Cell) {
+  <path
+    class="target"
+    role="presentation"
+    data-cell={name_of(cell)}
+    d="M-50-50H50V50H-50Z"
+    transform={lying_on(cell)}
+    on.click={
+      if game.phase == :open {
+        game.aim_at(cell)
+        game.close_around(cell)
+      } else {
+        game.aim_at(cell)
+      }
+    }
+    on.pointerenter={if game.phase == :open { game.aim_at(cell) }}
+  />
 }

@@ -123,3 +123,14 @@ pub fn Journey.is_delivered(self) -> Bool {
 }
 
 pub fn Journey.spoiled_stamp(self) -> Stamp? { @stamps.first_where(stamp => stamp.is_spoiled()) }
+
+pub fn Journey.picked_since(self, before: Journey) -> List<Stamp> {
+  @stamps.filter(stamp => not before.stamps.has(stamp))
+}
+
+// Where each eraser that has moved was, and where it is now.
+pub fn Journey.shoved_since(self, before: Journey) -> List<(Cell, Cell)> {
+  List
+    .filled_by(@erasers.size, i => (before.erasers[i], @erasers[i]))
+    .filter(((was, now)) => was != now)
+}

@@ -1,0 +1,21 @@
+main {
+  display: grid;
+  grid-template:
+    "header slip" auto
+    "stage slip" auto
+    "stage controls" 1fr
+    "tray controls" auto / minmax(0, 1fr) 19.5rem;
+  gap: .5rem 1.25rem;
+  min-height: 100dvh;
+  padding: 1rem 1.25rem;
+  overflow: clip;
+  background: none;
+  color: var(--pencil);
+}
+
+header { grid-area: header; z-index: 1; display: flex; align-items: center; gap: .4rem }
+h1 { margin: 0 auto 0 0; font-size: clamp(1.1rem, 2.6vw, 2rem); font-style: italic; text-shadow: 0 1px #ffe9c299 }
+
+@media (max-width: 860px) {
+  main { grid-template: "header" "slip" "stage" "controls" "tray" / minmax(0, 1fr); align-content: start; padding: .5rem }
+}

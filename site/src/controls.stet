@@ -1,0 +1,76 @@
+// The buttons for a move, and the line that says what it would do.
+import icons { Icon }
+import ./game
+import ./rules/desk { name_of }
+import ./wording { Remark }
+
+live remark = current_remark()
+
+fn current_remark() -> Remark {
+  (journey, aim) = (game.journey, game.plan.aim)
+  if journey.spoiled_stamp() is some(stamp) { return wording.about_spoiled(stamp) }
+  match game.forecast {
+    none => wording.about_closing(journey, aim)
+    some(:refused(refusal)) => wording.about_refusal(refusal)
+    some(:opens(_)) if not game.choices.reaches(aim) => Remark {
+      text: "{name_of(aim)} is too far for one folding. Try a square with a dot.",
+    }
+    some(:opens(after)) => wording.about_unfolding(journey, after)
+  }
+}
+
+fn choice_label() -> Text {
+  aim = game.plan.aim
+  if game.journey.sheet?.square_at(aim) is some(square) {
+    return "Keep {square.face().name} on {name_of(aim)}"
+  }
+
+  goal = if aim == game.journey.cube.cell { "" } else { " to {name_of(aim)}" }
+  index =
+    game.ways.find(game.plan.layout) else return "{game.ways.size.with_noun("way", "ways")}{goal}"
+  "Way {index + 1} of {game.ways.size}{goal}"
+}
+
+pub fn make_move() {
+  if game.phase == :open { game.close_around(game.plan.aim) } else { game.unfold() }
+}
+
+pub view Controls() {
+  is_open = game.phase == :open
+
+  <section class="controls note" aria-label="Your move">
+    <p role="status" class="remark" class.trouble={@remark.is_warning}>{@remark.text}</p>
+    <div class="browser">
+      <button class="icon" aria-label="Previous choice" on.click={game.browse(-1)}>
+        <Icon name={icons.chevron_left}/>
+      </button>
+      <span class="choice">{choice_label()}</span>
+      <button class="icon" aria-label="Next choice" on.click={game.browse(1)}>
+        <Icon name={icons.chevron_right}/>
+      </button>
+    </div>
+    <div class="buttons">
+      <button disabled={is_open} on.click={game.lay(game.plan.layout.turned())}>
+        <Icon name={icons.rotate_cw}/>"Turn"
+      </button>
+      <button disabled={is_open} on.click={game.lay(game.plan.layout.flipped())}>
+        <Icon name={icons.flip_vertical_2}/>"Flip"
+      </button>
+    </div>
+    <button class="primary move" on.click={make_move()}>
+      if is_open { "Fold up" } else { "Unfold" }
+    </button>
+    <div class="buttons">
+      <button class="ghost small" disabled={not game.can_undo} on.click={game.take_back()}>
+        <Icon name={icons.undo_2}/>"Undo"
+      </button>
+      <button
+        class="ghost small"
+        disabled={not game.can_undo}
+        on.click={game.start(game.level_index)}
+      >
+        <Icon name={icons.refresh_ccw}/>"Restart"
+      </button>
+    </div>
+  </section>
+}

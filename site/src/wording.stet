@@ -1,0 +1,64 @@
+// What the page says about a move.
+import ./rules/desk { name_of }
+import ./rules/grid { Cell }
+import ./rules/journey { Journey, Refusal }
+import ./rules/stamps { Stamp }
+
+pub data Remark { text: Text, is_warning: Bool = false }
+
+pub fn warning(text: Str) -> Remark { Remark { text, is_warning: true } }
+
+pub fn about_refusal(refusal: Refusal) -> Remark {
+  warning(match refusal {
+    :covers_pin(pin) => "A flap would cover the pin on {name_of(pin)}."
+    :jams(jam) => "A flap would push an eraser into the pin on {name_of(jam.pin)}."
+    :leaves_mat(_) => "A flap would hang off the mat."
+  })
+}
+
+pub fn about_unfolding(before: Journey, after: Journey) -> Remark {
+  if after.spoiled_stamp() is some(stamp) {
+    return warning("It fits, but the {stamp.requested.motif} would stick {fault_of(stamp)}.")
+  }
+
+  var deeds: List<Text> = ["fits"]
+  picked = after.picked_since(before).map(stamp => "the {stamp.requested.motif}")
+  shoved = after.shoved_since(before).size
+  if shoved > 0 { deeds.push("shoves {shoved.with_noun("eraser", "erasers")}") }
+  if not picked.is_empty() { deeds.push("picks up {listed(picked)}") }
+  Remark { text: "It {listed(deeds)}." }
+}
+
+pub fn about_spoiled(stamp: Stamp) -> Remark {
+  warning("The {stamp.requested.motif} is stuck {fault_of(stamp)}. Undo to peel it off.")
+}
+
+pub fn about_closing(journey: Journey, kept: Cell) -> Remark {
+  if kept == journey.cube.cell { return warning("It has to close around a different face.") }
+  Remark { text: "Now choose the square that stays put." }
+}
+
+fn fault_of(stamp: Stamp) -> Text {
+  stuck = stamp.stuck else panic("a loose stamp has no fault")
+  if stuck.face != stamp.requested { return "on the {stuck.face.name} face" }
+  if stuck.top == stuck.face.top().opposite() { "upside down" } else { "sideways" }
+}
+
+pub fn request_of(stamp: Stamp) -> Text {
+  "{stamp.requested.motif} on {stamp.requested.name}{if stamp.must_be_upright { ", upright" } else { "" }}"
+}
+
+pub fn state_of(stamp: Stamp) -> Text {
+  match stamp.status() {
+    :loose => "waiting on {name_of(stamp.cell)}"
+    :placed => "in place"
+    :on_wrong_face | :crooked => "stuck {fault_of(stamp)}"
+  }
+}
+
+fn listed(items: [Text]) -> Text {
+  last = items.size - 1
+  if last == 0 { items[0] } else { "{items[..last].join(", ")} and {items[last]}" }
+}
+
+expect listed(["a"]) == "a" and listed(["a", "b", "c"]) == "a, b and c"
