@@ -1,4 +1,5 @@
 import test_tabs { BrowserTab, css, wait }
+import ./rules/cube { Face }
 
 pub fn remark(tab: BrowserTab) -> Text { tab.texts(css(".remark")).join("") }
 pub fn choice(tab: BrowserTab) -> Text { tab.texts(css(".choice")).join("") }
@@ -11,4 +12,12 @@ pub fn play(tab: BrowserTab, targets: [Str]) {
     if target.size == 2 { tab.click(css(square(target))) } else { tab.click(target) }
     wait(3s)
   }
+}
+
+// Where the preview puts each flap, in the order of the rainbow.
+pub fn planned(tab: BrowserTab) -> Text {
+  Face.all
+    .filter(face => tab.count(css(".flap.face-{face.name}")) == 1)
+    .map(face => "{face.name} {tab.attribute(css(".flap.face-{face.name}"), "data-cell") else ""}")
+    .join(", ")
 }

@@ -1,5 +1,6 @@
 // The picture of the desk.
 import ./game
+import ./marks { PlannedClosing, PlannedNet, StampVerdicts }
 import ./picture/clutter { Envelope }
 import ./picture/frame { at_rest }
 import ./picture/pieces { LooseStamps, Pieces }
@@ -8,17 +9,26 @@ import ./picture/space { lying_on }
 import ./rules/desk { name_of }
 import ./rules/grid { Cell }
 
+fn pin_in_the_way() -> Cell? {
+  match game.forecast {
+    some(:refused(:covers_pin(pin))) => pin
+    some(:refused(:jams(jam))) => jam.pin
+    else => none
+  }
+}
+
 pub view Stage() {
   journey = game.journey
 
   <svg class="stage" viewBox={view_box(journey.desk)} role="group" aria-label="The desk">
     <Scenery desk={journey.desk}/>
+    if game.phase == :planning { <PlannedNet/> }
     <Envelope cell={journey.desk.envelope}/>
     <LooseStamps stamps={journey.stamps}/>
-    <Pieces frame={at_rest(journey)}/>
-    for y in 0..journey.desk.height {
-      for x in 0..journey.desk.width { <Target cell={Cell { x, y }}/> }
-    }
+    <Pieces frame={at_rest(journey)} pin_in_the_way={pin_in_the_way()}/>
+    if game.forecast is some(:opens(after)) { <StampVerdicts after={after}/> }
+    if journey.sheet is some(sheet) { <PlannedClosing sheet={sheet}/> }
+    for cell in journey.desk.cells() key cell { <Target cell={cell}/> }
   </svg>
 }
 

@@ -18,6 +18,10 @@ pub data Desk {
 // Whether the cell is on the mat.
 pub fn Desk.has(self, cell: Cell) -> Bool { 0 <= cell.x < @width and 0 <= cell.y < @height }
 
+pub fn Desk.cells(self) -> List<Cell> {
+  List.filled_by(@width * @height, index => Cell { x: index % @width, y: index / @width })
+}
+
 // The layouts that would stay on the mat and miss every pin, for a cube on this cell.
 pub fn Desk.clear_layouts(self, from: Cell) -> List<Layout> {
   layouts.filter(layout => layout.cells(from).all(cell => @has(cell) and not @pins.has(cell)))
@@ -75,4 +79,7 @@ fn read_stamp(cell: Cell, word: Str) -> Stamp {
 // The name that's printed along the mat's edges, such as C4.
 pub fn name_of(cell: Cell) -> Text { "{column_name(cell.x)}{cell.y + 1}" }
 
-pub fn column_name(x: Int) -> Text { "{Char("ABCDEFGHIJKL"[x])}" }
+// An eraser or a refused flap can be to the west of the mat, where the columns have no letters.
+pub fn column_name(x: Int) -> Text {
+  if 0 <= x < 26 { "{Char(u8(x) + 'A')}" } else { "?" }
+}
