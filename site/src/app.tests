@@ -1,5 +1,5 @@
-import test_tabs { css, open_tab }
-import ./helpers { choice, planned, play, remark }
+import test_tabs { css, open_tab, wait }
+import ./helpers { choice, first_route, planned, play, remark }
 
 with test_tabs
 
@@ -84,4 +84,80 @@ test "an eraser lands where the preview said, and Undo brings it back" {
   expect tab.attribute(css(".eraser"), "data-at") == "7.0 3.0"
   play(tab, ["Undo"])
   expect tab.attribute(css(".eraser"), "data-at") == "5.0 3.0"
+}
+
+test "a double click on Unfold doesn't fold the cube up again" {
+  tab = open_tab("/")
+  tab.click(css(".move"))
+  wait(150ms)
+  tab.click(css(".move"))
+  wait(3s)
+  expect tab.is_visible("Fold up") and tab.count(css(".pieces .inside")) == 6
+}
+
+test "Undo and Restart cut a motion short, and leave nothing of it behind" {
+  tab = open_tab("/")
+  resting = tab.attribute(css(".pieces .face-red"), "transform")
+  tab.click("Unfold")
+  wait(400ms)
+  expect tab.attribute(css(".pieces .face-red"), "transform") != resting
+  tab.click(each("Undo", "Restart"))
+  always(() => tab.attribute(css(".pieces .face-red"), "transform") == resting, () => wait(2s))
+  play(tab, ["Unfold"])
+  expect tab.is_visible("Fold up")
+}
+
+test "a delivery in par earns three stars, and leads to the next desk" {
+  tab = open_tab("/")
+  play(tab, first_route)
+  expect tab.texts(css(".outcome")) == ["2 foldings. It can't be done in fewer."]
+  expect tab.attribute(css(".stars"), "aria-label") == "3 of 3 stars"
+  expect tab.count(css(".sealed")) == 1 and tab.is_focused("Next desk")
+  play(tab, ["Next desk"])
+  expect tab.is_visible("Postage Due") and tab.texts(css(".count, .par")) == ["0", "par 1"]
+  expect tab.is_disabled("Undo") and tab.count(css(".sealed")) == 0
+}
+
+test "a longer way earns fewer stars, and a refusal or an undone folding isn't counted" {
+  tab = open_tab("/")
+  play(tab, ["C5", "Unfold", "F3", "Unfold", "Undo", "E4", "Cross", "Unfold", "E4"])
+  play(tab, ["F3", "Key", "Unfold", "F3", "H4", "Dog", "Unfold", "H4"])
+  expect tab.texts(css(".outcome")) == ["3 foldings. It can be done in 2."]
+  expect tab.texts(css(".receipt li")) == ["Cross", "Key", "Dog"]
+  expect tab.count(css(".earned")) == 2
+}
+
+test "a stamp on the wrong face is warned of, and keeps the cube out of the envelope" {
+  tab = open_tab("/")
+  play(tab, first_route + ["Next desk", "C3", "Stairs"])
+  expect tab.texts(css(".request, .state")) == ["violet face", "waiting on C3"]
+  while not planned(tab).contains("blue C3") { tab.click("Next choice") }
+  expect remark(tab) == "It fits, but the tulip would stick on the blue face."
+  expect tab.count(css(".verdict.wrong")) == 1
+  play(tab, ["Unfold", "C3", "E4", "Unfold", "E4"])
+  expect remark(tab) == "The tulip is stuck on the blue face. Undo to peel it off."
+  expect tab.texts(css(".state")) == ["stuck on the blue face"] and tab.count(css(".receipt")) == 0
+}
+
+test "a stamp that's picked up is drawn on its face, pointing as it did on the desk" {
+  tab = open_tab("/")
+  play(tab, first_route + ["Next desk", "E4", "Cross"])
+  while not planned(tab).contains("violet C3") { tab.click("Next choice") }
+  expect remark(tab) == "It fits and picks up the tulip."
+  expect tab.count(css(".verdict")) == 1 and tab.count(css(".wrong")) == 0
+  lying = tab.attribute(css(".loose"), "transform")
+  play(tab, ["Unfold"])
+  expect tab.count(css(".loose")) == 0 and tab.texts(css(".state")) == ["in place"]
+  expect tab.attribute(css(".pieces .paper.face-violet"), "transform") == lying
+  expect tab.attribute(css(".pieces .paper.face-violet .stamp"), "transform") == "rotate(0)"
+  play(tab, ["Fold up"])
+  expect tab.is_visible("Delivered!")
+}
+
+test "the envelope won't take a cube that has left a stamp behind" {
+  tab = open_tab("/")
+  play(tab, first_route + ["Next desk", "E4"])
+  while planned(tab).contains("C3") { tab.click("Next choice") }
+  play(tab, ["Unfold", "Fold up"])
+  expect remark(tab) == "It can't be posted without the tulip." and tab.count(css(".receipt")) == 0
 }

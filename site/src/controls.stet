@@ -15,6 +15,8 @@ fn current_remark() -> Remark {
     some(:opens(_)) if not game.choices.reaches(aim) => Remark {
       text: "{name_of(aim)} is too far for one folding. Try a square with a dot.",
     }
+    some(:opens(_)) if aim == journey.cube.cell and aim == journey.desk.envelope =>
+      wording.about_postage_due(journey)
     some(:opens(after)) => wording.about_unfolding(journey, after)
   }
 }

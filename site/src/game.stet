@@ -1,5 +1,7 @@
 // The desk that's being played, and everything that the player can do to it.
 import extra/undo
+import ./animation
+import ./picture/frame { Motion }
 import ./rules/grid { Cell }
 import ./rules/journey { Journey, Refusal }
 import ./rules/levels { levels }
@@ -46,9 +48,13 @@ pub fn start(index: Int) {
   @level_index = index
   @turn = turn_for(Journey(@level.desk()))
   @history.clear()
+  animation.stop()
 }
 
-pub fn take_back() { @history.undo(edit @turn) }
+pub fn take_back() {
+  @history.undo(edit @turn)
+  animation.stop()
+}
 
 fn propose(next: Plan) {
   if @phase == :planning { @turn.plan = next }
@@ -73,15 +79,22 @@ pub fn browse(step: Int) {
 }
 
 pub fn unfold() {
-  if @forecast is not some(:opens(open)) { return }
-  flaps = open.sheet?.flaps() else panic("it has just been opened")
-  kept = flaps.first_where(flap => flap.cell == @plan.aim) else flaps[4]
+  if animation.is_traveling or @phase != :planning { return }
+  sheet = @plan.layout.open(@journey.cube)
+  some(:opens(open)) = @forecast else return animation.play([:balking(sheet)])
+  kept = sheet.flaps().first_where(flap => flap.cell == @plan.aim) else sheet.flaps()[4]
+  animation.play([:opening(sheet, @journey)])
   @history.record(@turn)
   @turn = Turn { journey: open, plan: Plan { ..@plan, aim: kept.cell } }
 }
 
 pub fn close_around(cell: Cell) {
+  if animation.is_traveling { return }
+  sheet = @journey.sheet else return
   closed = @journey.closed(cell) else return
+  var motions: List<Motion> = [:closing(sheet.hung_from(closed.cube))]
+  if closed.is_delivered() { motions.push(:posting) }
+  animation.play(motions)
   @history.record(@turn)
   @turn = turn_for(closed)
 }

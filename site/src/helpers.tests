@@ -21,3 +21,6 @@ pub fn planned(tab: BrowserTab) -> Text {
     .map(face => "{face.name} {tab.attribute(css(".flap.face-{face.name}"), "data-cell") else ""}")
     .join(", ")
 }
+
+// A delivery of the first desk, in its par of two.
+pub const first_route: List<Str> = ["F3", "Unfold", "F3", "H4", "Unfold", "H4"]

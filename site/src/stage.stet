@@ -1,13 +1,20 @@
 // The picture of the desk.
+import ./animation
 import ./game
 import ./marks { PlannedClosing, PlannedNet, StampVerdicts }
 import ./picture/clutter { Envelope }
-import ./picture/frame { at_rest }
+import ./picture/frame { at_rest, in_motion }
 import ./picture/pieces { LooseStamps, Pieces }
 import ./picture/scenery { Scenery, view_box }
 import ./picture/space { lying_on }
 import ./rules/desk { name_of }
 import ./rules/grid { Cell }
+
+live shown = if animation.motion is some(motion) {
+  in_motion(game.journey, motion, animation.progress)
+} else {
+  at_rest(game.journey)
+}
 
 fn pin_in_the_way() -> Cell? {
   match game.forecast {
@@ -19,15 +26,16 @@ fn pin_in_the_way() -> Cell? {
 
 pub view Stage() {
   journey = game.journey
+  is_settled = not animation.is_traveling
 
   <svg class="stage" viewBox={view_box(journey.desk)} role="group" aria-label="The desk">
     <Scenery desk={journey.desk}/>
-    if game.phase == :planning { <PlannedNet/> }
-    <Envelope cell={journey.desk.envelope}/>
-    <LooseStamps stamps={journey.stamps}/>
-    <Pieces frame={at_rest(journey)} pin_in_the_way={pin_in_the_way()}/>
-    if game.forecast is some(:opens(after)) { <StampVerdicts after={after}/> }
-    if journey.sheet is some(sheet) { <PlannedClosing sheet={sheet}/> }
+    if is_settled and game.phase == :planning { <PlannedNet/> }
+    <Envelope cell={journey.desk.envelope} is_sealed={is_settled and game.phase == :delivered}/>
+    <LooseStamps stamps={@shown.stamps}/>
+    <Pieces frame={@shown} pin_in_the_way={pin_in_the_way()}/>
+    if is_settled and game.forecast is some(:opens(after)) { <StampVerdicts after={after}/> }
+    if is_settled and journey.sheet is some(sheet) { <PlannedClosing sheet={sheet}/> }
     for cell in journey.desk.cells() key cell { <Target cell={cell}/> }
   </svg>
 }

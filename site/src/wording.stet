@@ -22,15 +22,21 @@ pub fn about_unfolding(before: Journey, after: Journey) -> Remark {
   }
 
   var deeds: List<Text> = ["fits"]
-  picked = after.picked_since(before).map(stamp => "the {stamp.requested.motif}")
+  picked = after.picked_since(before)
   shoved = after.shoved_since(before).size
   if shoved > 0 { deeds.push("shoves {shoved.with_noun("eraser", "erasers")}") }
-  if not picked.is_empty() { deeds.push("picks up {listed(picked)}") }
+  if not picked.is_empty() { deeds.push("picks up {named(picked)}") }
   Remark { text: "It {listed(deeds)}." }
 }
 
 pub fn about_spoiled(stamp: Stamp) -> Remark {
   warning("The {stamp.requested.motif} is stuck {fault_of(stamp)}. Undo to peel it off.")
+}
+
+pub fn about_postage_due(journey: Journey) -> Remark {
+  warning(
+    "It can't be posted without {named(journey.stamps.filter(stamp => stamp.stuck is none))}."
+  )
 }
 
 pub fn about_closing(journey: Journey, kept: Cell) -> Remark {
@@ -45,7 +51,8 @@ fn fault_of(stamp: Stamp) -> Text {
 }
 
 pub fn request_of(stamp: Stamp) -> Text {
-  "{stamp.requested.motif} on {stamp.requested.name}{if stamp.must_be_upright { ", upright" } else { "" }}"
+  color = stamp.requested.name
+  if stamp.must_be_upright { "{color}, upright" } else { "{color} face" }
 }
 
 pub fn state_of(stamp: Stamp) -> Text {
@@ -56,9 +63,11 @@ pub fn state_of(stamp: Stamp) -> Text {
   }
 }
 
+fn named(stamps: [Stamp]) -> Text { listed(stamps.map(stamp => "the {stamp.requested.motif}")) }
+
 fn listed(items: [Text]) -> Text {
   last = items.size - 1
-  if last == 0 { items[0] } else { "{items[..last].join(", ")} and {items[last]}" }
+  if last <= 0 { items.join("") } else { "{items[..last].join(", ")} and {items[last]}" }
 }
 
 expect listed(["a"]) == "a" and listed(["a", "b", "c"]) == "a, b and c"

@@ -49,6 +49,19 @@ pub fn outside_of(cube: Cube) -> List<Panel> {
   panels_of(layouts[0].open(cube), 0.0).filter(panel => panel.plate.shows_outside())
 }
 
+// The faces that can be seen of a cube that tumbles with its middle at the origin.
+pub fn tumbling(cube: Cube, angle: F64) -> List<Panel> {
+  var panels = panels_of(layouts[0].open(cube), 0.0)
+  for edit panel in panels {
+    up = panel.plate.up.tumbled(angle)
+    east = panel.plate.east.tumbled(angle)
+    south = panel.plate.south.tumbled(angle)
+    panel.plate = Plate { center: up * -0.5, east, south, up }
+  }
+
+  panels.filter(panel => panel.plate.shows_outside())
+}
+
 // Each eraser keeps just ahead of the flap that shoves it.
 pub fn sliding_erasers(before: [Cell], sheet: Sheet, openness: F64) -> List<Point> {
   openings = crease_openings(sheet, openness)

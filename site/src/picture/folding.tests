@@ -17,7 +17,7 @@ test "bending the creases puts every face, and every edge of it, where the rules
     sheet = layout.open(Cube { cell: origin })
     for kept in sheet.squares {
       middle = center_of(kept.cell) + Point { z: 0.5 }
-      for panel in panels_of(sheet.hung_from(kept), 0.0) {
+      for panel in panels_of(sheet.hung_from(kept.cube()), 0.0) {
         as_it_lay = sheet.square_at(panel.square.cell) else panic("it's the same paper")
         expect is_near(panel.plate.center, middle + outward(kept.cube(), as_it_lay.face()) / 2.0)
         expect is_near(panel.plate.east, outward(kept.cube(), as_it_lay.pose.side(:east)))

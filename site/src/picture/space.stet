@@ -9,6 +9,14 @@ pub Point is vector
 
 pub fn Point.dot(self, other: Point) -> F64 { @x * other.x + @y * other.y + @z * other.z }
 
+// Turns it about the origin, once end over end for each two turns about the upright.
+pub fn Point.tumbled(self, angle: F64) -> Point {
+  y = @y * angle.cos() - @z * angle.sin()
+  z = @y * angle.sin() + @z * angle.cos()
+  spin = angle * 2.0
+  Point { x: @x * spin.cos() - y * spin.sin(), y: @x * spin.sin() + y * spin.cos(), z }
+}
+
 pub fn center_of(cell: Cell) -> Point { Point { x: F64(cell.x), y: F64(cell.y) } }
 
 // A square is this many SVG units across.

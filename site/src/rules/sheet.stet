@@ -69,8 +69,8 @@ pub fn Sheet.square_at(self, cell: Cell) -> Square? {
 
 pub fn Sheet.covers(self, cell: Cell) -> Bool { @squares.any(square => square.cell == cell) }
 
-// The same paper, with its creases counted from another of its squares.
-pub fn Sheet.hung_from(self, square: Square) -> Sheet {
-  cells = @squares.map(other => other.cell)
-  Sheet.open(square.cube(), cells) else panic("a net folds around any of its squares")
+// The same paper, with its creases counted from the square that closes into this cube.
+pub fn Sheet.hung_from(self, cube: Cube) -> Sheet {
+  cells = @squares.map(square => square.cell)
+  Sheet.open(cube, cells) else panic("a net folds around any of its squares")
 }

@@ -1,0 +1,36 @@
+// The postal slip, which says what this desk asks for and how the journey is going.
+import ./game
+import ./picture/print { StampPrint }
+import ./rules/levels { levels }
+import ./rules/stamps { Stamp }
+import ./wording
+
+pub view Slip() {
+  <section class="slip note" aria-label="This desk">
+    <hgroup>
+      <p>"Desk {game.level_index + 1} of {levels.size}"</p>
+      <h2>{game.level.title}</h2>
+    </hgroup>
+    <p class="postmark">
+      <small>"foldings"</small>
+      <b class="count">{game.journey.foldings.size}</b>
+      <small class="par">"par {game.level.par}"</small>
+    </p>
+    <p class="brief">{game.level.note}</p>
+    if not game.journey.stamps.is_empty() {
+      <ul aria-label="Stamps">
+        for stamp in game.journey.stamps key stamp.cell { <Request stamp={stamp}/> }
+      </ul>
+    }
+  </section>
+}
+
+view Request(stamp: Stamp) {
+  <li class.placed={stamp.status() == :placed} class.spoiled={stamp.is_spoiled()}>
+    <svg class="face-{stamp.requested.name}" viewBox="-42 -42 84 84" aria-hidden="true">
+      <StampPrint stamp={stamp}/>
+    </svg>
+    <span class="request">{wording.request_of(stamp)}</span>
+    <small class="state">{wording.state_of(stamp)}</small>
+  </li>
+}
