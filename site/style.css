@@ -20,6 +20,12 @@ body {
     #d6a66c;
 }
 
+h2 { font-family: var(--font-heading) }
+
+dialog { max-width: calc(100vw - 1rem); background: var(--paper) }
+.dialog-title { display: flex; align-items: center; gap: .75rem }
+.dialog-title h2 { margin: 0 auto 0 0; font-size: 1.5rem }
+
 .note { position: relative; padding: .85rem 1rem; border-radius: 4px; background: var(--paper); box-shadow: var(--paper-shadow) }
 
 /* Each face has a tint for its paper, and an ink for its print and its stamp. */

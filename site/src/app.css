@@ -14,6 +14,8 @@ main {
 }
 
 header { grid-area: header; z-index: 1; display: flex; align-items: center; gap: .4rem }
+header button { background: var(--paper); box-shadow: var(--paper-shadow) }
+header button:hover { background: #fff }
 h1 { margin: 0 auto 0 0; font-size: clamp(1.1rem, 2.6vw, 2rem); font-style: italic; text-shadow: 0 1px #ffe9c299 }
 
 @media (max-width: 860px) {

@@ -1,6 +1,8 @@
+import icons { Icon }
 import site
 import ./animation
 import ./controls { Controls }
+import ./desk_list { DeskList }
 import ./game
 import ./receipt { Receipt }
 import ./slip { Slip }
@@ -9,12 +11,26 @@ import ./tray { Tray }
 
 const config = site.Config { base: "./" }
 
+type Popup = desks | help
+
+var popup: Popup? = none
+
 view Page() {
   <main class="light">
-    <header><h1>"The Unfolding Traveler"</h1></header>
+    <header>
+      <h1>"The Unfolding Traveler"</h1>
+      <button aria-label="Desks" on.click={@popup = :desks}>
+        <Icon name={icons.layout_grid}/><span class="wide-only">"Desks"</span>
+      </button>
+    </header>
     <Slip/>
     <Stage/>
     <Tray/>
-    if game.phase != :delivered { <Controls/> } else if not animation.is_traveling { <Receipt/> }
+    if game.phase != :delivered {
+      <Controls/>
+    } else if not animation.is_traveling {
+      <Receipt on.finish={@popup = :desks}/>
+    }
+    if @popup == :desks { <DeskList on.close={@popup = none}/> }
   </main>
 }

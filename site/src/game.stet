@@ -2,6 +2,7 @@
 import extra/undo
 import ./animation
 import ./picture/frame { Motion }
+import ./records
 import ./rules/grid { Cell }
 import ./rules/journey { Journey, Refusal }
 import ./rules/levels { levels }
@@ -19,7 +20,7 @@ pub type Phase = planning | open | delivered
 // What Unfold would do.
 pub type Forecast = opens(Journey) | refused(Refusal)
 
-pub var level_index = 0
+pub var level_index = records.first_undelivered() else 0
 var turn = turn_for(Journey(levels[@level_index].desk()))
 var history = undo.History<Turn>.new()
 
@@ -93,7 +94,11 @@ pub fn close_around(cell: Cell) {
   sheet = @journey.sheet else return
   closed = @journey.closed(cell) else return
   var motions: List<Motion> = [:closing(sheet.hung_from(closed.cube))]
-  if closed.is_delivered() { motions.push(:posting) }
+  if closed.is_delivered() {
+    motions.push(:posting)
+    records.note_delivery(@level, closed.foldings.size)
+  }
+
   animation.play(motions)
   @history.record(@turn)
   @turn = turn_for(closed)

@@ -24,3 +24,8 @@ pub fn planned(tab: BrowserTab) -> Text {
 
 // A delivery of the first desk, in its par of two.
 pub const first_route: List<Str> = ["F3", "Unfold", "F3", "H4", "Unfold", "H4"]
+
+pub fn go_to_desk(tab: BrowserTab, number: Int) {
+  tab.click("Desks")
+  tab.click(css("[data-desk='{number}']"))
+}

@@ -8,7 +8,7 @@ import ./picture/pieces { Paper }
 import ./rules/levels { levels }
 import ./tray { NetIcon }
 
-pub view Receipt() {
+pub view Receipt(on.finish) {
   foldings = game.journey.foldings
   next = game.level_index + 1
 
@@ -35,6 +35,8 @@ pub view Receipt() {
       <button on.click={game.start(game.level_index)}>"Play again"</button>
       if next < levels.size {
         <button class="primary" autofocus on.click={game.start(next)}>"Next desk"</button>
+      } else {
+        <button class="primary" autofocus on.click={on.finish()}>"See all desks"</button>
       }
     </footer>
   </section>

@@ -1,0 +1,13 @@
+.desks { width: 54rem }
+.total { white-space: nowrap }
+.cards { display: grid; grid-template-columns: repeat(auto-fill, minmax(min(11rem, 45%), 1fr)); gap: .5rem }
+
+.cards button { display: grid; grid-template-columns: auto 1fr; align-content: start; align-items: center; gap: .2rem; padding: .4rem; border-radius: 8px; text-align: start }
+.cards button:hover, .cards button[aria-current=true] { background: #ecdfc0 }
+.map, b { grid-column: span 2 }
+b { font: 600 .95rem/1.2 var(--font-heading) }
+small { font-size: .72rem; text-align: end }
+
+.map { width: 100%; aspect-ratio: 3 / 2; border-radius: 6px; background: #2d6365 }
+.tinted { fill: var(--tint); stroke: #fff; stroke-width: .1 }
+.letter { fill: #fffaf0; stroke: #2d6365; stroke-width: .08 }

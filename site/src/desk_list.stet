@@ -1,0 +1,65 @@
+// The dialog in which to choose a desk. All of them are open from the start.
+import icons { Icon }
+import widgets/dialog
+import ./game
+import ./receipt { Stars }
+import ./records
+import ./rules/desk { Desk }
+import ./rules/levels { levels }
+
+pub view DeskList(on.close) {
+  <dialog.Dialog class="desks" aria-label="Choose a desk" on.close={on.close()}>
+    <header class="dialog-title">
+      <h2>"Choose a desk"</h2>
+      <span class="total">"{records.total_stars} of {levels.size * 3} stars"</span>
+      <button class="ghost icon" aria-label="Close" on.click={on.close()}>
+        <Icon name={icons.x}/>
+      </button>
+    </header>
+    <div class="cards">
+      for index, level in levels key index {
+        <button
+          class="plain"
+          data-desk={index + 1}
+          aria-current={index == game.level_index}
+          autofocus={index == game.level_index}
+          on.click={
+            choose(index)
+            on.close()
+          }
+        >
+          <DeskMap desk={level.desk()}/>
+          <b>"{index + 1}. {level.title}"</b>
+          <Stars count={records.stars_on(level)}/>
+          <small>
+            if records.best_on(level) is some(best) { "best {best}, " }
+            "par {level.par}"
+          </small>
+        </button>
+      }
+    </div>
+  </dialog.Dialog>
+}
+
+// Choosing the desk that's under way goes back to it, and doesn't throw the journey away.
+fn choose(index: Int) {
+  if index != game.level_index or game.phase == :delivered { game.start(index) }
+}
+
+view DeskMap(desk: Desk) {
+  <svg class="map" viewBox="-1 -1 {desk.width + 1} {desk.height + 1}" aria-hidden="true">
+    for pin in desk.pins key pin { <circle fill="#ea5445" cx={pin.x} cy={pin.y} r=".25"/> }
+    for at in desk.erasers key at { <path fill="#f8b7b6" d="M{at.x} {at.y}m-.4-.2h.8v.4h-.8z"/> }
+    for stamp in desk.stamps key stamp.cell {
+      <path
+        class="tinted face-{stamp.requested.name}"
+        d="M{stamp.cell.x} {stamp.cell.y}m-.25-.3h.5v.6h-.5z"
+      />
+    }
+    <path fill="#fffaf0" d="M{desk.start.x} {desk.start.y}m0-.6.5.3v.6l-.5.3-.5-.3v-.6z"/>
+    <path
+      class="letter"
+      d="M{desk.envelope.x} {desk.envelope.y}m-.55-.4v.8h1.1v-.8zl.55.45.55-.45"
+    />
+  </svg>
+}

@@ -1,0 +1,52 @@
+import test_tabs { css, open_tab }
+import ./helpers { first_route, go_to_desk, play }
+
+with test_tabs
+
+test "the best result outlasts a worse one and a reload, which opens the next desk" {
+  tab = open_tab("/")
+  play(tab, first_route + ["Play again", "C4", "Unfold", "C4"] + first_route)
+  expect tab.texts(css(".count")) == ["3"]
+  tab.reload()
+  expect tab.is_visible("Desk 2 of 12")
+  tab.click("Desks")
+  expect tab.texts(css(".cards small"))[..3] == ["best 2, par 2", "par 1", "par 3"]
+  expect tab.texts(css(".total")) == ["3 of 36 stars"]
+}
+
+test "stars are three at par, two within two of it, and otherwise one" {
+  tab = open_tab("/")
+  tab.store(:local, "records", `{"fewest_foldings":{"First Post":4,"Postage Due":4,"Air Mail":4}}`)
+  tab.click("Desks")
+  expect [1, 2, 3, 11].map(desk => tab.count(css("[data-desk='{desk}'] .earned"))) == [2, 1, 0, 3]
+  expect tab.texts(css(".total")) == ["6 of 36 stars"]
+}
+
+test "a delivery in another tab is counted, and doesn't disturb the journey in this one" {
+  tab = open_tab("/")
+  play(tab, ["Unfold"])
+  play(open_tab("/"), first_route)
+  tab.click("Desks")
+  expect tab.texts(css(".total")) == ["3 of 36 stars"]
+  tab.click(css("[data-desk='1']"))
+  expect tab.is_visible("Fold up")
+}
+
+test "the game goes on when what's saved is unreadable, and nothing more can be saved" {
+  tab = open_tab("/")
+  tab.store(:local, "records", "nonsense")
+  tab.set_storage_full(true)
+  tab.reload()
+  play(tab, first_route)
+  expect tab.is_visible("Delivered!")
+}
+
+test "changing desks in the middle of a motion starts the new one clean" {
+  tab = open_tab("/")
+  tab.click("Unfold")
+  go_to_desk(tab, 12)
+  expect tab.count(css(".pieces .paper")) == 3 and tab.count(css(".loose")) == 6
+  expect tab.texts(css(".count")) == ["0"] and tab.is_disabled("Undo")
+  expect tab.texts(css(".request"))
+    == ["orange face", "green face", "yellow face", "violet face", "blue, upright", "red, upright"]
+}
