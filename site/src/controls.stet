@@ -1,6 +1,7 @@
 // The buttons for a move, and the line that says what it would do.
 import icons { Icon }
 import ./game
+import ./hint
 import ./rules/desk { name_of }
 import ./wording { Remark }
 
@@ -9,6 +10,7 @@ live remark = current_remark()
 fn current_remark() -> Remark {
   (journey, aim) = (game.journey, game.plan.aim)
   if journey.spoiled_stamp() is some(stamp) { return wording.about_spoiled(stamp) }
+  if hint.remark is some(advice) { return advice }
   match game.forecast {
     none => wording.about_closing(journey, aim)
     some(:refused(refusal)) => wording.about_refusal(refusal)
@@ -72,6 +74,9 @@ pub view Controls() {
         on.click={game.start(game.level_index)}
       >
         <Icon name={icons.refresh_ccw}/>"Restart"
+      </button>
+      <button class="ghost small" on.click={hint.ask()}>
+        <Icon name={icons.lightbulb}/>"Hint"
       </button>
     </div>
   </section>

@@ -57,7 +57,7 @@ pub fn take_back() {
   animation.stop()
 }
 
-fn propose(next: Plan) {
+pub fn propose(next: Plan) {
   if @phase == :planning { @turn.plan = next }
 }
 

@@ -1,0 +1,59 @@
+// Lays out the next move of a shortest delivery, from wherever the player has got to.
+import ./game
+import ./rules/desk { name_of }
+import ./rules/journey { Journey }
+import ./rules/plan { Plan }
+import ./rules/solver { Search, Step, Verdict }
+import ./wording { Remark, warning }
+
+// The page gets a turn between batches. No desk takes more than an eighth of these from its start.
+const positions_per_batch = 40
+const most_batches = 500
+
+// What was said about a plan is only shown for as long as that's still the plan.
+data Advice { journey: Journey, plan: Plan, remark: Remark }
+
+var advice: Advice? = none
+
+pub live remark: Remark? = if ask.running {
+  Remark { text: "Looking for a way…" }
+} else if @advice is some(advice) and advice.journey == game.journey and advice.plan == game.plan {
+  advice.remark
+} else {
+  none
+}
+
+pub action ask() {
+  skip if running
+
+  journey = copy game.journey
+  var search = Search(journey)
+  for _ in 0..most_batches {
+    for _ in 0..positions_per_batch { search.advance() }
+    if search.verdict is not none { break }
+    await sleep(1ms)
+    if game.journey != journey { return }
+  }
+
+  if search.verdict is some(:route(steps)) { follow(steps) }
+  @advice = Advice { journey, plan: game.plan, remark: describe(search.verdict) }
+}
+
+fn follow(steps: [Step]) {
+  match steps {
+    [:unfold(layout), :close(aim), ..] => game.propose(Plan { layout, aim })
+    [:close(kept), ..] => game.aim_at(kept)
+    else => return
+  }
+}
+
+fn describe(verdict: Verdict?) -> Remark {
+  if verdict is none { return warning("There's no short way from here. Try Undo.") }
+  some(:route(steps)) = verdict else return warning("It can't be delivered from here. Try Undo.")
+  if steps.first() is some(:close(kept)) { return Remark { text: "Close around {name_of(kept)}." } }
+  left = (steps.size / 2).with_noun("folding", "foldings")
+  Remark { text: "Try this way. It's {left} to the envelope." }
+}
+
+expect describe(none).text == "There's no short way from here. Try Undo."
+expect describe(:hopeless).text == "It can't be delivered from here. Try Undo."
