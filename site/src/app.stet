@@ -4,6 +4,8 @@ import ./animation
 import ./controls { Controls }
 import ./desk_list { DeskList }
 import ./game
+import ./help { Help }
+import ./keys
 import ./receipt { Receipt }
 import ./slip { Slip }
 import ./stage { Stage }
@@ -16,11 +18,14 @@ type Popup = desks | help
 var popup: Popup? = none
 
 view Page() {
-  <main class="light">
+  <main class="light" on.keydown={keys.press(event)}>
     <header>
       <h1>"The Unfolding Traveler"</h1>
       <button aria-label="Desks" on.click={@popup = :desks}>
         <Icon name={icons.layout_grid}/><span class="wide-only">"Desks"</span>
+      </button>
+      <button aria-label="How to play" on.click={@popup = :help}>
+        <Icon name={icons.book_open}/><span class="wide-only">"How to play"</span>
       </button>
     </header>
     <Slip/>
@@ -32,5 +37,6 @@ view Page() {
       <Receipt on.finish={@popup = :desks}/>
     }
     if @popup == :desks { <DeskList on.close={@popup = none}/> }
+    if @popup == :help { <Help on.close={@popup = none}/> }
   </main>
 }

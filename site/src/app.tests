@@ -8,6 +8,8 @@ test "a desk is drawn with all that's on it, and the eleven shapes" {
   expect tab.count(css(".pin")) == 4 and tab.count(css(".eraser")) == 1
   expect tab.count(css(".pieces .paper")) == 3 and tab.count(css(".tray button")) == 11
   expect tab.attribute(css(".envelope"), "data-cell") == "H4"
+  expect tab.attribute(css(".stage"), "aria-label")
+    == "The cube is on B4, and the envelope on H4. Pins: C1, C5, F5 and G5. Erasers: F4."
 }
 
 test "the cube opens over the square that's aimed at, and closes around it" {

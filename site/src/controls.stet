@@ -35,10 +35,6 @@ fn choice_label() -> Text {
   "Way {index + 1} of {game.ways.size}{goal}"
 }
 
-pub fn make_move() {
-  if game.phase == :open { game.close_around(game.plan.aim) } else { game.unfold() }
-}
-
 pub view Controls() {
   is_open = game.phase == :open
 
@@ -61,7 +57,7 @@ pub view Controls() {
         <Icon name={icons.flip_vertical_2}/>"Flip"
       </button>
     </div>
-    <button class="primary move" on.click={make_move()}>
+    <button class="primary move" on.click={game.make_move()}>
       if is_open { "Fold up" } else { "Unfold" }
     </button>
     <div class="buttons">

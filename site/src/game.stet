@@ -79,7 +79,11 @@ pub fn browse(step: Int) {
   aim_at(sheet.flaps()[(index + step).floor_mod(5)].cell)
 }
 
-pub fn unfold() {
+pub fn make_move() {
+  if @phase == :open { close_around(@plan.aim) } else { unfold() }
+}
+
+fn unfold() {
   if animation.is_traveling or @phase != :planning { return }
   sheet = @plan.layout.open(@journey.cube)
   some(:opens(open)) = @forecast else return animation.play([:balking(sheet)])

@@ -9,6 +9,7 @@ import ./picture/scenery { Scenery, view_box }
 import ./picture/space { lying_on }
 import ./rules/desk { name_of }
 import ./rules/grid { Cell }
+import ./wording
 
 live shown = if animation.motion is some(motion) {
   in_motion(game.journey, motion, animation.progress)
@@ -28,7 +29,12 @@ pub view Stage() {
   journey = game.journey
   is_settled = not animation.is_traveling
 
-  <svg class="stage" viewBox={view_box(journey.desk)} role="group" aria-label="The desk">
+  <svg
+    class="stage"
+    viewBox={view_box(journey.desk)}
+    role="img"
+    aria-label={wording.picture_of(journey)}
+  >
     <Scenery desk={journey.desk}/>
     if is_settled and game.phase == :planning { <PlannedNet/> }
     <Envelope cell={journey.desk.envelope} is_sealed={is_settled and game.phase == :delivered}/>

@@ -63,6 +63,17 @@ pub fn state_of(stamp: Stamp) -> Text {
   }
 }
 
+// The desk in words, for someone who can't see it. The slip says where the stamps are.
+pub fn picture_of(journey: Journey) -> Text {
+  desk = journey.desk
+  erasers = journey.erasers.filter(eraser => desk.has(eraser))
+  var text =
+    "The cube is on {name_of(journey.cube.cell)}, and the envelope on {name_of(desk.envelope)}."
+  text.add(" Pins: {listed(desk.pins.map(name_of))}.")
+  if not erasers.is_empty() { text.add(" Erasers: {listed(erasers.map(name_of))}.") }
+  text
+}
+
 fn named(stamps: [Stamp]) -> Text { listed(stamps.map(stamp => "the {stamp.requested.motif}")) }
 
 fn listed(items: [Text]) -> Text {

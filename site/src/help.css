@@ -1,0 +1,4 @@
+.help { width: 36rem }
+ul { display: grid; gap: .6rem; margin: 0; padding: 0 }
+li { display: grid; grid-template-columns: 3.9rem 1fr; align-items: center; gap: 1rem; margin: 0 }
+p { margin: 0; line-height: 1.4 }

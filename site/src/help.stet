@@ -1,0 +1,87 @@
+// How to play.
+import icons { Icon }
+import widgets/dialog
+import widgets/shortcuts
+import ./keys
+import ./picture/clutter { Envelope, Eraser, Pin }
+import ./picture/folding { tumbling }
+import ./picture/pieces { Paper }
+import ./picture/print { StampPrint }
+import ./picture/space { Point }
+import ./rules/cube { Cube }
+import ./rules/grid { origin }
+import ./rules/stamps { Stamp }
+import ./tray { NetIcon }
+
+const sample_stamp = Stamp {
+  cell: origin,
+  heading: :north,
+  requested: :blue,
+  must_be_upright: true,
+}
+
+pub view Help(on.close) {
+  <dialog.Dialog class="help" aria-label="How to play" on.close={on.close()}>
+    <header class="dialog-title">
+      <h2>"How to play"</h2>
+      <button class="ghost icon" aria-label="Close" on.click={on.close()}>
+        <Icon name={icons.x}/>
+      </button>
+    </header>
+    <Rules/>
+    <details class="wide-only">
+      <summary>"Keyboard"</summary>
+      <shortcuts.Sheet commands={keys.commands}/>
+    </details>
+  </dialog.Dialog>
+}
+
+view Rules() {
+  <ul>
+    <li>
+      <NetIcon net={:cross}/>
+      <p>
+        <b>"Unfold. "</b>
+        "Pick a shape, or click a square to aim at it. Click again for the next way."
+      </p>
+    </li>
+    <li>
+      <svg viewBox="-85 -85 170 170" aria-hidden="true">
+        for panel in tumbling(Cube { cell: origin }, 0.0) key panel.square.face() {
+          <Paper panel={panel} stamps={[]}/>
+        }
+      </svg>
+      <p><b>"Fold up. "</b>"Click the flap that stays put, and the cube closes around it."</p>
+    </li>
+    <li>
+      <Figure><Eraser at={Point {}} twist={0.0}/></Figure>
+      <p><b>"Erasers "</b>"are shoved the way that a flap opens, even off the mat."</p>
+    </li>
+    <li>
+      <Figure><Pin cell={origin}/></Figure>
+      <p>
+        <b>"Pins "</b>
+        "never move. No flap may cover one, push an eraser into one, or leave the mat."
+      </p>
+    </li>
+    <li>
+      <Figure><StampPrint stamp={sample_stamp}/></Figure>
+      <p>
+        <b>"Stamps "</b>
+        "stick to the first flap that lands on them, which has to be of their color. "
+        "If one has an arrow, that has to point the same way as the flap's."
+      </p>
+    </li>
+    <li>
+      <Figure><Envelope cell={origin}/></Figure>
+      <p>
+        <b>"Deliver "</b>
+        "by closing on the envelope with every stamp in place. Par earns three stars."
+      </p>
+    </li>
+  </ul>
+}
+
+view Figure(children: view()) {
+  <svg viewBox="-58 -58 116 100" aria-hidden="true">children()</svg>
+}

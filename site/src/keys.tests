@@ -1,0 +1,51 @@
+import test_tabs { BrowserTab, css, open_tab, wait }
+import ./helpers { choice, planned, play }
+
+with test_tabs
+
+fn press_all(tab: BrowserTab, keys: Str) {
+  for key in keys.words() {
+    tab.press(key)
+    wait(2s)
+  }
+}
+
+test "a desk can be delivered with the keyboard alone" {
+  tab = open_tab("/")
+  press_all(tab, "right right right right up")
+  expect choice(tab) == "Way 1 of 1 to F3"
+  press_all(tab, "u left up")
+  expect choice(tab) == "Keep orange on E3"
+  press_all(tab, "right u right right down u u")
+  expect tab.is_visible("Delivered!")
+  press_all(tab, "u h t left enter")
+  expect tab.is_visible("Desk 2 of 12")
+}
+
+test "each key does what its button does" {
+  (key, button) = each(
+    ("t", "Turn"),
+    ("f", "Flip"),
+    ("n", "Next choice"),
+    ("p", "Previous choice"),
+    ("s", "Crank"),
+    ("h", "Hint"),
+  )
+  (typed, clicked) = (open_tab("/"), open_tab("/"))
+  play(typed, ["Dog"])
+  before = planned(typed)
+  press_all(typed, key)
+  play(clicked, ["Dog", button])
+  expect planned(typed) == planned(clicked) and planned(typed) != before
+}
+
+test "keys make no moves behind the help" {
+  tab = open_tab("/")
+  tab.click("How to play")
+  press_all(tab, "u escape")
+  expect tab.count(css("dialog")) == 0 and tab.texts(css(".count")) == ["0"]
+  press_all(tab, "u")
+  expect tab.texts(css(".count")) == ["1"]
+  press_all(tab, "z")
+  expect tab.texts(css(".count")) == ["0"]
+}
