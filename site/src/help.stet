@@ -42,7 +42,8 @@ view Rules() {
       <NetIcon net={:cross}/>
       <p>
         <b>"Unfold. "</b>
-        "Pick a shape, or click a square to aim at it. Click again for the next way."
+        "Pick a shape, or click a square to aim at it. Click again for the next way, "
+        "or turn, flip and drag the shape yourself."
       </p>
     </li>
     <li>

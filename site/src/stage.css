@@ -1,7 +1,4 @@
 .stage { grid-area: stage; width: 100%; height: 100%; min-height: 0; overflow: visible; user-select: none }
 
-.target { fill: transparent; outline: none; cursor: pointer; -webkit-tap-highlight-color: transparent }
-@media (hover: hover) { .target:hover { fill: #ffffff1c } }
-
 /* Beside the notes, the picture takes the room that's left, and doesn't ask for any. */
 @media (min-width: 861px) { .stage { contain: size } }

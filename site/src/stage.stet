@@ -6,8 +6,7 @@ import ./picture/clutter { Envelope }
 import ./picture/frame { at_rest, in_motion }
 import ./picture/pieces { LooseStamps, Pieces }
 import ./picture/scenery { Scenery, view_box }
-import ./picture/space { lying_on }
-import ./rules/desk { name_of }
+import ./pointer { Target }
 import ./rules/grid { Cell }
 import ./wording
 
@@ -44,24 +43,4 @@ pub view Stage() {
     if is_settled and journey.sheet is some(sheet) { <PlannedClosing sheet={sheet}/> }
     for cell in journey.desk.cells() key cell { <Target cell={cell}/> }
   </svg>
-}
-
-// An invisible square that takes the pointer, over whatever is drawn there.
-view Target(cell: Cell) {
-  <path
-    class="target"
-    role="presentation"
-    data-cell={name_of(cell)}
-    d="M-50-50H50V50H-50Z"
-    transform={lying_on(cell)}
-    on.click={
-      if game.phase == :open {
-        game.aim_at(cell)
-        game.close_around(cell)
-      } else {
-        game.aim_at(cell)
-      }
-    }
-    on.pointerenter={if game.phase == :open { game.aim_at(cell) }}
-  />
 }
