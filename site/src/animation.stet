@@ -1,6 +1,7 @@
 // Plays the paper's motions. A move has already been made by the time that it's shown, so a motion
 // can be cut short at any point.
 import ./picture/frame { Motion }
+import ./sound
 
 pub var motion: Motion? = none
 pub var progress = 0.0
@@ -13,6 +14,7 @@ pub action play(motions: List<Motion>) {
 
   for next in motions {
     @motion = next
+    sound.accompany(next)
     await advance(next.milliseconds())
   }
 

@@ -8,6 +8,7 @@ import ./help { Help }
 import ./keys
 import ./receipt { Receipt }
 import ./slip { Slip }
+import ./sound
 import ./stage { Stage }
 import ./tray { Tray }
 
@@ -19,15 +20,7 @@ var popup: Popup? = none
 
 view Page() {
   <main class="light" on.keydown={keys.press(event)}>
-    <header>
-      <h1>"The Unfolding Traveler"</h1>
-      <button aria-label="Desks" on.click={@popup = :desks}>
-        <Icon name={icons.layout_grid}/><span class="wide-only">"Desks"</span>
-      </button>
-      <button aria-label="How to play" on.click={@popup = :help}>
-        <Icon name={icons.book_open}/><span class="wide-only">"How to play"</span>
-      </button>
-    </header>
+    <Masthead/>
     <Slip/>
     <Stage/>
     <Tray/>
@@ -39,4 +32,19 @@ view Page() {
     if @popup == :desks { <DeskList on.close={@popup = none}/> }
     if @popup == :help { <Help on.close={@popup = none}/> }
   </main>
+}
+
+view Masthead() {
+  <header>
+    <h1>"The Unfolding Traveler"</h1>
+    <button aria-label="Desks" on.click={@popup = :desks}>
+      <Icon name={icons.layout_grid}/><span class="wide-only">"Desks"</span>
+    </button>
+    <button aria-label="How to play" on.click={@popup = :help}>
+      <Icon name={icons.book_open}/><span class="wide-only">"How to play"</span>
+    </button>
+    <button aria-label="Sound" aria-pressed={sound.is_on} on.click={sound.toggle()}>
+      <Icon name={if sound.is_on { icons.volume_2 } else { icons.volume_x }}/>
+    </button>
+  </header>
 }

@@ -163,3 +163,11 @@ test "the envelope won't take a cube that has left a stamp behind" {
   play(tab, ["Unfold", "Fold up"])
   expect remark(tab) == "It can't be posted without the tulip." and tab.count(css(".receipt")) == 0
 }
+
+test "the sound stays off once it's turned off" {
+  tab = open_tab("/")
+  expect tab.attribute("Sound", "aria-pressed") == "true"
+  tab.click("Sound")
+  tab.reload()
+  expect tab.attribute("Sound", "aria-pressed") == "false"
+}
