@@ -1,10 +1,10 @@
-import test_tabs { css, open_tab, wait }
-import ./helpers { choice, first_route, planned, play, remark }
+import test_tabs { css, wait }
+import ./helpers { choice, first_route, open_game, planned, play, remark }
 
 with test_tabs
 
 test "a desk is drawn with all that's on it, and the eleven shapes" {
-  tab = open_tab("/")
+  tab = open_game()
   expect tab.count(css(".pin")) == 4 and tab.count(css(".eraser")) == 1
   expect tab.count(css(".pieces .paper")) == 3 and tab.count(css(".tray button")) == 11
   expect tab.attribute(css(".envelope"), "data-cell") == "H4"
@@ -13,7 +13,7 @@ test "a desk is drawn with all that's on it, and the eleven shapes" {
 }
 
 test "the cube opens over the square that's aimed at, and closes around it" {
-  tab = open_tab("/")
+  tab = open_game()
   play(tab, ["E4", "Cross", "Unfold"])
   expect tab.count(css(".pieces .paper")) == 6 and tab.is_disabled("Cross")
   expect choice(tab) == "Keep orange on E4"
@@ -26,21 +26,21 @@ test "the cube opens over the square that's aimed at, and closes around it" {
 }
 
 test "it won't close around the square that it opened from, or one that it doesn't cover" {
-  tab = open_tab("/")
+  tab = open_game()
   play(tab, ["Unfold", "H1", "B4", "Fold up"])
   expect remark(tab) == "It has to close around a different face."
   expect tab.count(css(".pieces .paper")) == 6
 }
 
 test "an unfolding over a pin is refused" {
-  tab = open_tab("/")
+  tab = open_game()
   play(tab, ["C5", "Unfold"])
   expect remark(tab) == "A flap would cover the pin on C5." and choice(tab) == "0 ways to C5"
   expect tab.count(css(".pieces .paper")) == 3 and tab.is_disabled("Undo")
 }
 
 test "the tray counts each shape's ways to the square that's aimed at" {
-  tab = open_tab("/")
+  tab = open_game()
   play(tab, ["F3"])
   expect tab.texts(css(".tray small")) == List<Text>.filled(10, "0 ways") + ["1 way"]
   expect tab.attribute("Bolt", "aria-pressed") == "true" and choice(tab) == "Way 1 of 1 to F3"
@@ -49,7 +49,7 @@ test "the tray counts each shape's ways to the square that's aimed at" {
 }
 
 test "Undo takes back a closing and then an unfolding, and Restart takes back everything" {
-  tab = open_tab("/")
+  tab = open_game()
   play(tab, ["F3", "Unfold", "Fold up", "Undo"])
   expect tab.count(css(".pieces .paper")) == 6
   play(tab, ["Undo"])
@@ -59,7 +59,7 @@ test "Undo takes back a closing and then an unfolding, and Restart takes back ev
 }
 
 test "the preview shows where each face would land, and follows Flip and Turn" {
-  tab = open_tab("/")
+  tab = open_game()
   play(tab, ["F3"])
   expect planned(tab) == "red D4, orange E3, yellow F3, blue C4, violet D3"
   expect remark(tab) == "It fits." and tab.count(css(".refused")) == 0
@@ -72,13 +72,13 @@ test "the preview shows where each face would land, and follows Flip and Turn" {
 }
 
 test "dots mark just the squares that one folding can cover" {
-  tab = open_tab("/")
+  tab = open_game()
   for name in ["F3", "E4", "A1"] { expect tab.count(css(".dot[data-cell={name}]")) == 1 }
   for name in ["F4", "C5", "H4"] { expect tab.count(css(".dot[data-cell={name}]")) == 0 }
 }
 
 test "an eraser lands where the preview said, and Undo brings it back" {
-  tab = open_tab("/")
+  tab = open_game()
   play(tab, ["D4", "Unfold", "D4", "G4", "Cross"])
   expect remark(tab) == "It fits and shoves 1 eraser."
   expect tab.attribute(css(".landing"), "data-cell") == "H4"
@@ -89,7 +89,7 @@ test "an eraser lands where the preview said, and Undo brings it back" {
 }
 
 test "a double click on Unfold doesn't fold the cube up again" {
-  tab = open_tab("/")
+  tab = open_game()
   tab.click(css(".move"))
   wait(150ms)
   tab.click(css(".move"))
@@ -98,7 +98,7 @@ test "a double click on Unfold doesn't fold the cube up again" {
 }
 
 test "Undo and Restart cut a motion short, and leave nothing of it behind" {
-  tab = open_tab("/")
+  tab = open_game()
   resting = tab.attribute(css(".pieces .face-red"), "transform")
   tab.click("Unfold")
   wait(400ms)
@@ -110,7 +110,7 @@ test "Undo and Restart cut a motion short, and leave nothing of it behind" {
 }
 
 test "a delivery in par earns three stars, and leads to the next desk" {
-  tab = open_tab("/")
+  tab = open_game()
   play(tab, first_route)
   expect tab.texts(css(".outcome")) == ["2 foldings. It can't be done in fewer."]
   expect tab.attribute(css(".stars"), "aria-label") == "3 of 3 stars"
@@ -121,7 +121,7 @@ test "a delivery in par earns three stars, and leads to the next desk" {
 }
 
 test "a longer way earns fewer stars, and a refusal or an undone folding isn't counted" {
-  tab = open_tab("/")
+  tab = open_game()
   play(tab, ["C5", "Unfold", "F3", "Unfold", "Undo", "E4", "Cross", "Unfold", "E4"])
   play(tab, ["F3", "Key", "Unfold", "F3", "H4", "Dog", "Unfold", "H4"])
   expect tab.texts(css(".outcome")) == ["3 foldings. It can be done in 2."]
@@ -130,7 +130,7 @@ test "a longer way earns fewer stars, and a refusal or an undone folding isn't c
 }
 
 test "a stamp on the wrong face is warned of, and keeps the cube out of the envelope" {
-  tab = open_tab("/")
+  tab = open_game()
   play(tab, first_route + ["Next desk", "C3", "Stairs"])
   expect tab.texts(css(".request, .state")) == ["violet face", "waiting on C3"]
   while not planned(tab).contains("blue C3") { tab.click("Next choice") }
@@ -142,7 +142,7 @@ test "a stamp on the wrong face is warned of, and keeps the cube out of the enve
 }
 
 test "a stamp that's picked up is drawn on its face, pointing as it did on the desk" {
-  tab = open_tab("/")
+  tab = open_game()
   play(tab, first_route + ["Next desk", "E4", "Cross"])
   while not planned(tab).contains("violet C3") { tab.click("Next choice") }
   expect remark(tab) == "It fits and picks up the tulip."
@@ -157,17 +157,9 @@ test "a stamp that's picked up is drawn on its face, pointing as it did on the d
 }
 
 test "the envelope won't take a cube that has left a stamp behind" {
-  tab = open_tab("/")
+  tab = open_game()
   play(tab, first_route + ["Next desk", "E4"])
   while planned(tab).contains("C3") { tab.click("Next choice") }
   play(tab, ["Unfold", "Fold up"])
   expect remark(tab) == "It can't be posted without the tulip." and tab.count(css(".receipt")) == 0
-}
-
-test "the sound stays off once it's turned off" {
-  tab = open_tab("/")
-  expect tab.attribute("Sound", "aria-pressed") == "true"
-  tab.click("Sound")
-  tab.reload()
-  expect tab.attribute("Sound", "aria-pressed") == "false"
 }

@@ -1,5 +1,13 @@
-import test_tabs { BrowserTab, css, wait }
+import test_tabs { BrowserTab, css, open_tab, wait }
 import ./rules/cube { Face }
+
+// Sound needs a real browser, which is slow, so only sound.tests leaves it on.
+pub fn open_game() -> BrowserTab {
+  tab = open_tab("/")
+  if tab.attribute("Sound", "aria-pressed") == "true" { tab.click("Sound") }
+  tab.set_frame_rate(20)
+  tab
+}
 
 pub fn remark(tab: BrowserTab) -> Text { tab.texts(css(".remark")).join("") }
 pub fn choice(tab: BrowserTab) -> Text { tab.texts(css(".choice")).join("") }

@@ -1,5 +1,5 @@
-import test_tabs { css, open_tab, wait }
-import ./helpers { choice, go_to_desk, play, remark }
+import test_tabs { css, wait }
+import ./helpers { choice, go_to_desk, open_game, play, remark }
 
 with test_tabs
 
@@ -7,7 +7,7 @@ test "following the hints delivers each desk in par" {
   set_time_limit(240s)
   number = each(1..=12)
   par = [2, 1, 3, 3, 2, 2, 3, 3, 3, 4, 4, 4][number - 1]
-  tab = open_tab("/")
+  tab = open_game()
   tab.set_frame_rate(4)
   go_to_desk(tab, number)
   for done in 0..par {
@@ -22,7 +22,7 @@ test "following the hints delivers each desk in par" {
 }
 
 test "on open paper a hint names the square, and it goes once the player chooses another" {
-  tab = open_tab("/")
+  tab = open_game()
   go_to_desk(tab, 2)
   play(tab, ["Hint", "Unfold", "Next choice", "Hint"])
   expect remark(tab) == "Close around E4." and choice(tab) == "Keep orange on E4"
@@ -31,7 +31,7 @@ test "on open paper a hint names the square, and it goes once the player chooses
 }
 
 test "a hint that's still being looked for is dropped when the desk changes" {
-  tab = open_tab("/")
+  tab = open_game()
   go_to_desk(tab, 12)
   tab.click("Hint")
   expect remark(tab) == "Looking for a way…"

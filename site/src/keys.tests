@@ -1,5 +1,5 @@
-import test_tabs { BrowserTab, css, open_tab, wait }
-import ./helpers { choice, planned, play }
+import test_tabs { BrowserTab, css, wait }
+import ./helpers { choice, open_game, planned, play }
 
 with test_tabs
 
@@ -11,7 +11,7 @@ fn press_all(tab: BrowserTab, keys: Str) {
 }
 
 test "a desk can be delivered with the keyboard alone" {
-  tab = open_tab("/")
+  tab = open_game()
   press_all(tab, "right right right right up")
   expect choice(tab) == "Way 1 of 1 to F3"
   press_all(tab, "u left up")
@@ -31,7 +31,7 @@ test "each key does what its button does" {
     ("s", "Crank"),
     ("h", "Hint"),
   )
-  (typed, clicked) = (open_tab("/"), open_tab("/"))
+  (typed, clicked) = (open_game(), open_game())
   play(typed, ["Dog"])
   before = planned(typed)
   press_all(typed, key)
@@ -40,7 +40,7 @@ test "each key does what its button does" {
 }
 
 test "keys make no moves behind the help" {
-  tab = open_tab("/")
+  tab = open_game()
   tab.click("How to play")
   press_all(tab, "u escape")
   expect tab.count(css("dialog")) == 0 and tab.texts(css(".count")) == ["0"]

@@ -1,12 +1,12 @@
-import test_tabs { BrowserTab, css, open_tab }
-import ./helpers { choice, planned, play, square }
+import test_tabs { BrowserTab, css }
+import ./helpers { choice, open_game, planned, play, square }
 
 with test_tabs
 
 fn move_to(tab: BrowserTab, name: Str) { tab.hover(css(square(name))) }
 
 test "dragging slides the net beneath the cube, until it's let go anywhere" {
-  tab = open_tab("/")
+  tab = open_game()
   expect planned(tab) == "red D4, orange A4, yellow B5, blue C4, violet B3"
   move_to(tab, "D4")
   tab.pointer_down()
@@ -18,7 +18,7 @@ test "dragging slides the net beneath the cube, until it's let go anywhere" {
 }
 
 test "a turn in the middle of a drag isn't undone by the rest of it" {
-  tab = open_tab("/")
+  tab = open_game()
   move_to(tab, "D4")
   tab.pointer_down()
   tab.press("t")
@@ -28,7 +28,7 @@ test "a turn in the middle of a drag isn't undone by the rest of it" {
 }
 
 test "pointing at an open flap previews it, and pointing elsewhere keeps that" {
-  tab = open_tab("/")
+  tab = open_game()
   play(tab, ["Unfold"])
   move_to(tab, "B3")
   move_to(tab, "H1")

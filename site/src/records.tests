@@ -1,10 +1,10 @@
-import test_tabs { css, open_tab }
-import ./helpers { first_route, go_to_desk, play }
+import test_tabs { css }
+import ./helpers { first_route, go_to_desk, open_game, play }
 
 with test_tabs
 
 test "the best result outlasts a worse one and a reload, which opens the next desk" {
-  tab = open_tab("/")
+  tab = open_game()
   play(tab, first_route + ["Play again", "C4", "Unfold", "C4"] + first_route)
   expect tab.texts(css(".count")) == ["3"]
   tab.reload()
@@ -15,7 +15,7 @@ test "the best result outlasts a worse one and a reload, which opens the next de
 }
 
 test "stars are three at par, two within two of it, and otherwise one" {
-  tab = open_tab("/")
+  tab = open_game()
   tab.store(:local, "records", `{"fewest_foldings":{"First Post":4,"Postage Due":4,"Air Mail":4}}`)
   tab.click("Desks")
   expect [1, 2, 3, 11].map(desk => tab.count(css("[data-desk='{desk}'] .earned"))) == [2, 1, 0, 3]
@@ -23,9 +23,9 @@ test "stars are three at par, two within two of it, and otherwise one" {
 }
 
 test "a delivery in another tab is counted, and doesn't disturb the journey in this one" {
-  tab = open_tab("/")
+  tab = open_game()
   play(tab, ["Unfold"])
-  play(open_tab("/"), first_route)
+  play(open_game(), first_route)
   tab.click("Desks")
   expect tab.texts(css(".total")) == ["3 of 36 stars"]
   tab.click(css("[data-desk='1']"))
@@ -33,7 +33,7 @@ test "a delivery in another tab is counted, and doesn't disturb the journey in t
 }
 
 test "the game goes on when what's saved is unreadable, and nothing more can be saved" {
-  tab = open_tab("/")
+  tab = open_game()
   tab.store(:local, "records", "nonsense")
   tab.set_storage_full(true)
   tab.reload()
@@ -42,7 +42,7 @@ test "the game goes on when what's saved is unreadable, and nothing more can be 
 }
 
 test "changing desks in the middle of a motion starts the new one clean" {
-  tab = open_tab("/")
+  tab = open_game()
   tab.click("Unfold")
   go_to_desk(tab, 12)
   expect tab.count(css(".pieces .paper")) == 3 and tab.count(css(".loose")) == 6

@@ -14,10 +14,10 @@ pub fn toggle() { @setting.set(not @is_on) }
 
 // The scale is pentatonic, so any order sounds well.
 table pitch_of(face: Face) -> F64 {
-  :green => 392.0
-  :blue => 440.0
+  :green  => 392.0
+  :blue   => 440.0
   :violet => 523.25
-  :red => 587.33
+  :red    => 587.33
   :orange => 659.25
   :yellow => 783.99
 }
@@ -37,7 +37,9 @@ pub fn accompany(motion: Motion) {
   context = @audio else return
   tune = tune_of(motion)
   beat = motion.milliseconds() / 1000.0 / F64(tune.size + 1)
-  for index, pitch in tune { pluck(context, pitch, context.current_time + beat * F64(index + 1)) }
+  for index, pitch in tune {
+    pluck(context, pitch, context.current_time + beat * F64(index + 1))
+  }
 }
 
 fn pluck(context: AudioContext, pitch: F64, time: F64) {
