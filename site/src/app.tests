@@ -1,5 +1,5 @@
 import test_tabs { css, wait }
-import ./helpers { choice, first_route, open_game, planned, play, remark }
+import ./helpers { browse_to, choice, first_route, go_to_desk, open_game, planned, play, remark }
 
 with test_tabs
 
@@ -133,7 +133,7 @@ test "a stamp on the wrong face is warned of, and keeps the cube out of the enve
   tab = open_game()
   play(tab, first_route + ["Next desk", "C3", "Stairs"])
   expect tab.texts(css(".request, .state")) == ["violet face", "waiting on C3"]
-  while not planned(tab).contains("blue C3") { tab.click("Next choice") }
+  browse_to(tab, "blue C3")
   expect remark(tab) == "It fits, but the tulip would stick on the blue face."
   expect tab.count(css(".verdict.wrong")) == 1
   play(tab, ["Unfold", "C3", "E4", "Unfold", "E4"])
@@ -144,7 +144,7 @@ test "a stamp on the wrong face is warned of, and keeps the cube out of the enve
 test "a stamp that's picked up is drawn on its face, pointing as it did on the desk" {
   tab = open_game()
   play(tab, first_route + ["Next desk", "E4", "Cross"])
-  while not planned(tab).contains("violet C3") { tab.click("Next choice") }
+  browse_to(tab, "violet C3")
   expect remark(tab) == "It fits and picks up the tulip."
   expect tab.count(css(".verdict")) == 1 and tab.count(css(".wrong")) == 0
   lying = tab.attribute(css(".loose"), "transform")
@@ -162,4 +162,43 @@ test "the envelope won't take a cube that has left a stamp behind" {
   while planned(tab).contains("C3") { tab.click("Next choice") }
   play(tab, ["Unfold", "Fold up"])
   expect remark(tab) == "It can't be posted without the tulip." and tab.count(css(".receipt")) == 0
+}
+
+test "the first screen says what to do, and no desk opens with a warning" {
+  tab = open_game()
+  expect remark(tab) == "Pick a shape, or click a square to aim at it. Then unfold."
+  for number in 2..=12 {
+    go_to_desk(tab, number)
+    expect tab.count(css(".trouble")) == 0
+  }
+}
+
+test "an unfolding that would push an eraser into a pin is refused, and moves nothing" {
+  tab = open_game()
+  go_to_desk(tab, 4)
+  before = tab.attribute(css(".stage"), "aria-label")
+  play(tab, ["Turn", "Turn", "Turn"])
+  expect planned(tab) == "red D2, orange A2, yellow B3, blue C2, violet B1"
+  play(tab, ["Unfold"])
+  expect remark(tab) == "A flap would push an eraser into the pin on E2."
+  expect tab.count(css(".trouble")) == 1 and tab.texts(css(".count")) == ["0"]
+  expect tab.attribute(css(".stage"), "aria-label") == before
+}
+
+test "a stamp that has to be upright is no good on its own face the wrong way round" {
+  tab = open_game()
+  go_to_desk(tab, 9)
+  play(tab, ["B3"])
+  expect planned(tab).contains("yellow B3") and remark(tab) == "It fits and picks up the crown."
+  go_to_desk(tab, 6)
+  play(tab, ["C2"])
+  browse_to(tab, "violet C2")
+  play(tab, ["Unfold", "C2", "E4"])
+  browse_to(tab, "yellow E4")
+  expect remark(tab) == "It fits, but the crown would stick upside down."
+}
+
+test "random clicks and reloads never break the page" {
+  set_time_limit(120s)
+  open_game().run_random_steps(80)
 }

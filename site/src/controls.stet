@@ -3,6 +3,7 @@ import icons { Icon }
 import ./game
 import ./hint
 import ./rules/desk { name_of }
+import ./rules/journey { Journey }
 import ./wording { Remark }
 
 live remark = current_remark()
@@ -14,13 +15,19 @@ fn current_remark() -> Remark {
   match game.forecast {
     none => wording.about_closing(journey, aim)
     some(:refused(refusal)) => wording.about_refusal(refusal)
-    some(:opens(_)) if not game.choices.reaches(aim) => Remark {
-      text: "{name_of(aim)} is too far for one folding. Try a square with a dot.",
-    }
-    some(:opens(_)) if aim == journey.cube.cell and aim == journey.desk.envelope =>
-      wording.about_postage_due(journey)
-    some(:opens(after)) => wording.about_unfolding(journey, after)
+    some(:opens(after)) => remark_on_fit(after)
   }
+}
+
+fn remark_on_fit(after: Journey) -> Remark {
+  (journey, aim) = (game.journey, game.plan.aim)
+  outcome = wording.about_unfolding(journey, after)
+  if outcome.is_warning { return outcome }
+  if not game.choices.reaches(aim) { return wording.about_reach(aim) }
+  if aim != journey.cube.cell { return outcome }
+  if aim == journey.desk.envelope { return wording.about_postage_due(journey) }
+  is_uneventful = after.stamps == journey.stamps and after.erasers == journey.erasers
+  if is_uneventful { wording.invitation } else { outcome }
 }
 
 fn choice_label() -> Text {
@@ -71,7 +78,8 @@ pub view Controls() {
       >
         <Icon name={icons.refresh_ccw}/>"Restart"
       </button>
-      <button class="ghost small" on.click={hint.ask()}>
+      // This appears just where "Next desk" was, and a double click there mustn't spoil the desk.
+      <button class="ghost small" on.click={if event.click_count < 2 { hint.ask() }}>
         <Icon name={icons.lightbulb}/>"Hint"
       </button>
     </div>

@@ -62,7 +62,7 @@ pub fn propose(next: Plan) {
 }
 
 pub fn pick(net: Net) { propose(@choices.picked(@plan, net)) }
-pub fn lay(layout: Layout) { propose(Plan { ..@plan, layout }) }
+pub fn lay(layout: Layout) { propose(@choices.laid(@plan, layout)) }
 
 pub fn aim_at(cell: Cell) {
   if @journey.sheet is some(sheet) {

@@ -37,3 +37,13 @@ pub fn go_to_desk(tab: BrowserTab, number: Int) {
   tab.click("Desks")
   tab.click(css("[data-desk='{number}']"))
 }
+
+// Goes through the choices until the preview has a flap such as "blue C3".
+pub fn browse_to(tab: BrowserTab, flap: Str) {
+  for _ in 0..100 {
+    if planned(tab).contains(flap) { return }
+    tab.click("Next choice")
+  }
+
+  panic("no choice has that flap")
+}

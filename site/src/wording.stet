@@ -8,6 +8,12 @@ pub data Remark { text: Text, is_warning: Bool = false }
 
 pub fn warning(text: Str) -> Remark { Remark { text, is_warning: true } }
 
+pub const invitation = Remark { text: "Pick a shape, or click a square to aim at it. Then unfold." }
+
+pub fn about_reach(aim: Cell) -> Remark {
+  Remark { text: "{name_of(aim)} is too far for one folding. Try a square with a dot." }
+}
+
 pub fn about_refusal(refusal: Refusal) -> Remark {
   warning(match refusal {
     :covers_pin(pin) => "A flap would cover the pin on {name_of(pin)}."

@@ -33,8 +33,14 @@ pub fn Choices.ways_to(self, cell: Cell) -> List<Layout> {
   @allowed.filter(layout => @covers(layout, cell))
 }
 
+// A turn doesn't begin with a layout that would spoil a stamp, if there's any other.
 pub fn Choices.first_plan(self) -> Plan {
-  @best(layouts, Plan { layout: layouts[0], aim: @journey.cube.cell })
+  harmless = @allowed.first_where(layout => {
+    open = @journey.unfolded(layout) catch _ { return false }
+    open.spoiled_stamp() is none
+  })
+
+  Plan { layout: harmless else @allowed.first() else layouts[0], aim: @journey.cube.cell }
 }
 
 // Aiming at the same square again gives the next way to cover it.
@@ -48,6 +54,11 @@ pub fn Choices.picked(self, plan: Plan, net: Net) -> Plan {
   ways = @ways_to(aim).filter(layout => layout.net == net)
   if neighbor(ways, plan.layout, 1) is some(layout) { return Plan { layout, aim } }
   @best(layouts.filter(layout => layout.net == net), Plan { ..plan, aim })
+}
+
+// A layout that's turned or slid off its aim leaves the aim behind.
+pub fn Choices.laid(self, plan: Plan, layout: Layout) -> Plan {
+  Plan { layout, aim: if @covers(layout, plan.aim) { plan.aim } else { @journey.cube.cell } }
 }
 
 // Goes forward or back through the ways to cover the aim, from one shape into the next.
