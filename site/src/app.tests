@@ -126,6 +126,8 @@ test "a longer way earns fewer stars, and a refusal or an undone folding isn't c
   play(tab, ["F3", "Key", "Unfold", "F3", "H4", "Dog", "Unfold", "H4"])
   expect tab.texts(css(".outcome")) == ["3 foldings. It can be done in 2."]
   expect tab.texts(css(".receipt li")) == ["Cross", "Key", "Dog"]
+  expect ["B4", "E4", "F3"].flat_map(name => tab.texts(css(".stop[data-cell={name}]")))
+    == ["1", "2", "3"]
   expect tab.count(css(".earned")) == 2
 }
 

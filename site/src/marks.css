@@ -13,3 +13,9 @@
 .beneath { fill: #fff5; stroke: #33261a88; stroke-width: 2.5; stroke-dasharray: 6 5 }
 .faint-cube { opacity: .6; filter: drop-shadow(0 0 2px #04181a); animation: appear .2s }
 @keyframes appear { from { opacity: 0 } }
+
+.trail { opacity: .3; transition: opacity 1.5s }
+.trail.finished { opacity: 1 }
+.trail path { fill: none; stroke: #fffaf0; stroke-width: 4; stroke-linecap: round; stroke-dasharray: 10 12 }
+.stop circle { fill: #fffaf0; stroke: #d53a30; stroke-width: 4 }
+.stop text { fill: #38589a; font: 700 30px var(--font-heading); text-anchor: middle }

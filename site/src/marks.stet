@@ -84,3 +84,22 @@ pub view PlannedClosing(sheet: Sheet) {
     }
   </g>
 }
+
+// The way that the cube has come, like a route on an airline's map.
+pub view Trail(journey: Journey) {
+  stops = journey.foldings.map(folding => folding.from) + [journey.cube.cell]
+
+  <g class="trail" class.finished={journey.is_delivered()}>
+    for leg in 1..stops.size {
+      (from, to) = (center_of(stops[leg - 1]), center_of(stops[leg]))
+      crest = (from + to) / 2.0 + Point { z: 1.4 }
+      if from != to { <path d="M{from.on_screen()}Q{crest.on_screen()} {to.on_screen()}"/> }
+    }
+    for index, folding in journey.foldings key index {
+      <g class="stop" data-cell={name_of(folding.from)} transform={lying_on(folding.from)}>
+        <circle r="24"/>
+        <text y="10">{index + 1}</text>
+      </g>
+    }
+  </g>
+}

@@ -27,8 +27,8 @@ pub view Receipt(on.finish) {
       }
     </p>
     <ol aria-label="Your shapes">
-      for index, net in foldings key index {
-        <li><NetIcon net={net}/><small>{net.title}</small></li>
+      for index, folding in foldings key index {
+        <li><NetIcon net={folding.net}/><small>{folding.net.title}</small></li>
       }
     </ol>
     <footer>

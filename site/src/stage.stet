@@ -1,7 +1,7 @@
 // The picture of the desk.
 import ./animation
 import ./game
-import ./marks { PlannedClosing, PlannedNet, StampVerdicts }
+import ./marks { PlannedClosing, PlannedNet, StampVerdicts, Trail }
 import ./picture/clutter { Envelope }
 import ./picture/frame { at_rest, in_motion }
 import ./picture/pieces { LooseStamps, Pieces }
@@ -35,6 +35,7 @@ pub view Stage() {
     aria-label={wording.picture_of(journey)}
   >
     <Scenery desk={journey.desk}/>
+    <Trail journey={journey}/>
     if is_settled and game.phase == :planning { <PlannedNet/> }
     <Envelope cell={journey.desk.envelope} is_sealed={is_settled and game.phase == :delivered}/>
     <LooseStamps stamps={@shown.stamps}/>

@@ -9,13 +9,15 @@ import ./stamps { Stamp }
 
 pub type Refusal = covers_pin(Cell) | jams(Jam) | leaves_mat(Cell)
 
+pub data Folding { net: Net, from: Cell }
+
 pub type Journey {
   pub readonly desk: Frozen<Desk>,
   pub readonly cube: Cube,
   pub readonly sheet: Sheet?,  // This is none while the cube is closed.
   pub readonly erasers: List<Cell>,
   pub readonly stamps: List<Stamp>,
-  pub readonly foldings: List<Net>,
+  pub readonly foldings: List<Folding>,
 }
   // Nothing is ever on a pin, and the paper is never off the mat.
   claim @desk.has(@cube.cell) and not @desk.pins.has(@cube.cell)
@@ -55,7 +57,9 @@ pub fn Journey.unfolded(self, layout: Layout) -> Journey fails Refusal {
     result.sheet is some(sheet) and result.stamps == @stamps.map(stamp => stamp.under(sheet))
   }
 
-  claim if succeeds { result.foldings == @foldings + [layout.net] }
+  claim if succeeds {
+    result.foldings == @foldings + [Folding { net: layout.net, from: @cube.cell }]
+  }
 
   sheet = layout.open(@cube)
   if sheet.squares.first_where(square => @desk.pins.has(square.cell)) is some(square) {
@@ -68,7 +72,13 @@ pub fn Journey.unfolded(self, layout: Layout) -> Journey fails Refusal {
 
   erasers = swept(@erasers, sheet, @desk.pins) catch jam { fail Refusal.jams(jam) }
   stamps = @stamps.map(stamp => stamp.under(sheet))
-  Journey { ..self, sheet, erasers, stamps, foldings: @foldings + [layout.net] }
+  Journey {
+    ..self,
+    sheet,
+    erasers,
+    stamps,
+    foldings: @foldings + [Folding { net: layout.net, from: @cube.cell }],
+  }
 }
 
 // The flaps land one after another. An eraser that's pushed to where a later flap will land is
