@@ -5,6 +5,7 @@
   <meta name="viewport" content="width=device-width, initial-scale=1">
   <title>The Unfolding Traveler</title>
   <meta name="description" content="A puzzle in which a paper cube crosses a cluttered desk by unfolding.">
+  <link rel="icon" href="icon.svg">
   %SCRIPTS%
   %STYLES%
 </head>

@@ -20,6 +20,9 @@ body {
     #d6a66c;
 }
 
+.note button:not(.primary, .ghost) { background: #ecdfc0 }
+.note button:not(.primary):enabled:hover { background: #e2d1a9 }
+
 h2 { font-family: var(--font-heading) }
 
 dialog { max-width: calc(100vw - 1rem); background: var(--paper) }

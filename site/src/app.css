@@ -18,6 +18,6 @@ header button { background: var(--paper); box-shadow: var(--paper-shadow) }
 header button:hover { background: #fff }
 h1 { margin: 0 auto 0 0; font-size: clamp(1.1rem, 2.6vw, 2rem); font-style: italic; text-shadow: 0 1px #ffe9c299 }
 
-@media (max-width: 860px) {
+@media (max-width: 960px) {
   main { grid-template: "header" "slip" "stage" "controls" "tray" / minmax(0, 1fr); align-content: start; padding: .5rem }
 }

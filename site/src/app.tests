@@ -204,3 +204,22 @@ test "random clicks and reloads never break the page" {
   set_time_limit(120s)
   open_game().run_random_steps(80)
 }
+
+test "the cube turns see-through while it hides a stamp" {
+  tab = open_game()
+  go_to_desk(tab, 2)
+  expect tab.count(css(".see-through")) == 0
+  play(tab, ["C4"])
+  browse_to(tab, "violet D3")
+  play(tab, ["Unfold", "C4"])
+  expect tab.count(css(".see-through")) == 1
+}
+
+test "an eraser turns see-through while it sits on a stamp" {
+  tab = open_game()
+  go_to_desk(tab, 8)
+  play(tab, ["D5", "Stairs"])
+  browse_to(tab, "blue C3")
+  play(tab, ["Unfold"])
+  expect tab.attribute(css(".on-stamp .eraser"), "data-at") == "3.0 2.0"
+}

@@ -10,7 +10,7 @@
 .buttons button { flex: 1 }
 .move { min-height: 2.9rem; font: 600 1.25rem var(--font-heading) }
 
-@media (max-width: 860px) {
+@media (max-width: 960px) {
   .controls { grid-template-columns: 1fr 1fr; gap: .4rem }
   .remark, .browser, .buttons:last-child { grid-column: span 2 }
 }

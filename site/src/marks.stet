@@ -1,7 +1,6 @@
 // The marks on the mat that show what a move would do.
 import ./game
 import ./picture/folding { outside_of }
-import ./picture/pieces { Paper }
 import ./picture/print { FacePrint }
 import ./picture/space { Point, center_of, lying_on }
 import ./rules/desk { name_of }
@@ -67,7 +66,7 @@ pub view StampVerdicts(after: Journey) {
   }
 }
 
-// The envelope shows through the open paper, and a faint cube stands where it would close.
+// The envelope shows through the open paper, and a wire cube stands where it would close.
 pub view PlannedClosing(sheet: Sheet) {
   envelope = game.journey.desk.envelope
 
@@ -77,10 +76,9 @@ pub view PlannedClosing(sheet: Sheet) {
 
   kept = sheet.flaps().first_where(flap => flap.cell == game.plan.aim) else return
 
-  <Sight cell={kept.cell}/>
-  <g class="faint-cube" key={kept.cell}>
+  <g class="wire-cube" key={kept.cell}>
     for panel in outside_of(kept.cube()) key panel.square.face() {
-      <Paper panel={panel} stamps={game.journey.stamps}/>
+      <path d="M-50-50H50V50H-50Z" transform={panel.plate.transform()}/>
     }
   </g>
 }

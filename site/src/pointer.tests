@@ -1,5 +1,5 @@
 import test_tabs { BrowserTab, css }
-import ./helpers { choice, open_game, planned, play, square }
+import ./helpers { choice, go_to_desk, open_game, planned, play, square }
 
 with test_tabs
 
@@ -33,4 +33,14 @@ test "pointing at an open flap previews it, and pointing elsewhere keeps that" {
   move_to(tab, "B3")
   move_to(tab, "H1")
   expect choice(tab) == "Keep violet on B3"
+}
+
+test "the largest desk fits a phone, where a tap aims" {
+  tab = open_game()
+  tab.resize(360, 740)
+  go_to_desk(tab, 12)
+  expect not tab.overflows_horizontally(css("html"))
+    and not tab.overflows_horizontally(css(".tray"))
+  tab.tap(css(square("A5")))
+  expect choice(tab).ends_with("to A5")
 }

@@ -39,10 +39,14 @@ li svg { grid-row: span 2; width: 2.1rem; border-radius: 3px; background: var(--
 .placed .state { color: #1d7431; font-weight: 600 }
 .spoiled .state { color: #a8231c; font-weight: 600 }
 
-@media (max-width: 860px) {
+@media (max-width: 960px) {
   .slip { gap: .25rem; padding: .35rem .5rem; border-width: 4px }
   h2 { font-size: 1.15rem }
   .brief { font-size: .82rem }
   .postmark { grid-auto-flow: column; align-items: center; gap: .4rem; width: auto; height: auto; padding: .1rem .5rem; border-radius: 6px; rotate: 2deg }
   .count { font-size: 1.2rem }
+  ul { grid-template-columns: repeat(auto-fit, minmax(6.6rem, 1fr)); gap: .2rem }
+  li svg { width: 1.8rem }
+  .request { font-size: .72rem }
+  .state { font-size: .68rem }
 }

@@ -1,4 +1,5 @@
 .stage { grid-area: stage; width: 100%; height: 100%; min-height: 0; overflow: visible; user-select: none }
 
 /* Beside the notes, the picture takes the room that's left, and doesn't ask for any. */
-@media (min-width: 861px) { .stage { contain: size } }
+@media (min-width: 961px) { .stage { contain: size } }
+@media (max-width: 960px) { .stage { max-height: 70dvh } }

@@ -24,6 +24,13 @@ fn pin_in_the_way() -> Cell? {
   }
 }
 
+// A closed cube stands in front of the square to its north.
+fn hides_something() -> Bool {
+  behind = game.journey.cube.cell.step(:north)
+  has_stamp = game.journey.stamps.any(stamp => stamp.cell == behind and stamp.stuck is none)
+  game.phase == :planning and (has_stamp or behind == game.journey.desk.envelope)
+}
+
 pub view Stage() {
   journey = game.journey
   is_settled = not animation.is_traveling
@@ -39,7 +46,7 @@ pub view Stage() {
     if is_settled and game.phase == :planning { <PlannedNet/> }
     <Envelope cell={journey.desk.envelope} is_sealed={is_settled and game.phase == :delivered}/>
     <LooseStamps stamps={@shown.stamps}/>
-    <Pieces frame={@shown} pin_in_the_way={pin_in_the_way()}/>
+    <Pieces frame={@shown} pin_in_the_way={pin_in_the_way()} is_see_through={is_settled and hides_something()}/>
     if is_settled and game.forecast is some(:opens(after)) { <StampVerdicts after={after}/> }
     if is_settled and journey.sheet is some(sheet) { <PlannedClosing sheet={sheet}/> }
     for cell in journey.desk.cells() key cell { <Target cell={cell}/> }

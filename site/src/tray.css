@@ -1,4 +1,4 @@
-.tray { grid-area: tray; position: relative; display: flex; justify-content: center; gap: .5rem }
+.tray { grid-area: tray; position: relative; display: flex; justify-content: center; gap: clamp(.2rem, .5vw, .5rem) }
 
 button {
   flex: 0 1 6.5rem;
@@ -22,7 +22,7 @@ button.no-way rect { fill: none; stroke: #9a8463 }
 button[aria-pressed=true] { translate: 0 -6px; opacity: 1; background: #27585a; color: #fffaf0 }
 button[aria-pressed=true] rect { fill: #fffaf0; stroke: #27585a }
 
-b { margin-top: .25rem; font: 600 .95rem var(--font-heading) }
+b { margin-top: .25rem; font: 600 clamp(.7rem, 1.2vw, .95rem) var(--font-heading) }
 small { min-height: 1lh; color: inherit; font-size: .72rem; white-space: nowrap }
 
 .net { width: 100%; max-width: 3.9rem }

@@ -9,6 +9,10 @@ import ./space { Point, center_of }
 
 pub data Frame { panels: List<Panel>, erasers: List<Point>, pins: List<Cell>, stamps: List<Stamp> }
 
+pub fn Frame.has_loose_stamp(self, at: Point) -> Bool {
+  @stamps.any(stamp => stamp.stuck is none and center_of(stamp.cell) == at)
+}
+
 pub fn at_rest(journey: Journey) -> Frame {
   Frame {
     panels: if journey.sheet is some(sheet) {

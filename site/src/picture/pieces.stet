@@ -16,15 +16,18 @@ pub view LooseStamps(stamps: [Stamp]) {
   }
 }
 
-pub view Pieces(frame: Frame, pin_in_the_way: Cell? = none) {
+pub view Pieces(frame: Frame, pin_in_the_way: Cell?, is_see_through: Bool) {
   <g class="shadows">
     for panel in frame.panels key panel.square.face() { <polygon points={panel.plate.shadow()}/> }
   </g>
-  <g class="pieces">
+  <g class="pieces" class.see-through={is_see_through}>
     for thing in frame.in_painting_order() {
       match thing.kind {
         :paper(panel) => <Paper panel={panel} stamps={frame.stamps}/>
-        :eraser(index) => <Eraser at={frame.erasers[index]} twist={F64(index % 3) * 0.11 - 0.06}/>
+        :eraser(index) => {
+          at = frame.erasers[index]
+          <g class.on-stamp={frame.has_loose_stamp(at)}><Eraser at={at} twist={F64(index % 3) * 0.11 - 0.06}/></g>
+        }
         :pin(cell) => <Pin cell={cell} is_in_the_way={pin_in_the_way == cell}/>
       }
     }

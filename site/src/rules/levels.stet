@@ -101,7 +101,7 @@ pub const levels: List<Level> = [
   },
   Level {
     title: "The Collector",
-    note: "The nearest stamp needn't be the first one that you pick up.",
+    note: "Three stamps want three different faces, and the envelope is tucked in behind them.",
     par: 3,
     drawing: """
       .  .  .  .  .  .  *  .  .

@@ -33,14 +33,11 @@ pub fn Choices.ways_to(self, cell: Cell) -> List<Layout> {
   @allowed.filter(layout => @covers(layout, cell))
 }
 
-// A turn doesn't begin with a layout that would spoil a stamp, if there's any other.
+// If it can, a turn begins with a layout that neither spoils a stamp nor gives one away.
 pub fn Choices.first_plan(self) -> Plan {
-  harmless = @allowed.first_where(layout => {
-    open = @journey.unfolded(layout) catch _ { return false }
-    open.spoiled_stamp() is none
-  })
-
-  Plan { layout: harmless else @allowed.first() else layouts[0], aim: @journey.cube.cell }
+  loose = @journey.stamps.filter(stamp => stamp.stuck is none)
+  layout = @allowed.min_by(way => loose.any(stamp => @covers(way, stamp.cell))) else layouts[0]
+  Plan { layout, aim: @journey.cube.cell }
 }
 
 // Aiming at the same square again gives the next way to cover it.
