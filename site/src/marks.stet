@@ -91,7 +91,9 @@ pub view Trail(journey: Journey) {
     for leg in 1..stops.size {
       (from, to) = (center_of(stops[leg - 1]), center_of(stops[leg]))
       crest = (from + to) / 2.0 + Point { z: 1.4 }
-      if from != to { <path d="M{from.on_screen()}Q{crest.on_screen()} {to.on_screen()}"/> }
+      if from != to {
+        <path d="M{from.on_screen()}Q{crest.on_screen()} {to.on_screen()}"/>
+      }
     }
     for index, folding in journey.foldings key index {
       <g class="stop" data-cell={name_of(folding.from)} transform={lying_on(folding.from)}>

@@ -46,7 +46,11 @@ pub view Stage() {
     if is_settled and game.phase == :planning { <PlannedNet/> }
     <Envelope cell={journey.desk.envelope} is_sealed={is_settled and game.phase == :delivered}/>
     <LooseStamps stamps={@shown.stamps}/>
-    <Pieces frame={@shown} pin_in_the_way={pin_in_the_way()} is_see_through={is_settled and hides_something()}/>
+    <Pieces
+      frame={@shown}
+      pin_in_the_way={pin_in_the_way()}
+      is_see_through={is_settled and hides_something()}
+    />
     if is_settled and game.forecast is some(:opens(after)) { <StampVerdicts after={after}/> }
     if is_settled and journey.sheet is some(sheet) { <PlannedClosing sheet={sheet}/> }
     for cell in journey.desk.cells() key cell { <Target cell={cell}/> }

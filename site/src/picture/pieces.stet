@@ -26,7 +26,9 @@ pub view Pieces(frame: Frame, pin_in_the_way: Cell?, is_see_through: Bool) {
         :paper(panel) => <Paper panel={panel} stamps={frame.stamps}/>
         :eraser(index) => {
           at = frame.erasers[index]
-          <g class.on-stamp={frame.has_loose_stamp(at)}><Eraser at={at} twist={F64(index % 3) * 0.11 - 0.06}/></g>
+          <g class.on-stamp={frame.has_loose_stamp(at)}>
+            <Eraser at={at} twist={F64(index % 3) * 0.11 - 0.06}/>
+          </g>
         }
         :pin(cell) => <Pin cell={cell} is_in_the_way={pin_in_the_way == cell}/>
       }

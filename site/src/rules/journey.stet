@@ -57,6 +57,11 @@ pub fn Journey.unfolded(self, layout: Layout) -> Journey fails Refusal {
     result.sheet is some(sheet) and result.stamps == @stamps.map(stamp => stamp.under(sheet))
   }
 
+  // No unfolding moves or turns a stamp that's already on the cube.
+  claim if succeeds {
+    every i, stamp in @stamps { stamp.stuck is none or result.stamps[i] == stamp }
+  }
+
   claim if succeeds {
     result.foldings == @foldings + [Folding { net: layout.net, from: @cube.cell }]
   }
@@ -123,9 +128,13 @@ pub fn Journey.closed(self, cell: Cell) -> Journey? {
 }
 
 pub fn Journey.is_delivered(self) -> Bool {
-  claim if result {
-    every stamp in @stamps { stamp.stuck?.face == stamp.requested }
+  spec is_stamped_as_asked = every stamp in @stamps {
+    stamp.stuck is some(stuck)
+      and stuck.face == stamp.requested
+      and (stuck.top == stamp.requested.top() or not stamp.must_be_upright)
   }
+
+  claim result == (@sheet is none and @cube.cell == @desk.envelope and is_stamped_as_asked)
 
   @sheet is none
     and @cube.cell == @desk.envelope

@@ -64,6 +64,9 @@ pub fn Sheet.base(self) -> Square { @squares[0] }
 pub fn Sheet.flaps(self) -> [Square] { @squares[1..] }
 
 pub fn Sheet.square_at(self, cell: Cell) -> Square? {
+  claim (result is none) == every square in @squares { square.cell != cell }
+  claim if result is some(found) { found.cell == cell and @squares.has(found) }
+
   @squares.first_where(square => square.cell == cell)
 }
 
