@@ -6,7 +6,7 @@ import ./rules/plan { Plan }
 import ./rules/solver { Search, Step, Verdict }
 import ./wording { Remark, warning }
 
-// The page gets a turn between batches. No desk takes more than an eighth of these from its start.
+// The page gets a turn between batches. A search gives up once it has used them all.
 const positions_per_batch = 40
 const most_batches = 500
 
@@ -50,9 +50,14 @@ fn follow(steps: [Step]) {
 fn describe(verdict: Verdict?) -> Remark {
   if verdict is none { return warning("There's no short way from here. Try Undo.") }
   some(:route(steps)) = verdict else return warning("It can't be delivered from here. Try Undo.")
-  if steps.first() is some(:close(kept)) { return Remark { text: "Close around {name_of(kept)}." } }
   left = (steps.size / 2).with_noun("folding", "foldings")
-  Remark { text: "Try this way. It's {left} to the envelope." }
+  text = match steps {
+    [:close(kept), ..] => "Close around {name_of(kept)}."
+    [_, :close(kept), ..] => "Try this, and keep {name_of(kept)}. It's {left} to the envelope."
+    else => "It has arrived."
+  }
+
+  Remark { text }
 }
 
 expect describe(none).text == "There's no short way from here. Try Undo."

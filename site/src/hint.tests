@@ -13,7 +13,8 @@ test "following the hints delivers each desk in par" {
   for done in 0..par {
     play(tab, ["Hint"])
     left = (par - done).with_noun("folding", "foldings")
-    expect remark(tab) == "Try this way. It's {left} to the envelope."
+    kept = choice(tab).cut_last(' ').1 else panic("the choice names its aim")
+    expect remark(tab) == "Try this, and keep {kept}. It's {left} to the envelope."
     play(tab, ["Unfold", "Fold up"])
   }
 
