@@ -44,3 +44,12 @@ test "at the start, the red top and the yellow and blue sides can be seen" {
   seen = outside_of(Cube { cell: origin }).map(panel => "{panel.square.face().name}")
   expect seen.sorted() == ["blue", "red", "yellow"]
 }
+
+test "an eraser slides from where it was to just past the last flap in its row" {
+  cells = [(0, 0), (1, 0), (2, 0), (3, 0), (1, -1), (1, 1)].map(((x, y)) => Cell { x, y })
+  cross = Sheet.open(Cube { cell: origin }, cells) else panic("that's a net")
+  eraser = Cell { x: 1, y: 0 }
+  expect sliding_erasers([eraser], cross, 0.0) == [Point { x: 1.0 }]
+  expect 1.0 < sliding_erasers([eraser], cross, 0.4)[0].x < 4.0
+  expect sliding_erasers([eraser], cross, 1.0) == [Point { x: 4.0 }]
+}
