@@ -11,7 +11,8 @@
 .verdict.wrong { fill: #c9281e }
 
 .beneath { fill: #fff5; stroke: #33261a88; stroke-width: 2.5; stroke-dasharray: 6 5 }
-.wire-cube { fill: #ffffff26; stroke: #fff; stroke-width: 4; stroke-linejoin: round; filter: drop-shadow(0 0 2px #04181a); animation: appear .2s }
+.wire-cube { fill: #ffffff26; stroke: #fff; stroke-width: 2.5; stroke-linejoin: round; filter: drop-shadow(0 0 2px #04181a); animation: appear .2s }
+.wire-cube path { vector-effect: non-scaling-stroke }
 @keyframes appear { from { opacity: 0 } }
 
 .trail { opacity: .3; transition: opacity 1.5s }
