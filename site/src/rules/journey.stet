@@ -32,6 +32,9 @@ spec fn fits(sheet: Sheet, desk: Desk) -> Bool {
 
 pub fn Journey.new(desk: Desk) -> Journey {
   require desk.is_tidy()
+  claim result.desk == Frozen.of(desk) and result.cube == Cube { cell: desk.start }
+  claim result.erasers == desk.erasers and result.stamps == desk.stamps
+  claim result.sheet is none and result.foldings.is_empty()
 
   Journey {
     desk: Frozen.of(desk),
@@ -53,6 +56,7 @@ pub fn Journey.unfolded(self, layout: Layout) -> Journey fails Refusal {
   }
 
   claim if succeeds { result.sheet == layout.open(@cube) and result.cube == @cube }
+  claim if succeeds { result.desk == @desk }
   claim if succeeds {
     result.sheet is some(sheet) and result.stamps == @stamps.map(stamp => stamp.under(sheet))
   }
@@ -121,6 +125,9 @@ pub fn Journey.closed(self, cell: Cell) -> Journey? {
 
   // Each stamp keeps its face and its orientation through the fold.
   claim if result is some(after) { after.stamps == @stamps and after.erasers == @erasers }
+
+  // A folding is counted when it opens, so closing leaves the score as it is.
+  claim if result is some(after) { after.foldings == @foldings and after.desk == @desk }
 
   kept = try (try @sheet).square_at(cell)
   if cell == @cube.cell { return none }
