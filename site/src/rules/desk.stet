@@ -24,15 +24,21 @@ pub fn Desk.cells(self) -> List<Cell> {
 
 // The layouts that would stay on the mat and miss every pin, for a cube on this cell.
 pub fn Desk.clear_layouts(self, from: Cell) -> List<Layout> {
-  layouts.filter(layout => layout.cells(from).all(cell => @has(cell) and not @pins.has(cell)))
+  layouts.filter(layout => layout.cells(from).all(cell => @is_clear(cell)))
 }
 
-// Whether nothing starts out on top of something that it couldn't have been moved to.
+// Whether paper could lie on the cell.
+pub fn Desk.is_clear(self, cell: Cell) -> Bool { @has(cell) and not @pins.has(cell) }
+
+// Whether nothing starts out anywhere that it couldn't have been moved to.
 pub fn Desk.is_tidy(self) -> Bool {
-  @has(@start)
-    and not @pins.has(@start)
+  @pins.all(pin => @has(pin))
+    and @is_clear(@start)
+    and @is_clear(@envelope)
+    and @stamps.all(stamp => @is_clear(stamp.cell) and stamp.stuck is none)
+    and are_apart([@start, @envelope] + @stamps.map(stamp => stamp.cell))
     and are_apart(@erasers)
-    and @erasers.all(eraser => not @pins.has(eraser))
+    and @erasers.all(eraser => not @pins.has(eraser) and eraser != @start)
 }
 
 // Reads a drawing that's written in the source, with a word for each square:

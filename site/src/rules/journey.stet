@@ -25,6 +25,10 @@ pub type Journey {
   claim every eraser in @erasers { not @desk.pins.has(eraser) }
   // No eraser is ever lost, or pushed onto another.
   claim @erasers.size == @desk.erasers.size and are_apart(@erasers)
+  // The pins are all on the mat, and paper could lie on the envelope and on each stamp.
+  claim every pin in @desk.pins { @desk.has(pin) }
+  claim @desk.has(@desk.envelope) and not @desk.pins.has(@desk.envelope)
+  claim every stamp in @stamps { @desk.has(stamp.cell) and not @desk.pins.has(stamp.cell) }
 
 spec fn fits(sheet: Sheet, desk: Desk) -> Bool {
   every square in sheet.squares { desk.has(square.cell) and not desk.pins.has(square.cell) }
@@ -35,6 +39,10 @@ pub fn Journey.new(desk: Desk) -> Journey {
   claim result.desk == Frozen.of(desk) and result.cube == Cube { cell: desk.start }
   claim result.erasers == desk.erasers and result.stamps == desk.stamps
   claim result.sheet is none and result.foldings.is_empty()
+
+  // Nothing starts out under the cube, or stuck to it.
+  claim not result.erasers.has(desk.start) and desk.envelope != desk.start
+  claim every stamp in result.stamps { stamp.cell != desk.start and stamp.stuck is none }
 
   Journey {
     desk: Frozen.of(desk),

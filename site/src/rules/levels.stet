@@ -167,3 +167,8 @@ pub const levels: List<Level> = [
       """,
   },
 ]
+
+const all_are_tidy: Bool = levels.all(level => level.desk().is_tidy())
+
+// The build works this out, so a slip in a drawing can't reach a player as a panic.
+pub proof fn every_desk_is_tidy() { claim all_are_tidy }
