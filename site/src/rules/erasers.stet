@@ -16,23 +16,29 @@ pub fn are_apart(erasers: [Cell]) -> Bool {
   true
 }
 
-spec fn is_behind(cell: Cell, start: Cell, heading: Heading) -> Bool {
-  (cell.x - start.x) * heading.dx + (cell.y - start.y) * heading.dy < 0
+// Whether there's an eraser on every square of a straight line from `first` to `last`.
+pub spec fn is_row(erasers: [Cell], first: Cell, last: Cell, heading: Heading) -> Bool {
+  last.is_along(first, heading) and every between: Cell {
+    if between.is_along(first, heading) and last.is_along(between, heading) { erasers.has(between) }
+  }
+}
+
+// Where the erasers would be once a flap has landed on `cell`, if no pin could stop them.
+pub spec fn pushed(erasers: [Cell], cell: Cell, heading: Heading) -> [Cell] {
+  erasers.map(was => if is_row(erasers, cell, was, heading) { was.step(heading) } else { was })
 }
 
 // The eraser at `start`, and those that stand in an unbroken row beyond it.
 fn row_from(erasers: [Cell], start: Cell, heading: Heading) -> List<Cell> {
-  claim result.has(start) == erasers.has(start)
-  claim every cell in result { erasers.has(cell) and not is_behind(cell, start, heading) }
-  claim every cell in result {
-    result.has(cell.step(heading)) == erasers.has(cell.step(heading))
-  }
+  claim every cell: Cell { result.has(cell) == is_row(erasers, start, cell, heading) }
 
   var row = List<Cell>(), next = start
   while erasers.has(next) {
-    invariant (row.has(start) or next == start) and not is_behind(next, start, heading)
-    invariant every cell in row { erasers.has(cell) and not is_behind(cell, start, heading) }
-    invariant every cell in row { row.has(cell.step(heading)) or cell.step(heading) == next }
+    invariant next.is_along(start, heading)
+    invariant every cell in row { erasers.has(cell) }
+    invariant every cell: Cell {
+      row.has(cell) == (cell.is_along(start, heading) and not cell.is_along(next, heading))
+    }
 
     row.push(next)
     next = next.step(heading)
@@ -43,6 +49,15 @@ fn row_from(erasers: [Cell], start: Cell, heading: Heading) -> List<Cell> {
 
 // A flap lands on `cell`, and pushes the row of erasers there one square along.
 pub fn shoved(erasers: [Cell], cell: Cell, heading: Heading, pins: [Cell]) -> List<Cell> {
+  claim succeeds
+    == every i, now in pushed(erasers, cell, heading) { now == erasers[i] or not pins.has(now) }
+  claim if succeeds { result == pushed(erasers, cell, heading) }
+  claim if fails jam {
+    is_row(erasers, cell, jam.eraser, heading)
+      and jam.pin == jam.eraser.step(heading)
+      and pins.has(jam.pin)
+  }
+
   claim if succeeds { result.size == erasers.size and not result.has(cell) }
   claim if succeeds {
     every i, was in erasers {

@@ -22,6 +22,16 @@ pub table Heading.reversed(self) -> Heading {
 
 pub fn Cell.step(self, heading: Heading) -> Cell { Cell { x: @x + heading.dx, y: @y + heading.dy } }
 
+// Whether this cell is `start`, or lies straight ahead of it.
+pub spec fn Cell.is_along(self, start: Cell, heading: Heading) -> Bool {
+  match heading {
+    :north => @x == start.x and @y <= start.y
+    :east => @y == start.y and @x >= start.x
+    :south => @x == start.x and @y >= start.y
+    :west => @y == start.y and @x <= start.x
+  }
+}
+
 pub fn Cell.plus(self, other: Cell) -> Cell { Cell { x: @x + other.x, y: @y + other.y } }
 pub fn Cell.minus(self, other: Cell) -> Cell { Cell { x: @x - other.x, y: @y - other.y } }
 
