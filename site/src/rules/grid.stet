@@ -23,7 +23,7 @@ pub table Heading.reversed(self) -> Heading {
 pub fn Cell.step(self, heading: Heading) -> Cell { Cell { x: @x + heading.dx, y: @y + heading.dy } }
 
 // Whether this cell is `start`, or lies straight ahead of it.
-pub spec fn Cell.is_along(self, start: Cell, heading: Heading) -> Bool {
+pub fn Cell.is_along(self, start: Cell, heading: Heading) -> Bool {
   match heading {
     :north => @x == start.x and @y <= start.y
     :east => @y == start.y and @x >= start.x

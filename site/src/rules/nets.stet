@@ -29,43 +29,26 @@ pub fn Net.cells(self) -> List<Cell> {
 }
 
 // A net as it would lie on the desk. Its squares are measured from the cube, and kept sorted so
-// that two layouts are equal whenever they cover the same ground.
-pub type Layout { pub readonly net: Net, pub readonly offsets: List<Cell> }
+// that two shapes are equal whenever they cover the same ground.
+data Shape { net: Net, offsets: List<Cell> }
 
-fn Layout.moved(self, move: fn(Cell) -> Cell) -> Layout {
-  Layout { net: @net, offsets: @offsets.map(move).sorted() }
+fn Shape.moved(self, move: fn(Cell) -> Cell) -> Shape {
+  Shape { net: @net, offsets: @offsets.map(move).sorted() }
 }
 
-// A quarter turn clockwise, around the cube.
-pub fn Layout.turned(self) -> Layout { @moved(cell => Cell { x: -cell.y, y: cell.x }) }
-
-// The mirror image, with north and south swapped.
-pub fn Layout.flipped(self) -> Layout { @moved(cell => Cell { x: cell.x, y: -cell.y }) }
+fn Shape.turned(self) -> Shape { @moved(cell => Cell { x: -cell.y, y: cell.x }) }
+fn Shape.flipped(self) -> Shape { @moved(cell => Cell { x: cell.x, y: -cell.y }) }
+fn Shape.based_on(self, base: Cell) -> Shape { @moved(cell => cell.minus(base)) }
 
 // The six places that it can slide to, each with another of its squares under the cube.
-fn Layout.slides(self) -> List<Layout> { @offsets.map(base => @moved(cell => cell.minus(base))) }
+fn Shape.slides(self) -> List<Shape> { @offsets.map(base => @based_on(base)) }
 
-// Slides it as near to `shift` as it can go without leaving the cube behind.
-pub fn Layout.slid(self, shift: Cell) -> Layout {
-  base = @offsets.min_by(offset => offset.plus(shift).distance_squared(origin))
-    else panic("a layout has squares")
-  @moved(cell => cell.minus(base))
-}
-
-pub fn Layout.cells(self, from: Cell) -> List<Cell> { @offsets.map(offset => from.plus(offset)) }
-
-pub fn Layout.open(self, cube: Cube) -> Sheet {
-  claim result.base().cube() == cube
-
-  Sheet.open(cube, @cells(cube.cell)) else panic("every layout folds into a cube")
-}
-
-fn layouts_of(net: Net) -> List<Layout> {
-  var found = List<Layout>()
-  var drawn = Layout { net, offsets: net.cells() }
+fn shapes_of(net: Net) -> List<Shape> {
+  var found = List<Shape>()
+  var drawn = Shape { net, offsets: net.cells() }
   for _ in 0..4 {
-    for layout in drawn.slides() + drawn.flipped().slides() {
-      if not found.has(layout) { found.push(layout) }
+    for shape in drawn.slides() + drawn.flipped().slides() {
+      if not found.has(shape) { found.push(shape) }
     }
 
     drawn = drawn.turned()
@@ -73,10 +56,6 @@ fn layouts_of(net: Net) -> List<Layout> {
 
   found
 }
-
-pub const layouts: List<Layout> = Net.all.flat_map(layouts_of)
-
-// What follows is worked out by the build, for every case that there is.
 
 fn every_pose() -> List<Pose> {
   var found: List<Pose> = [Pose()]
@@ -93,27 +72,73 @@ fn every_pose() -> List<Pose> {
   found
 }
 
-// Whether the layout folds around each of its squares, to a cube that would open out just as it
-// lay.
-fn folds_and_reopens(layout: Layout, pose: Pose) -> Bool {
-  sheet = Sheet.open(Cube { cell: origin, pose }, layout.offsets) else return false
-  sheet.squares.all(kept => {
-    again = Sheet.open(kept.cube(), layout.offsets) else return false
-    sheet.squares.all(square => again.square_at(square.cell)?.pose == square.pose)
-  })
+fn Shape.folds(self, pose: Pose) -> Bool {
+  Sheet.open(Cube { cell: origin, pose }, @offsets) is some(sheet) and sheet.opens_outward()
 }
 
-fn stays_listed(layout: Layout) -> Bool {
-  layouts.has(layout.turned())
-    and layouts.has(layout.flipped())
-    and layout.slides().all(slide => layouts.has(slide))
+// Shapes that fold however the cube stands, and that no turn, flip or slide leads out of.
+type Catalog { shapes: List<Shape> }
+  claim every shape in @shapes {
+    every pose: Pose { shape.folds(pose) }
+  }
+  claim every shape in @shapes { @shapes.has(shape.turned()) }
+  claim every shape in @shapes { @shapes.has(shape.flipped()) }
+  claim every shape in @shapes {
+    every base in shape.offsets { @shapes.has(shape.based_on(base)) }
+  }
+
+fn Catalog.of(shapes: [Shape]) -> Catalog? {
+  for shape in shapes {
+    if not poses.all(pose => shape.folds(pose)) { return none }
+    if not shapes.has(shape.turned()) or not shapes.has(shape.flipped()) { return none }
+    if not shape.offsets.all(base => shapes.has(shape.based_on(base))) { return none }
+  }
+
+  prove every pose: Pose { poses.has(pose) }
+  Catalog { shapes }
 }
 
+// These are worked out by the build, so a shape that didn't fold would never reach a player.
 const poses: List<Pose> = every_pose()
-const all_fold: Bool = layouts.all(layout => poses.all(pose => folds_and_reopens(layout, pose)))
-const all_stay_listed: Bool = layouts.all(stays_listed)
+const catalog: Catalog = Catalog.of(Net.all.flat_map(shapes_of)) else panic("every net folds")
 
-pub proof fn every_offered_shape_folds_into_a_cube() {
-  claim poses.size == 24 and all_fold
-  claim all_stay_listed
+// A shape that can be offered. However it's turned, flipped or slid, it's one of those that the
+// build has folded.
+pub type Layout { pub readonly net: Net, pub readonly offsets: List<Cell> }
+  claim catalog.shapes.has(Shape { net: @net, offsets: @offsets })
+
+pub const layouts: List<Layout> = catalog.shapes.map(shape => shape.offered())
+
+fn Shape.offered(self) -> Layout {
+  proved require catalog.shapes.has(self)
+
+  Layout { net: @net, offsets: @offsets }
+}
+
+fn Layout.shape(self) -> Shape { Shape { net: @net, offsets: @offsets } }
+
+// A quarter turn clockwise, around the cube.
+pub fn Layout.turned(self) -> Layout { @shape().turned().offered() }
+
+// The mirror image, with north and south swapped.
+pub fn Layout.flipped(self) -> Layout { @shape().flipped().offered() }
+
+// Slides it as near to `shift` as it can go without leaving the cube behind.
+pub fn Layout.slid(self, shift: Cell) -> Layout {
+  base = @offsets.min_by(offset => offset.plus(shift).distance_squared(origin))
+    else panic("a layout has squares")
+  @shape().based_on(base).offered()
+}
+
+pub fn Layout.cells(self, from: Cell) -> List<Cell> { @offsets.map(offset => from.plus(offset)) }
+
+// It's opened at the origin, just as the build opened it, and then shifted to the cube.
+pub fn Layout.open(self, cube: Cube) -> Sheet {
+  claim never panics except [Cell.step, Cell.plus]
+  claim result.base().cube() == cube and result.opens_outward()
+  claim every square in result.squares { @cells(cube.cell).has(square.cell) }
+
+  sheet = Sheet.open(Cube { cell: origin, pose: cube.pose }, @offsets)
+    else panic("every layout folds into a cube")
+  sheet.shifted(cube.cell)
 }

@@ -1,5 +1,5 @@
 // A cube's faces can be joined by five creases in 384 ways, and each way is one layout.
-expect Net.all.size == 11 and layouts.size == 384
+expect Net.all.size == 11 and layouts.size == 384 and poses.size == 24
 expect Set.of(layouts.map(layout => copy layout.offsets)).size == 384
 
 // Every way to join six squares edge to edge, with one of them at the origin.
@@ -45,4 +45,10 @@ test "a layout turns clockwise, flips north to south, and slides only as far as 
   expect dog.slid(Cell { x: -9, y: -1 }).offsets
     == cells_at([(-3, -1), (-3, 0), (-2, 0), (-1, 0), (0, 0), (-1, 1)])
   expect dog.slid(origin) == dog
+}
+
+test "the build would refuse a shape that doesn't fold, or a list that lacks a turn" {
+  block = Shape { net: :cross, offsets: cells_at([(0, 0), (0, 1), (1, 0), (1, 1), (2, 0), (2, 1)]) }
+  expect Catalog.of(block.slides() + block.turned().slides()) is none
+  expect Catalog.of(shapes_of(:dog)) is not none and Catalog.of(shapes_of(:dog)[1..]) is none
 }

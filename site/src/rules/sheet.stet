@@ -121,6 +121,36 @@ pub fn Sheet.open(cube: Cube, cells: [Cell]) -> Sheet? {
   if squares.size == 6 { Sheet { squares } } else { none }
 }
 
+// The same paper, somewhere else on the desk.
+pub fn Sheet.shifted(self, shift: Cell) -> Sheet {
+  claim never panics except [Cell.plus]
+  claim every index, square in @squares {
+    result.squares[index] == Square { ..square, cell: shift.plus(square.cell) }
+  }
+
+  Sheet { squares: @squares.map(square => Square { ..square, cell: shift.plus(square.cell) }) }
+}
+
+// Whether no flap opens toward a square that has already landed.
+pub fn Sheet.opens_outward(self) -> Bool {
+  claim result == every index, flap in @squares {
+    if flap.crease is some(crease) {
+      every earlier in 0..index {
+        not @squares[earlier].cell.is_along(flap.cell, crease.heading)
+      }
+    }
+  }
+
+  for index, flap in @squares {
+    crease = flap.crease else continue
+    if @squares[..index].any(earlier => earlier.cell.is_along(flap.cell, crease.heading)) {
+      return false
+    }
+  }
+
+  true
+}
+
 // The square that the cube opened from.
 pub fn Sheet.base(self) -> Square { @squares[0] }
 
