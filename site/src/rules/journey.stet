@@ -1,7 +1,7 @@
 // The cube's way across a desk. The only moves are to unfold it and to close it again.
 import ./cube { Cube }
 import ./desk { Desk }
-import ./erasers { Jam, are_apart, shoved }
+import ./erasers { Jam, are_apart, pushed_by, swept }
 import ./grid { Cell }
 import ./nets { Layout, Net }
 import ./sheet { Sheet }
@@ -25,6 +25,11 @@ pub type Journey {
   claim every eraser in @erasers { not @desk.pins.has(eraser) }
   // No eraser is ever lost, or pushed onto another.
   claim @erasers.size == @desk.erasers.size and are_apart(@erasers)
+  // No eraser is ever under the cube, or under the open paper.
+  claim not @erasers.has(@cube.cell)
+  claim if @sheet is some(sheet) {
+    every square in sheet.squares { not @erasers.has(square.cell) }
+  }
   // The pins are all on the mat, and paper could lie on the envelope and on each stamp.
   claim every pin in @desk.pins { @desk.has(pin) }
   claim @desk.has(@desk.envelope) and not @desk.pins.has(@desk.envelope)
@@ -55,15 +60,39 @@ pub fn Journey.new(desk: Desk) -> Journey {
 }
 
 pub fn Journey.unfolded(self, layout: Layout) -> Journey fails Refusal {
+  spec paper = layout.open(@cube)
+  spec landed = pushed_by(@erasers, paper.squares)
   require @sheet is none
-  claim if not fits(layout.open(@cube), @desk) { fails }
 
-  // A shape that fits is only ever refused on account of an eraser beneath it.
-  claim if fits(layout.open(@cube), @desk) and fails {
-    any square in layout.open(@cube).squares { @erasers.has(square.cell) }
+  // It's refused just when a flap would cover a pin or leave the mat, or an eraser would end on a
+  // pin, and the reason that's given is true.
+  claim succeeds == (fits(paper, @desk) and every eraser in landed { not @desk.pins.has(eraser) })
+  claim if fails :covers_pin(cell) { paper.covers(cell) and @desk.pins.has(cell) }
+  claim if fails :leaves_mat(cell) { paper.covers(cell) and not @desk.has(cell) }
+  claim if fails :jams(jam) { landed.has(jam.pin) and @desk.pins.has(jam.pin) }
+
+  // A shape that fits is only ever refused on account of an eraser beneath it, and of a pin that a
+  // flap opens straight toward.
+  claim if fits(paper, @desk) and fails {
+    any square in paper.squares { @erasers.has(square.cell) }
   }
 
-  claim if succeeds { result.sheet == layout.open(@cube) and result.cube == @cube }
+  claim if fits(paper, @desk) and fails {
+    any pin in @desk.pins { paper.opens_toward(pin) }
+  }
+
+  claim if succeeds { result.erasers == landed }
+
+  // An eraser only moves if the paper, or another eraser, takes its place.
+  claim if succeeds {
+    every was in @erasers { paper.covers(was) or result.erasers.has(was) }
+  }
+
+  claim if succeeds {
+    result.erasers == @erasers or any was in @erasers { paper.covers(was) }
+  }
+
+  claim if succeeds { result.sheet == paper and result.cube == @cube }
   claim if succeeds { result.desk == @desk }
   claim if succeeds {
     result.sheet is some(sheet) and result.stamps == @stamps.map(stamp => stamp.under(sheet))
@@ -96,28 +125,6 @@ pub fn Journey.unfolded(self, layout: Layout) -> Journey fails Refusal {
     stamps,
     foldings: @foldings + [Folding { net: layout.net, from: @cube.cell }],
   }
-}
-
-// The flaps land one after another. An eraser that's pushed to where a later flap will land is
-// pushed on again by that one.
-fn swept(erasers: [Cell], sheet: Sheet, pins: [Cell]) -> List<Cell> {
-  proved require are_apart(erasers) and every eraser in erasers { not pins.has(eraser) }
-  claim if succeeds { result.size == erasers.size and are_apart(result) }
-  claim if succeeds {
-    every eraser in result { not pins.has(eraser) }
-  }
-
-  claim if fails {
-    any square in sheet.squares { erasers.has(square.cell) }
-  }
-
-  var moved: List<Cell> = erasers
-  for square in sheet.squares {
-    crease = square.crease else continue
-    moved = shoved(moved, square.cell, crease.heading, pins)
-  }
-
-  moved
 }
 
 // Closes the cube around the flap on this cell. It has to be a flap, since the cube travels by
