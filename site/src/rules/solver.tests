@@ -1,5 +1,6 @@
 import ./desk { Desk }
 import ./levels { levels }
+import ./model { fewest_foldings, random_desk }
 
 pub fn solve(journey: Journey) -> Verdict {
   var search = Search(journey)
@@ -9,11 +10,11 @@ pub fn solve(journey: Journey) -> Verdict {
   }
 }
 
-test "each desk can be delivered in its par, and in no fewer foldings" {
-  set_time_limit(120s)
-  level = levels[each(0..12)]
-  var journey = Journey(level.desk())
-  :route(steps) = solve(journey) else panic("there's no route")
+// Plays the route that the search finds, and counts its foldings. It's none if the desk is
+// hopeless.
+fn foldings_found(desk: Desk) -> Int? {
+  var journey = Journey(desk)
+  :route(steps) = solve(journey) else return none
   for step in steps {
     journey = match step {
       :unfold(layout) => journey.unfolded(layout)
@@ -21,7 +22,33 @@ test "each desk can be delivered in its par, and in no fewer foldings" {
     }
   }
 
-  expect journey.is_delivered() and journey.foldings.size == level.par
+  expect journey.is_delivered()
+  journey.foldings.size
+}
+
+test "each desk can be delivered in its par, and in no fewer foldings" {
+  set_time_limit(120s)
+  level = levels[each(0..12)]
+  expect foldings_found(level.desk()) == level.par
+}
+
+test "the plain game, with a search of its own, finds the same pars" {
+  set_time_limit(120s)
+  level = levels[each(0..12)]
+  expect fewest_foldings(level.desk()) == level.par
+}
+
+test "on a random desk, both searches need as many foldings, or both find it hopeless" (seed: u32) {
+  set_time_limit(120s)
+
+  // These are small, since a hopeless desk is searched to the end.
+  desk = if seed % 2 == 0 {
+    random_desk(seed, width: 5, height: 4, pins: 3, erasers: 2, stamps: 1)
+  } else {
+    random_desk(seed, width: 6, height: 3, pins: 1, erasers: 1, stamps: 2)
+  }
+
+  expect foldings_found(desk) == fewest_foldings(desk)
 }
 
 expect levels.size == 12
