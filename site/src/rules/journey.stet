@@ -34,6 +34,9 @@ pub type Journey {
   claim every pin in @desk.pins { @desk.has(pin) }
   claim @desk.has(@desk.envelope) and not @desk.pins.has(@desk.envelope)
   claim every stamp in @stamps { @desk.has(stamp.cell) and not @desk.pins.has(stamp.cell) }
+  // The stamps are always the desk's own, and all that can change is where they're stuck.
+  claim @stamps.size == @desk.stamps.size
+    and every i, stamp in @stamps { Stamp { ..stamp, stuck: none } == @desk.stamps[i] }
 
 spec fn fits(sheet: Sheet, desk: Desk) -> Bool {
   every square in sheet.squares { desk.has(square.cell) and not desk.pins.has(square.cell) }

@@ -1,23 +1,12 @@
 // Finds a delivery with the fewest foldings, by a breadth-first search. It goes one position at a
 // time, so that a page can stay responsive while it looks.
-import ./cube { Cube }
 import ./grid { Cell }
 import ./journey { Journey }
 import ./nets { Layout }
+import ./position { Position, position_of }
 
 pub type Step = unfold(Layout) | close(Cell)
 pub type Verdict = route(List<Step>) | hopeless
-
-// All that matters to the rest of a journey that hasn't spoiled a stamp.
-data Position { cube: Cube, erasers: List<Cell>, collected: List<Bool> }
-
-fn position_of(journey: Journey) -> Position {
-  Position {
-    cube: journey.cube,
-    erasers: journey.erasers.filter(eraser => journey.desk.has(eraser)).sorted(),
-    collected: journey.stamps.map(stamp => stamp.stuck is not none),
-  }
-}
 
 pub type Search {
   waiting: Deque<(Journey, List<Step>)> = Deque(),
