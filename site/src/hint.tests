@@ -1,5 +1,5 @@
-import test_tabs { css, wait }
-import ./helpers { choice, go_to_desk, open_game, play, remark }
+import test_tabs { BrowserTab, css, wait }
+import ./helpers { browse_to, choice, go_to_desk, open_game, planned, play, remark }
 
 with test_tabs
 
@@ -40,4 +40,62 @@ test "a hint that's still being looked for is dropped when the desk changes" {
   before = choice(tab)
   wait(3s)
   expect choice(tab) == before and not remark(tab).contains("way")
+}
+
+// Makes one folding. `flaps` is its preview, as `planned` words it.
+fn fold(tab: BrowserTab, shape: Str, flaps: Str, kept: Str) {
+  play(tab, [kept])
+  for _ in 0..48 {
+    if planned(tab) == flaps { return play(tab, ["Unfold", kept]) }
+    tab.click(shape)
+  }
+
+  panic("that shape can't lie that way")
+}
+
+test "a hint finds that a stamp has been walled in, and finds a way again after Undo" {
+  set_time_limit(240s)
+  tab = open_game()
+  tab.set_frame_rate(4)
+  go_to_desk(tab, 10)
+  fold(tab, "Cross", "red D5, orange A5, yellow B6, blue C5, violet B4", "D5")
+  fold(tab, "Bolt", "orange E5, yellow F6, green F5, blue G6, violet H6", "H6")
+  fold(tab, "Cross", "red F5, orange I5, yellow H4, green H5, blue G5", "H5")
+  before = planned(tab)
+  play(tab, ["Hint"])
+  expect remark(tab) == "It can't be delivered from here. Try Undo."
+  expect tab.count(css(".trouble")) == 1 and planned(tab) == before
+  play(tab, ["Undo", "Undo", "Hint"])
+  expect remark(tab) == "Try this, and keep F5. It's 4 foldings to the envelope."
+  expect tab.count(css(".trouble")) == 0
+}
+
+test "a hint that gives up doesn't call the desk hopeless, and leaves the plan alone" {
+  set_time_limit(480s)  // It really searches all 20,000 positions.
+  tab = open_game()
+  tab.set_frame_rate(4)
+  go_to_desk(tab, 12)
+  fold(tab, "Key", "red B4, orange A6, yellow B3, blue C5, violet B5", "B3")
+  fold(tab, "Glider", "red B4, orange A3, green C2, blue C3, violet D3", "D3")
+  before = planned(tab)
+  play(tab, ["Hint"])
+  expect remark(tab) == "There's no short way from here. Try Undo."
+  expect tab.count(css(".trouble")) == 1 and planned(tab) == before
+  play(tab, ["Undo", "Undo", "Hint"])
+  expect remark(tab) == "Try this, and keep B4. It's 4 foldings to the envelope."
+  expect tab.count(css(".trouble")) == 0
+}
+
+test "once a stamp is spoiled, a hint proposes nothing, and the page goes on saying why" {
+  tab = open_game()
+  go_to_desk(tab, 2)
+  play(tab, ["C3", "Stairs"])
+  browse_to(tab, "blue C3")
+  for move in ["Unfold", "Fold up"] {
+    play(tab, [move])
+    before = choice(tab)
+    play(tab, ["Hint"])
+    expect remark(tab) == "The tulip is stuck on the blue face. Undo to peel it off."
+    expect choice(tab) == before
+  }
 }
