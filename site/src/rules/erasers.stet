@@ -107,6 +107,10 @@ pub fn swept(erasers: [Cell], sheet: Sheet, pins: [Cell]) -> List<Cell> {
     every square in sheet.squares { not result.has(square.cell) }
   }
 
+  claim if succeeds {
+    every was in erasers { sheet.covers(was) or result.has(was) }
+  }
+
   claim if fails jam {
     pins.has(jam.pin) and pushed_by(erasers, sheet.squares).has(jam.pin)
   }
@@ -125,6 +129,16 @@ pub fn swept(erasers: [Cell], sheet: Sheet, pins: [Cell]) -> List<Cell> {
 
     crease = square.crease else continue
     proof only_paper_empties_a_square(erasers, sheet.squares, landed + 1)
+    prove pushed(moved, square.cell, crease.heading)
+      == pushed_by(erasers, sheet.squares[..landed + 1])
+    prove every was in moved {
+      if is_row(moved, square.cell, was, crease.heading)
+          and was.step(crease.heading) returns now
+          and pins.has(now) {
+        pushed_by(erasers, sheet.squares).has(now)
+      }
+    }
+
     moved = shoved(moved, square.cell, crease.heading, pins)
   }
 

@@ -77,19 +77,21 @@ proof fn landings_agree(a: [Cell], b: [Cell], squares: [Square], desk: Desk) {
     earlier = squares[..squares.size - 1]
     landings_agree(a, b, earlier, desk)
     if last.crease is some(crease) {
+      // Each has every eraser on the mat that the other has.
       pushes_agree(pushed_by(a, earlier), pushed_by(b, earlier), last.cell, crease.heading, desk)
       pushes_agree(pushed_by(b, earlier), pushed_by(a, earlier), last.cell, crease.heading, desk)
     }
   }
 }
 
-// A row that starts on the mat never comes back to it.
 proof fn pushes_agree(a: [Cell], b: [Cell], cell: Cell, heading: Heading, desk: Desk) {
   require agree_on_mat(a, b, desk) and desk.has(cell)
   claim every i, now in pushed(a, cell, heading) {
     if desk.has(now) { pushed(b, cell, heading).has(now) }
   } by {
     prove desk.has(a[i]) and b.has(a[i])
+
+    // A row that has both its ends on the mat lies wholly on it.
     prove is_row(a, cell, a[i], heading) == is_row(b, cell, a[i], heading)
   }
 }

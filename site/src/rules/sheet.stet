@@ -59,9 +59,6 @@ proof fn a_cube_has_six_faces(squares: [Square]) {
   claim (squares.size == 6) == every face: Face { shows(squares, face) }
 
   pigeonhole(squares, square => square.face(), Face.all)
-  if every face: Face { shows(squares, face) } {
-    pigeonhole(Face.all, face => face, squares.map(square => square.face()))
-  }
 }
 
 // Lets down each face once, onto a square that `is_paper` accepts, for as far as that goes. Flaps
@@ -171,7 +168,7 @@ pub fn Sheet.square_at(self, cell: Cell) -> Square? {
 
 pub fn Sheet.covers(self, cell: Cell) -> Bool { @squares.any(square => square.cell == cell) }
 
-// The six ways that the paper can be folded up, each around one of its squares.
+// Whether the paper folds up into this cube, around one of its squares.
 pub fn Sheet.closes_into(self, cube: Cube) -> Bool { @squares.any(square => square.cube() == cube) }
 
 // The same paper, with its creases counted from the square that closes into this cube.
@@ -228,8 +225,6 @@ proof fn reaches_all_the_paper(paper: Sheet, found: [Square]) {
   prove every index in 0..6 {
     shows(found, paper.squares[index].face()) == shows(found, paper.squares[0].face())
   }
-
-  prove every square in paper.squares { shows(found, square.face()) }
 
   a_cube_has_six_faces(found)
 }
