@@ -39,41 +39,61 @@ Decided here:
   that it opens. An eraser can be pushed over a stamp or the envelope, or off the mat.
 - A stamp sticks for good to the first flap that lands on it, even a wrong one. A stamp with an
   arrow also has to be upright on its face.
+- A desk starts tidy. Its pins are on the mat. The cube, the envelope and each stamp have a square
+  of their own there, with no pin on it. No eraser is on a pin, on another, or under the cube.
 
 ## What's proved
 
-- **Shapes.** Open paper is always six hinged squares that fold to six different faces. That's
-  checked on every unfolding, and the build works out that it holds for all 384 layouts of the nets,
-  in all 24 ways that the cube can stand, on one square of the grid. The cube is never turned
-  inside out.
+- **Shapes.** Open paper is always six hinged squares that fold to six different faces. Every
+  layout opens, however it's turned, flipped or slid, on any square and in any of the 24 ways that
+  the cube can stand. The build folds all 384 at one square, and a proof carries that to the rest.
+  Hung from any of its squares, the paper has the same faces in the same places. The cube is never
+  turned inside out.
 - **Stamps.** A stamp sticks to the face that covers it, pointing as it did on the desk, and no
   later unfolding or closing changes its face or the edge that it points to.
-- **Pins.** Neither the paper nor an eraser is ever on a pin, and the paper is never off the mat. A
-  shape that misses the pins and the erasers, and stays on the mat, is never refused.
-- **Erasers.** None is ever lost or stacked on another. One flap's shove clears its square, moves
-  each eraser by at most one, and fails if the eraser under it is against a pin.
+- **Refusals.** An unfolding is refused exactly when a flap would cover a pin or hang off the mat,
+  or an eraser would be pushed into a pin, and the reason that's given is true. So neither the paper
+  nor an eraser is ever on a pin, and the paper is never off the mat.
+- **Erasers.** Each flap in turn moves just the unbroken row in its way, by one square. No eraser is
+  ever lost, stacked on another, or left under the cube or the paper, and none leaves its square
+  unless the paper or another eraser takes its place.
 - **Closing and delivery.** The cube can close around any flap, and nowhere else. It's delivered
   exactly when it's closed on the envelope with every stamp as requested.
+- **The score and the desk.** A journey starts as its desk is laid out, with no foldings. Each
+  unfolding adds one, closing adds none, and neither changes the desk. The envelope and the stamps
+  are never on a pin or off the mat. The build works out that all twelve desks are tidy.
+- **What the search skips.** Two journeys that it takes for one position allow the same moves, and
+  are delivered by the same ones. A journey with a wrongly stuck stamp is never delivered.
+
+These are about calls that return. Opening and rehanging the paper are also proved not to panic,
+short of overflowing a coordinate. Three things are checked as the page runs: that a new journey's
+desk is tidy, that only a closed cube is unfolded, and that paper is hung from one of its own
+squares.
 
 ## What's only tested
 
-- That the offered shapes are all the nets that there are, by trying every shape of six squares.
-- That the rules' table of faces agrees with bending hinges in space, for every layout and every
-  square that could stay put.
-- How the five shoves of an unfolding add up: where the erasers end, that none stays under the
-  paper, and just which unfoldings jam. These are compared with a plain model on random desks.
-- That each par can be reached and can't be beaten, by a breadth-first search. Hints use the same
-  search, and give up after 20,000 positions.
-- The page: the preview, the messages, the counts and stars, the keys, the pointer and what's saved.
+- That the offered shapes are all the nets that there are, by trying every shape of six squares,
+  and which way Turn, Flip and a drag move one.
+- The definitions that the claims share with the code: which face a crease leads to, which way is
+  upright, and where the mat ends. The faces are compared with bending hinges in space, for every
+  layout and every square that could stay put.
+- The order in which flaps land. That and those definitions are compared with a second, plain
+  version of the game, on random journeys.
+- That each par can be reached and can't be beaten. The hints' search and the plain game's own both
+  find it, and they agree on small random desks, hopeless ones included. They share only the list of
+  shapes and the reading of a desk's drawing.
+- Hints on the page, including one that finds a position hopeless, and one that gives up, which it
+  does after 20,000 positions.
+- The rest of the page: the preview, the messages, the counts and stars, the keys, the pointer,
+  reduced motion and what's saved.
 
-The tests play the sound, but nobody has listened to it. Reduced motion is honored, and isn't
-tested.
+The tests play the sound, but nobody has listened to it.
 
 ## The code
 
 | In site/src | What it has |
 |-|-|
-| rules/ | The game, with no vars or views. Start at journey.stet. The desks are in levels.stet |
+| rules/ | The game, with no vars or views. Start at journey.stet. The desks are in levels.stet, and the plain version in model.tests |
 | picture/ | Where the paper is in space, and how each thing is drawn |
 | game.stet | The state of play, which the other files show and act on |
 
