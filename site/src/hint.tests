@@ -99,3 +99,15 @@ test "once a stamp is spoiled, a hint proposes nothing, and the page goes on say
     expect choice(tab) == before
   }
 }
+
+test "a hint is given when it's asked for just after Undo has cut another short" {
+  tab = open_game()
+  go_to_desk(tab, 9)
+  play(tab, ["Unfold"])
+  tab.press("h")
+  expect remark(tab) == "Looking for a way…"
+  tab.press("z")
+  tab.press("h")
+  wait(3s)
+  expect remark(tab) == "Try this, and keep C1. It's 3 foldings to the envelope."
+}
