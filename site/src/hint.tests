@@ -111,3 +111,39 @@ test "a hint is given when it's asked for just after Undo has cut another short"
   wait(3s)
   expect remark(tab) == "Try this, and keep C1. It's 3 foldings to the envelope."
 }
+
+test "the latest hint is answered, whatever the player did while an earlier one was sought" {
+  set_time_limit(240s)
+  button = each("Undo", "Restart", "Fold up", "Next choice", "Hint", "Desks")
+  answers = [true, false].map(was_asked_before => {
+    tab = open_game()
+    tab.set_frame_rate(4)
+    go_to_desk(tab, 9)
+    play(tab, ["Unfold"])
+    if was_asked_before {
+      tab.press("h")
+      expect remark(tab) == "Looking for a way…"
+    }
+
+    if button == "Desks" { go_to_desk(tab, 3) } else { tab.click(button) }
+    tab.press("h")
+    wait(3s)
+    (remark(tab), choice(tab), planned(tab))
+  })
+
+  expect answers[0] == answers[1]
+  expect answers[0].0.starts_with("Try this") or answers[0].0.starts_with("Close around")
+}
+
+test "asking over and over doesn't keep a hint from coming" {
+  set_time_limit(120s)
+  tab = open_game()
+  go_to_desk(tab, 11)
+  for _ in 0..100 {
+    tab.press("h")
+    wait(1ms)
+    if remark(tab) != "Looking for a way…" { break }
+  }
+
+  expect remark(tab) == "Try this, and keep C2. It's 4 foldings to the envelope."
+}
