@@ -15,7 +15,11 @@ data Advice { journey: Journey, plan: Plan, remark: Remark }
 
 var advice: Advice? = none
 
-pub live remark: Remark? = if ask.running {
+// A search only notices between batches that the player has moved on.
+var searched: Journey? = none
+live is_looking = look.running and @searched == game.journey
+
+pub live remark: Remark? = if @is_looking {
   Remark { text: "Looking for a way…" }
 } else if @advice is some(advice) and advice.journey == game.journey and advice.plan == game.plan {
   advice.remark
@@ -23,10 +27,15 @@ pub live remark: Remark? = if ask.running {
   none
 }
 
-pub action ask() {
-  skip if running
+pub fn ask() {
+  if not @is_looking { look() }
+}
+
+action look() {
+  restart if running
 
   journey = copy game.journey
+  @searched = journey
   var search = Search(journey)
   for _ in 0..most_batches {
     for _ in 0..positions_per_batch { search.advance() }
