@@ -8,21 +8,28 @@ import ./wording { Remark }
 
 live remark = current_remark()
 
+// What's wrong with the move comes first, whatever else there is to say.
 fn current_remark() -> Remark {
-  (journey, aim) = (game.journey, game.plan.aim)
-  if journey.spoiled_stamp() is some(stamp) { return wording.about_spoiled(stamp) }
-  if hint.remark is some(advice) { return advice }
+  outcome = remark_on_move()
+  news = game.journey.spoiled_stamp().map(wording.about_spoiled) else hint.remark
+  if outcome.is_warning {
+    return if news is some(more) { wording.warning("{outcome.text} {more.text}") } else { outcome }
+  }
+
+  if news is some(said) { return said }
+  if game.forecast is some(:opens(after)) { remark_on_fit(after, outcome) } else { outcome }
+}
+
+fn remark_on_move() -> Remark {
   match game.forecast {
-    none => wording.about_closing(journey, aim)
+    none => wording.about_closing(game.journey, game.plan.aim)
     some(:refused(refusal)) => wording.about_refusal(refusal)
-    some(:opens(after)) => remark_on_fit(after)
+    some(:opens(after)) => wording.about_unfolding(game.journey, after)
   }
 }
 
-fn remark_on_fit(after: Journey) -> Remark {
+fn remark_on_fit(after: Journey, outcome: Remark) -> Remark {
   (journey, aim) = (game.journey, game.plan.aim)
-  outcome = wording.about_unfolding(journey, after)
-  if outcome.is_warning { return outcome }
   if not game.choices.reaches(aim) { return wording.about_reach(aim) }
   if aim != journey.cube.cell { return outcome }
   if aim == journey.desk.envelope { return wording.about_postage_due(journey) }

@@ -23,12 +23,12 @@ pub fn about_refusal(refusal: Refusal) -> Remark {
 }
 
 pub fn about_unfolding(before: Journey, after: Journey) -> Remark {
-  if after.spoiled_stamp() is some(stamp) {
+  picked = after.picked_since(before)
+  if picked.first_where(stamp => stamp.is_spoiled()) is some(stamp) {
     return warning("It fits, but the {stamp.requested.motif} would stick {fault_of(stamp)}.")
   }
 
   var deeds: List<Text> = ["fits"]
-  picked = after.picked_since(before)
   shoved = after.shoved_since(before).size
   if shoved > 0 { deeds.push("shoves {shoved.with_noun("eraser", "erasers")}") }
   if not picked.is_empty() { deeds.push("picks up {named(picked)}") }
