@@ -70,16 +70,32 @@ test "a hint finds that a stamp has been walled in, and finds a way again after 
   expect tab.count(css(".trouble")) == 0
 }
 
-test "a hint that gives up doesn't call the desk hopeless, and leaves the plan alone" {
-  set_time_limit(480s)  // It really searches all 20,000 positions.
+fn open_where_a_hint_gives_up() -> BrowserTab {
   tab = open_game()
   tab.set_frame_rate(4)
   go_to_desk(tab, 12)
   fold(tab, "Key", "red B4, orange A6, yellow B3, blue C5, violet B5", "B3")
   fold(tab, "Glider", "red B4, orange A3, green C2, blue C3, violet D3", "D3")
+  tab
+}
+
+test "five foldings deliver the cube from where a hint gives up" {
+  set_time_limit(120s)
+  tab = open_where_a_hint_gives_up()
+  fold(tab, "Key", "red B4, orange A3, yellow B3, green A2, blue C3", "B3")
+  fold(tab, "Key", "red B4, orange A3, green B6, blue C4, violet B5", "B4")
+  fold(tab, "Swan", "orange C1, yellow B3, green C2, blue C3, violet D3", "D3")
+  fold(tab, "Hammer", "red G4, orange E3, yellow F3, green G2, blue G3", "G3")
+  fold(tab, "Key", "red I4, orange I3, yellow J3, green J2, violet H3", "J3")
+  expect tab.is_visible("Delivered!")
+}
+
+test "a hint that gives up says only what it has ruled out, and leaves the plan alone" {
+  set_time_limit(480s)  // It really searches all 20,000 positions.
+  tab = open_where_a_hint_gives_up()
   before = planned(tab)
   play(tab, ["Hint"])
-  expect remark(tab) == "There's no short way from here. Try Undo."
+  expect remark(tab) == "The hint gave up. Any way from here takes at least 4 foldings. Try Undo."
   expect tab.count(css(".trouble")) == 1 and planned(tab) == before
   play(tab, ["Undo", "Undo", "Hint"])
   expect remark(tab) == "Try this, and keep B4. It's 4 foldings to the envelope."
