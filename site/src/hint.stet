@@ -3,7 +3,7 @@ import ./game
 import ./rules/desk { name_of }
 import ./rules/journey { Journey }
 import ./rules/plan { Plan }
-import ./rules/solver { Search, Step, Verdict }
+import ./rules/solver { Search, Step }
 import ./wording { Remark, warning }
 
 // The page gets a turn between batches. A search gives up once it has used them all.
@@ -45,7 +45,7 @@ action look() {
   }
 
   if search.verdict is some(:route(steps)) { follow(steps) }
-  @advice = Advice { journey, plan: game.plan, remark: describe(search.verdict) }
+  @advice = Advice { journey, plan: game.plan, remark: describe(search) }
 }
 
 fn follow(steps: [Step]) {
@@ -56,9 +56,10 @@ fn follow(steps: [Step]) {
   }
 }
 
-fn describe(verdict: Verdict?) -> Remark {
-  if verdict is none { return warning("There's no short way from here. Try Undo.") }
-  some(:route(steps)) = verdict else return warning("It can't be delivered from here. Try Undo.")
+fn describe(search: Search) -> Remark {
+  if search.verdict is none { return warning("There's no short way from here. Try Undo.") }
+  some(:route(steps)) =
+    search.verdict else return warning("It can't be delivered from here. Try Undo.")
   left = (steps.size / 2).with_noun("folding", "foldings")
   text = match steps {
     [:close(kept), ..] => "Close around {name_of(kept)}."
@@ -68,6 +69,3 @@ fn describe(verdict: Verdict?) -> Remark {
 
   Remark { text }
 }
-
-expect describe(none).text == "There's no short way from here. Try Undo."
-expect describe(:hopeless).text == "It can't be delivered from here. Try Undo."

@@ -1,5 +1,6 @@
 import test_tabs { BrowserTab, css, wait }
 import ./helpers { browse_to, choice, go_to_desk, open_game, planned, play, remark }
+import ./rules/model { fewest_foldings, random_desk }
 
 with test_tabs
 
@@ -162,4 +163,22 @@ test "asking over and over doesn't keep a hint from coming" {
   }
 
   expect remark(tab) == "Try this, and keep C2. It's 4 foldings to the envelope."
+}
+
+fn foldings_named(search: Search) -> Int? {
+  describe(search).text.words().list().filter_map(word => word.to_int()).first()
+}
+
+test "wherever a search is stopped, the plain game bears out what the hint would say" (seed: u32) {
+  set_time_limit(240s)
+  desk = random_desk(seed, width: 5, height: 4, pins: 3, erasers: 1, stamps: 1)
+  fewest = fewest_foldings(desk)
+  var search = Search(Journey(desk))
+  while search.verdict is none {
+    expect foldings_named(search) is some(least) and least <= (fewest else least)
+    search.advance()
+  }
+
+  expect foldings_named(search) == fewest
+  expect (describe(search).text == "It can't be delivered from here. Try Undo.") == (fewest is none)
 }
