@@ -57,7 +57,11 @@ fn follow(steps: [Step]) {
 }
 
 fn describe(search: Search) -> Remark {
-  if search.verdict is none { return warning("There's no short way from here. Try Undo.") }
+  if search.verdict is none {
+    least = search.least_foldings.with_noun("folding", "foldings")
+    return warning("The hint gave up. Any way from here takes at least {least}. Try Undo.")
+  }
+
   some(:route(steps)) =
     search.verdict else return warning("It can't be delivered from here. Try Undo.")
   left = (steps.size / 2).with_noun("folding", "foldings")

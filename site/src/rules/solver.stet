@@ -14,6 +14,8 @@ pub type Search {
   // Pins never move, so the layouts that miss them are worked out once for each cell.
   clear_layouts: Map<Cell, Frozen<List<Layout>>> = Map(),
   pub readonly verdict: Verdict? = none,
+  // Every route with fewer foldings than this has been tried.
+  pub readonly least_foldings: Int = 0,
 }
 
 pub fn Search.new(journey: Journey) -> Search {
@@ -30,6 +32,7 @@ pub fn Search.advance(edit self) {
     return
   }
 
+  @least_foldings = route.size / 2 + 1
   cell = journey.cube.cell
   if not @clear_layouts.has(cell) {
     @clear_layouts[cell] = Frozen.of(journey.desk.clear_layouts(cell))
