@@ -49,3 +49,11 @@ test "keys make no moves behind the help" {
   press_all(tab, "z")
   expect tab.texts(css(".count")) == ["0"]
 }
+
+test "the help lists the keys on a laptop that's zoomed to twice the size" {
+  tab = open_game()
+  tab.resize(640, 400)
+  tab.click("How to play")
+  tab.click("Keyboard")
+  expect tab.is_visible("Aim up")
+}
