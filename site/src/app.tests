@@ -223,3 +223,18 @@ test "an eraser turns see-through while it sits on a stamp" {
   play(tab, ["Unfold"])
   expect tab.attribute(css(".on-stamp .eraser"), "data-at") == "3.0 2.0"
 }
+
+test "a narrow window shows all that a wide one does, and none of it runs off the side" {
+  set_time_limit(120s)
+  opened = each("", "Desks", "How to play")
+  tab = open_game()
+  go_to_desk(tab, 12)
+  if opened != "" { play(tab, [opened]) }
+  if opened == "How to play" { play(tab, ["Keyboard"]) }
+  wide = tab.screen()
+  for width in [900, 640, 320] {
+    tab.resize(width, 700)
+    expect tab.screen() == wide
+    expect not tab.overflows_horizontally(css(if opened == "" { "html" } else { "dialog" }))
+  }
+}
