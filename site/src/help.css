@@ -2,4 +2,4 @@
 ul { display: grid; gap: .6rem; margin: 0; padding: 0 }
 li { display: grid; grid-template-columns: 3.9rem 1fr; align-items: center; gap: 1rem; margin: 0 }
 p { margin: 0; line-height: 1.4 }
-details :global(dl) { display: grid; grid-template-columns: 1fr 1fr; column-gap: 2rem }
+details :global(dl) { display: grid; grid-template-columns: repeat(auto-fit, minmax(12rem, 1fr)); column-gap: 2rem }

@@ -29,7 +29,7 @@ pub view Help(on.close) {
       </button>
     </header>
     <Rules/>
-    <details class="wide-only">
+    <details>
       <summary>"Keyboard"</summary>
       <shortcuts.Sheet commands={keys.commands}/>
     </details>
