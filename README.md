@@ -22,6 +22,10 @@ experimental, and this one has only been tried in Chromium.
 Undo and Hint are free, and **How to play** lists the keys. Par earns three stars, up to two more
 foldings earns two, and any other delivery earns one. The browser keeps your best results. It
 doesn't keep a journey that's under way, so a reload starts the first desk that's undelivered.
+Restart and choosing another desk drop the journey too, and Undo doesn't bring it back.
+
+A hint gives up after 20,000 positions, and then says how many foldings any way would take at least.
+That can happen on the last desk, after a wait of up to half a minute, or more on a slow device.
 
 ## The rules
 
@@ -68,7 +72,7 @@ Decided here:
 These are about calls that return. Opening and rehanging the paper are also proved not to panic,
 short of overflowing a coordinate. Three things are checked as the page runs: that a new journey's
 desk is tidy, that only a closed cube is unfolded, and that paper is hung from one of its own
-squares.
+squares. No claim covers what the page draws or says, or which move it hands to the rules.
 
 ## What's only tested
 
@@ -81,11 +85,11 @@ squares.
   version of the game, on random journeys.
 - That each par can be reached and can't be beaten. The hints' search and the plain game's own both
   find it, and they agree on small random desks, hopeless ones included. They share only the list of
-  shapes and the reading of a desk's drawing.
-- Hints on the page, including one that finds a position hopeless, and one that gives up, which it
-  does after 20,000 positions.
-- The rest of the page: the preview, the messages, the counts and stars, the keys, the pointer,
-  reduced motion and what's saved.
+  shapes and the reading of a desk's drawing, and each desk is compared with its drawing.
+- Hints on the page, including one that finds a position hopeless, one that gives up, and one that's
+  asked for while another is under way.
+- The rest of the page: where the paper and its stamps are drawn, the preview, the messages, the
+  counts and stars, the keys, the pointer, narrow windows, reduced motion and what's saved.
 
 The tests play the sound, but nobody has listened to it.
 
