@@ -20,12 +20,29 @@ experimental, and this one has only been tried in Chromium.
 3. Click the flap that's to stay put.
 
 Undo and Hint are free, and **How to play** lists the keys. Par earns three stars, up to two more
-foldings earns two, and any other delivery earns one. The browser keeps your best results. It
-doesn't keep a journey that's under way, so a reload starts the first desk that's undelivered.
-Restart and choosing another desk drop the journey too, and Undo doesn't bring it back.
+foldings earns two, and any other delivery earns one.
 
-A hint gives up after 20,000 positions, and then says how many foldings any way would take at least.
-That can happen on the last desk, after a wait of up to half a minute, or more on a slow device.
+In a short, wide window, such as a phone held sideways, the mat stays in view beside the controls,
+and the shapes and the stamps are a scroll away.
+
+### What's kept
+
+- The browser keeps your best results, and each desk's journey that's under way. The list of desks
+  marks those. A desk opens where it was left, and Undo still goes back to its start.
+- A reload opens the desk that the tab was on, and a new tab opens the one that was last played.
+  Just after a delivery, either opens the first undelivered desk. A delivered desk starts afresh.
+- Undo takes back a Restart, until a reload or a change of desk. A Restart at the start does nothing.
+- Only the moves are kept, and they're played again by the rules. If they're damaged, or one is
+  refused, that desk starts afresh and nothing else is touched.
+- Tabs on different desks don't disturb each other. Of two on one desk, the last to move is kept.
+- Where the browser can't save, journeys last until the page is reloaded. That desk then starts
+  afresh, and not from an older move.
+
+### Hints
+
+A hint shows the next move of a shortest way, and how many foldings are still to come, whether the
+paper is open or closed. It has three seconds to find it. As a last resort it gives up, and then says
+how many foldings any way would take at least.
 
 ## The rules
 
@@ -34,6 +51,13 @@ From [SPEC.md](SPEC.md):
 - Every offered shape really folds into a cube.
 - Each stamp keeps its face and its orientation through the fold.
 - An unfolding is refused if any flap would cover a pin, or push an eraser into one.
+
+From the owner since:
+
+- A journey that comes back is just the one that was left, and nothing saved can lead to a position
+  that the rules couldn't reach.
+- A way that a hint shows really delivers in the number of foldings that it says, and none is shorter.
+- A hint never says that the cube can't be delivered when it can.
 
 Decided here:
 
