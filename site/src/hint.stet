@@ -3,7 +3,8 @@ import ./game
 import ./rules/desk { name_of }
 import ./rules/journey { Journey }
 import ./rules/plan { Plan }
-import ./rules/solver { Search, Step }
+import ./rules/route { Step }
+import ./rules/solver { Search }
 import ./wording { Remark, warning }
 
 // The page gets a turn between batches. A search gives up once it has used them all.
@@ -44,7 +45,7 @@ action look() {
     if game.journey != journey { return }
   }
 
-  if search.verdict is some(:route(steps)) { follow(steps) }
+  if search.verdict is some(:route(route)) { follow(route.steps) }
   @advice = Advice { journey, plan: game.plan, remark: describe(search) }
 }
 
@@ -62,10 +63,10 @@ fn describe(search: Search) -> Remark {
     return warning("The hint gave up. Any way from here takes at least {least}. Try Undo.")
   }
 
-  some(:route(steps)) =
+  some(:route(route)) =
     search.verdict else return warning("It can't be delivered from here. Try Undo.")
-  left = (steps.size / 2).with_noun("folding", "foldings")
-  text = match steps {
+  left = route.foldings().with_noun("folding", "foldings")
+  text = match route.steps {
     [:close(kept), ..] => "Close around {name_of(kept)}."
     [_, :close(kept), ..] => "Try this, and keep {name_of(kept)}. It's {left} to the envelope."
     else => "It has arrived."

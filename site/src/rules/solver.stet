@@ -4,12 +4,12 @@ import ./grid { Cell }
 import ./journey { Journey }
 import ./nets { Layout }
 import ./position { Position, position_of }
+import ./route { Route }
 
-pub type Step = unfold(Layout) | close(Cell)
-pub type Verdict = route(List<Step>) | hopeless
+pub type Verdict = route(Route) | hopeless
 
 pub type Search {
-  waiting: Deque<(Journey, List<Step>)> = Deque(),
+  waiting: Deque<Route> = Deque(),
   seen: Set<Position> = Set(),
   // Pins never move, so the layouts that miss them are worked out once for each cell.
   clear_layouts: Map<Cell, Frozen<List<Layout>>> = Map(),
@@ -20,40 +20,38 @@ pub type Search {
 
 pub fn Search.new(journey: Journey) -> Search {
   var search = Search {}
-  search.reach(journey, [])
+  search.reach(Route(journey))
   search
 }
 
 // Tries every unfolding from one more position.
 pub fn Search.advance(edit self) {
   if @verdict is not none { return }
-  (journey, route) = @waiting.pop_front() else {
+  route = @waiting.pop_front() else {
     @verdict = :hopeless
     return
   }
 
-  @least_foldings = route.size / 2 + 1
+  @least_foldings = route.foldings() + 1
+  journey = route.end
   cell = journey.cube.cell
   if not @clear_layouts.has(cell) {
     @clear_layouts[cell] = Frozen.of(journey.desk.clear_layouts(cell))
   }
 
-  for layout in copy @clear_layouts[cell] {
-    open = journey.unfolded(layout) catch _ { continue }
-    @reach(open, (copy route) + [:unfold(layout)])
-  }
+  for layout in copy @clear_layouts[cell] { @reach(route.then(:unfold(layout)) else continue) }
 }
 
-fn Search.reach(edit self, journey: Journey, route: [Step]) {
+fn Search.reach(edit self, route: Route) {
+  journey = route.end
   if @verdict is not none or journey.spoiled_stamp() is not none { return }
   if journey.sheet is some(sheet) {
     for flap in sheet.flaps() {
-      closed = journey.closed(flap.cell) else panic("the cube closes around any flap")
-      @reach(closed, route + [:close(flap.cell)])
+      @reach(route.then(:close(flap.cell)) else panic("the cube closes around any flap"))
     }
   } else if journey.is_delivered() {
     @verdict = :route(route)
   } else if @seen.add(position_of(journey)) {
-    @waiting.push_back((journey, route))
+    @waiting.push_back(route)
   }
 }

@@ -14,8 +14,8 @@ pub fn solve(journey: Journey) -> Verdict {
 // hopeless.
 fn foldings_found(desk: Desk) -> Int? {
   var journey = Journey(desk)
-  :route(steps) = solve(journey) else return none
-  for step in steps {
+  :route(route) = solve(journey) else return none
+  for step in route.steps {
     journey = match step {
       :unfold(layout) => journey.unfolded(layout)
       :close(cell) => journey.closed(cell) else panic("there's no flap there")
