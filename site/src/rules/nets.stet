@@ -99,7 +99,7 @@ fn Catalog.of(shapes: [Shape]) -> Catalog? {
 }
 
 // These are worked out by the build, so a shape that didn't fold would never reach a player.
-const poses: List<Pose> = every_pose()
+pub const poses: List<Pose> = every_pose()
 const catalog: Catalog = Catalog.of(Net.all.flat_map(shapes_of)) else panic("every net folds")
 
 // A shape that can be offered. However it's turned, flipped or slid, it's one of those that the

@@ -19,6 +19,11 @@ pub fn position_of(journey: Journey) -> Position {
   }
 }
 
+// All that matters to which moves are allowed.
+pub type Footing { cell: Cell, erasers: List<Cell> }
+
+pub fn Position.footing(take self) -> Footing { Footing { cell: @cube.cell, erasers: @erasers } }
+
 spec fn agree_on_mat(a: [Cell], b: [Cell], desk: Desk) -> Bool {
   every cell: Cell {
     if desk.has(cell) { a.has(cell) == b.has(cell) }

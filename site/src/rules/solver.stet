@@ -5,10 +5,12 @@ import ./journey { Journey }
 import ./nets { Layout }
 import ./position { Position, position_of }
 import ./route { Route }
+import ./scout { Scout }
 
 pub type Verdict = route(Route) | hopeless
 
 pub type Search {
+  scout: Scout,
   waiting: Deque<Route> = Deque(),
   seen: Set<Position> = Set(),
   // Pins never move, so the layouts that miss them are worked out once for each cell.
@@ -19,19 +21,26 @@ pub type Search {
 }
 
 pub fn Search.new(journey: Journey) -> Search {
-  var search = Search {}
+  var search = Search { scout: Scout(journey) }
   search.reach(Route(journey))
   search
 }
 
-// Tries every unfolding from one more position.
+// Does about one position's worth of work.
 pub fn Search.advance(edit self) {
   if @verdict is not none { return }
-  route = @waiting.pop_front() else {
+  if @waiting.is_empty() or @scout.is_walled_off() {
     @verdict = :hopeless
-    return
+  } else if not @scout.has_found_all() {
+    @scout.advance()
+  } else {
+    @extend()
   }
+}
 
+// Tries every unfolding from one more position.
+fn Search.extend(edit self) {
+  route = @waiting.pop_front() else panic("a route is waiting")
   @least_foldings = route.foldings() + 1
   journey = route.end
   cell = journey.cube.cell
