@@ -1,3 +1,4 @@
+import random
 import ./desk { Desk, name_of }
 import ./levels { levels }
 import ./nets { layouts }
@@ -15,6 +16,37 @@ pub fn step_named(journey: Journey, move: Str) -> Step {
 pub fn route_on(number: Int, moves: [Str]) -> Route? {
   var route = Route(Journey(levels[number - 1].desk()))
   for move in moves { route = try route.then(step_named(route.end, move)) }
+  route
+}
+
+// The moves that are allowed from here and spoil no stamp, and where each leads.
+fn harmless_moves(journey: Journey) -> List<(Step, Journey)> {
+  steps: List<Step> = if journey.sheet is some(sheet) {
+    sheet.flaps().map(flap => Step.close(flap.cell))
+  } else {
+    journey.desk.clear_layouts(journey.cube.cell).map(layout => Step.unfold(layout))
+  }
+
+  steps
+    .filter_map(step => (step, try after(journey, step)))
+    .filter(((_, next)) => next.spoiled_stamp() is none)
+}
+
+// Wherever the cube could next be closed, with no stamp spoiled.
+pub fn foldings_from(journey: Journey) -> List<Journey> {
+  onward = harmless_moves(journey).map(((_, next)) => next)
+  if journey.sheet is none { onward.flat_map(open => foldings_from(open)) } else { onward }
+}
+
+// It spoils no stamp, and stops short of a delivery.
+pub fn random_route(desk: Desk, seed: u32, steps: Int) -> Route {
+  var route = Route(Journey(desk)), rng = random.new(seed)
+  for _ in 0..steps {
+    moves = harmless_moves(route.end).filter(((_, next)) => not next.is_delivered())
+    if moves.is_empty() { break }
+    route = route.then(moves[rng.below(moves.size)].0) else panic("it's allowed")
+  }
+
   route
 }
 

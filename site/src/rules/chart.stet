@@ -1,0 +1,135 @@
+// How many foldings would deliver the cube from each place, if the desk had no erasers. An eraser
+// can forbid a move, but never changes where one takes the cube or what it picks up. So no real
+// delivery is shorter than the chart says.
+//
+// It's worked out backward from the envelope, a little at a time.
+import ./cube { Cube }
+import ./desk { Desk }
+import ./grid { Cell, origin }
+import ./journey { Journey }
+import ./nets { layouts, poses }
+import ./sheet { Sheet }
+import ./stamps { Stamp }
+
+// A set of the desk's stamps, with a bit for each.
+type Stamps = Int
+
+// A net on the mat. The cube can open into it from any of its stances, and close into any other.
+// `pickings` are all the sets of stamps that it could pick up without spoiling one.
+data Paper { stances: List<Int>, covered: Stamps, pickings: List<Stamps> }
+
+data Place { stance: Int, loose: Stamps }
+
+const places_per_advance = 100
+
+pub type Chart {
+  desk: Frozen<Desk>,
+  loose: Stamps,  // No other stamp can be loose later in the journey.
+  unsurveyed: List<Cell>,
+  papers_by_stance: List<List<Frozen<Paper>>>,
+  foldings_by_place: List<Int?>,
+  waiting: Deque<(Place, Int)> = Deque(),
+}
+
+// A number for a cube's square and pose. Two of its faces fix the pose.
+const stances_per_cell = 36
+
+fn stance_of(cube: Cube, desk: Desk) -> Int {
+  pose = Int(cube.pose.down) * 6 + Int(cube.pose.side(:north))
+  (cube.cell.y * desk.width + cube.cell.x) * stances_per_cell + pose
+}
+
+fn those_of(stamps: [Stamp], is_wanted: fn(Stamp) -> Bool) -> Stamps {
+  var found = 0
+  for index, stamp in stamps {
+    if is_wanted(stamp) { found |= 1 << index }
+  }
+
+  found
+}
+
+fn subsets_of(stamps: Stamps) -> List<Stamps> {
+  List.filled_by(stamps + 1, subset => subset).filter(subset => (subset & stamps) == subset)
+}
+
+pub fn Chart.new(journey: Journey) -> Chart {
+  desk = journey.desk
+  stances = desk.width * desk.height * stances_per_cell
+  loose = those_of(journey.stamps, stamp => stamp.stuck is none)
+  var chart = Chart {
+    desk,
+    loose,
+    unsurveyed: desk.cells(),
+    papers_by_stance: List.filled(stances, []),
+    foldings_by_place: List.filled(stances * (loose + 1), none),
+  }
+
+  for pose in poses {
+    chart.mark(Place { stance: stance_of(Cube { cell: desk.envelope, pose }, desk), loose: 0 }, 0)
+  }
+
+  chart
+}
+
+pub fn Chart.is_complete(self) -> Bool { @waiting.is_empty() }
+
+// This is for a closed cube that has come on from the chart's journey, and spoiled no stamp. It's
+// none if it couldn't be delivered even without erasers.
+pub fn Chart.least_foldings(self, journey: Journey) -> Int? {
+  require @is_complete()
+
+  loose = those_of(journey.stamps, stamp => stamp.stuck is none)
+  @foldings_by_place[@index_of(Place { stance: stance_of(journey.cube, @desk), loose })]
+}
+
+pub fn Chart.advance(edit self) {
+  if @unsurveyed.pop() is some(cell) { return @survey(cell) }
+  for _ in 0..places_per_advance {
+    (place, foldings) = @waiting.pop_front() else return
+    @mark_ways_into(place, foldings + 1)
+  }
+}
+
+// A paper is the same from all its squares, so it's opened only from the first.
+fn Chart.survey(edit self, cell: Cell) {
+  for layout in layouts {
+    if layout.offsets[0] != origin { continue }
+    if not layout.cells(cell).all(covered => @desk.is_clear(covered)) { continue }
+    for pose in poses {
+      paper = Frozen.of(paper_of(layout.open(Cube { cell, pose }), @desk))
+      for stance in paper.stances { @papers_by_stance[stance].push(paper) }
+    }
+  }
+}
+
+fn paper_of(sheet: Sheet, desk: Desk) -> Paper {
+  Paper {
+    stances: sheet.squares.map(square => stance_of(square.cube(), desk)),
+    covered: those_of(desk.stamps, stamp => sheet.covers(stamp.cell)),
+    pickings: subsets_of(those_of(desk.stamps, stamp => stamp.under(sheet).status() == :placed)),
+  }
+}
+
+fn Chart.mark_ways_into(edit self, place: Place, foldings: Int) {
+  for paper in copy @papers_by_stance[place.stance] {
+    if (paper.covered & place.loose) != 0 { continue }
+    for picked in paper.pickings {
+      if (picked & @loose) != picked { continue }
+      for stance in paper.stances {
+        if stance != place.stance {
+          @mark(Place { stance, loose: place.loose | picked }, foldings)
+        }
+      }
+    }
+  }
+}
+
+fn Chart.mark(edit self, place: Place, foldings: Int) {
+  index = @index_of(place)
+  if @foldings_by_place[index] is none {
+    @foldings_by_place[index] = foldings
+    @waiting.push_back((place, foldings))
+  }
+}
+
+fn Chart.index_of(self, place: Place) -> Int { place.loose * @papers_by_stance.size + place.stance }
