@@ -8,7 +8,7 @@ import ./rules/solver { Search }
 import ./wording { Remark, warning }
 
 // The page gets a turn between batches. A search gives up once it has used them all.
-const positions_per_batch = 40
+const advances_per_batch = 40
 const most_batches = 500
 
 // What was said about a plan is only shown for as long as that's still the plan.
@@ -39,7 +39,7 @@ action look() {
   @searched = journey
   var search = Search(journey)
   for _ in 0..most_batches {
-    for _ in 0..positions_per_batch { search.advance() }
+    for _ in 0..advances_per_batch { search.advance() }
     if search.verdict is not none { break }
     await sleep(1ms)
     if game.journey != journey { return }

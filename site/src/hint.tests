@@ -1,8 +1,19 @@
 import test_tabs { BrowserTab, css, wait }
 import ./helpers { browse_to, choice, go_to_desk, open_game, planned, play, remark }
 import ./rules/model { fewest_foldings, random_desk }
+import ./rules/route { route_on }
 
 with test_tabs
+
+fn follow_hints(tab: BrowserTab, foldings: Int) {
+  for done in 0..foldings {
+    play(tab, ["Hint"])
+    left = (foldings - done).with_noun("folding", "foldings")
+    kept = choice(tab).cut_last(' ').1 else panic("the choice names its aim")
+    expect remark(tab) == "Try this, and keep {kept}. It's {left} to the envelope."
+    play(tab, ["Unfold", "Fold up"])
+  }
+}
 
 test "following the hints delivers each desk in par" {
   set_time_limit(240s)
@@ -11,14 +22,7 @@ test "following the hints delivers each desk in par" {
   tab = open_game()
   tab.set_frame_rate(4)
   go_to_desk(tab, number)
-  for done in 0..par {
-    play(tab, ["Hint"])
-    left = (par - done).with_noun("folding", "foldings")
-    kept = choice(tab).cut_last(' ').1 else panic("the choice names its aim")
-    expect remark(tab) == "Try this, and keep {kept}. It's {left} to the envelope."
-    play(tab, ["Unfold", "Fold up"])
-  }
-
+  follow_hints(tab, par)
   expect tab.count(css(".earned")) == 3 and tab.texts(css(".count")) == ["{par}"]
   expect tab.is_focused(if number == 12 { "See all desks" } else { "Next desk" })
 }
@@ -71,7 +75,7 @@ test "a hint finds that a stamp has been walled in, and finds a way again after 
   expect tab.count(css(".trouble")) == 0
 }
 
-fn open_where_a_hint_gives_up() -> BrowserTab {
+fn open_after_a_poor_start() -> BrowserTab {
   tab = open_game()
   tab.set_frame_rate(4)
   go_to_desk(tab, 12)
@@ -80,9 +84,9 @@ fn open_where_a_hint_gives_up() -> BrowserTab {
   tab
 }
 
-test "five foldings deliver the cube from where a hint gives up" {
+test "five foldings deliver the cube after a poor start on the last desk" {
   set_time_limit(120s)
-  tab = open_where_a_hint_gives_up()
+  tab = open_after_a_poor_start()
   fold(tab, "Key", "red B4, orange A3, yellow B3, green A2, blue C3", "B3")
   fold(tab, "Key", "red B4, orange A3, green B6, blue C4, violet B5", "B4")
   fold(tab, "Swan", "orange C1, yellow B3, green C2, blue C3, violet D3", "D3")
@@ -91,16 +95,20 @@ test "five foldings deliver the cube from where a hint gives up" {
   expect tab.is_visible("Delivered!")
 }
 
-test "a hint that gives up says only what it has ruled out, and leaves the plan alone" {
-  set_time_limit(480s)  // It really searches all 20,000 positions.
-  tab = open_where_a_hint_gives_up()
-  before = planned(tab)
-  play(tab, ["Hint"])
-  expect remark(tab) == "The hint gave up. Any way from here takes at least 4 foldings. Try Undo."
-  expect tab.count(css(".trouble")) == 1 and planned(tab) == before
-  play(tab, ["Undo", "Undo", "Hint"])
-  expect remark(tab) == "Try this, and keep B4. It's 4 foldings to the envelope."
-  expect tab.count(css(".trouble")) == 0
+test "after a poor start on the last desk, the hints count down from five foldings" {
+  set_time_limit(120s)
+  tab = open_after_a_poor_start()
+  follow_hints(tab, 5)
+  expect tab.is_visible("Delivered!") and tab.texts(css(".count")) == ["7"]
+}
+
+// No position on the twelve desks takes the page that far, so the search is stopped by hand.
+test "a hint that gives up says only what it has ruled out" {
+  route = route_on(12, ["A6 B3 B4 B5 C5", "B3", "A3 B4 C2 C3 D3", "D3"]) else panic("it's allowed")
+  var search = Search(route.end)
+  while search.least_foldings == 0 { search.advance() }
+  expect describe(search)
+    == warning("The hint gave up. Any way from here takes at least 5 foldings. Try Undo.")
 }
 
 test "once a stamp is spoiled, a hint proposes nothing, and the page goes on saying why" {

@@ -88,14 +88,30 @@ fn State.has_wrong_stamp(self, desk: Desk) -> Bool {
 }
 
 // This is none if the cube can't be delivered.
-pub fn fewest_foldings(desk: Desk) -> Int? {
-  var latest: List<State> = [first_state(desk)], seen = Set<State>(), count = 0
+pub fn fewest_foldings(desk: Desk) -> Int? { fewest_from(desk, [first_state(desk)]) }
+
+// The same, from a journey that has spoiled no stamp. Closing open paper costs nothing.
+pub fn fewest_foldings_left(journey: Journey) -> Int? {
+  sheet = journey.sheet else return fewest_from(journey.desk, [state_of(journey)])
+  fewest_from(
+    journey.desk,
+    sheet.squares.filter_map(square => journey.closed(square.cell)).map(state_of),
+  )
+}
+
+fn State.has_arrived(self, desk: Desk) -> Bool {
+  @die.cell == desk.envelope and not @stuck.has(none)
+}
+
+fn fewest_from(desk: Desk, starts: [State]) -> Int? {
+  if starts.any(state => state.has_arrived(desk)) { return 0 }
+  var latest: List<State> = starts, seen = Set<State>(), count = 0
   while not latest.is_empty() {
     count += 1
     for state in replace(edit latest, []) {
       for next in layouts.flat_map(layout => state.foldings(desk, layout.offsets)) {
         if next.has_wrong_stamp(desk) { continue }
-        if next.die.cell == desk.envelope and not next.stuck.has(none) { return count }
+        if next.has_arrived(desk) { return count }
         if seen.add(next) { latest.push(next) }
       }
     }

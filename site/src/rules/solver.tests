@@ -1,6 +1,7 @@
 import ./desk { Desk }
 import ./levels { levels }
-import ./model { fewest_foldings, random_desk }
+import ./model { fewest_foldings, fewest_foldings_left, random_desk }
+import ./route { random_route }
 
 pub fn solve(journey: Journey) -> Verdict {
   var search = Search(journey)
@@ -10,10 +11,10 @@ pub fn solve(journey: Journey) -> Verdict {
   }
 }
 
-// Plays the route that the search finds, and counts its foldings. It's none if the desk is
+// Plays the route that the search finds, and counts its foldings. It's none if the journey is
 // hopeless.
-fn foldings_found(desk: Desk) -> Int? {
-  var journey = Journey(desk)
+fn foldings_found(start: Journey) -> Int? {
+  var journey = start
   :route(route) = solve(journey) else return none
   for step in route.steps {
     journey = match step {
@@ -23,13 +24,14 @@ fn foldings_found(desk: Desk) -> Int? {
   }
 
   expect journey.is_delivered()
-  journey.foldings.size
+  expect journey.foldings.size == start.foldings.size + route.foldings()
+  route.foldings()
 }
 
 test "each desk can be delivered in its par, and in no fewer foldings" {
   set_time_limit(120s)
   level = levels[each(0..12)]
-  expect foldings_found(level.desk()) == level.par
+  expect foldings_found(Journey(level.desk())) == level.par
 }
 
 test "the plain game, with a search of its own, finds the same pars" {
@@ -48,7 +50,21 @@ test "on a random desk, both searches need as many foldings, or both find it hop
     random_desk(seed, width: 6, height: 3, pins: 1, erasers: 1, stamps: 2)
   }
 
-  expect foldings_found(desk) == fewest_foldings(desk)
+  expect foldings_found(Journey(desk)) == fewest_foldings(desk)
+}
+
+test "they agree partway across a desk that's crowded with erasers, open or closed" (seed: u32) {
+  set_time_limit(120s)
+  desk = random_desk(seed, width: 5, height: 4, pins: 2, erasers: 4, stamps: 1)
+  journey = random_route(desk, seed, steps: Int(seed % 6)).end
+  expect foldings_found(journey) == fewest_foldings_left(journey)
+}
+
+test "they agree partway across the real desks" {
+  set_time_limit(240s)
+  (index, steps) = (each(0..11), each(3, 6))  // The plain search is too slow for the last.
+  journey = random_route(levels[index].desk(), u32(index + steps), steps).end
+  expect foldings_found(journey) == fewest_foldings_left(journey)
 }
 
 expect levels.size == 12
