@@ -67,7 +67,8 @@ fn describe(search: Search) -> Remark {
     search.verdict else return warning("It can't be delivered from here. Try Undo.")
   left = route.foldings().with_noun("folding", "foldings")
   text = match route.steps {
-    [:close(kept), ..] => "Close around {name_of(kept)}."
+    [:close(kept)] => "Close around {name_of(kept)}."
+    [:close(kept), ..] => "Close around {name_of(kept)}. Then it's {left} to the envelope."
     [_, :close(kept), ..] => "Try this, and keep {name_of(kept)}. It's {left} to the envelope."
     else => "It has arrived."
   }

@@ -36,6 +36,20 @@ test "on open paper a hint names the square, and it goes once the player chooses
   expect remark(tab) == "Now choose the square that stays put."
 }
 
+test "on open paper a hint counts the foldings that are still to come" {
+  tab = open_game()
+  go_to_desk(tab, 3)
+  for left in ["2 foldings", "1 folding"] {
+    play(tab, ["Hint", "Unfold", "Next choice", "Hint"])
+    kept = choice(tab).cut_last(' ').1 else panic("the choice names its square")
+    expect remark(tab) == "Close around {kept}. Then it's {left} to the envelope."
+    play(tab, ["Fold up"])
+  }
+
+  follow_hints(tab, 1)
+  expect tab.is_visible("Delivered!") and tab.texts(css(".count")) == ["3"]
+}
+
 test "a hint that's still being looked for is dropped when the desk changes" {
   tab = open_game()
   go_to_desk(tab, 12)
