@@ -1,8 +1,10 @@
 // The squares of the desk, and the four ways to go from one to the next.
+import json { Json }
 
 // x grows to the east, and y to the south.
 pub data Cell { x: Int, y: Int }
 pub Cell is Ordered
+pub Cell is Json
 
 pub const origin = Cell { x: 0, y: 0 }
 

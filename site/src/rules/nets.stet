@@ -1,4 +1,5 @@
 // The eleven nets of the cube, and every way to lay one down around it.
+import json { Json }
 import ./cube { Cube, Pose }
 import ./grid { Cell, Heading, origin }
 import ./sheet { Sheet }
@@ -106,6 +107,9 @@ const catalog: Catalog = Catalog.of(Net.all.flat_map(shapes_of)) else panic("eve
 // build has folded.
 pub type Layout { pub readonly net: Net, pub readonly offsets: List<Cell> }
   claim catalog.shapes.has(Shape { net: @net, offsets: @offsets })
+
+// Reading one checks that claim.
+pub Layout is Json
 
 pub const layouts: List<Layout> = catalog.shapes.map(shape => shape.offered())
 

@@ -1,9 +1,11 @@
 // A run of moves that the rules allow, and the journey that it leads to.
+import json { Json }
 import ./grid { Cell }
 import ./journey { Journey }
 import ./nets { Layout }
 
 pub type Step = unfold(Layout) | close(Cell)
+pub Step is Json
 
 // This is none if the rules refuse the step. Nothing follows a delivery.
 fn after(journey: Journey, step: Step) -> Journey? {
@@ -31,6 +33,15 @@ pub fn Route.new(start: Journey) -> Route { Route { start, steps: [], end: start
 pub fn Route.then(self, step: Step) -> Route? {
   end = try after(@end, step)
   Route { start: @start, steps: @steps + [step], end }
+}
+
+pub fn Route.along(start: Journey, steps: [Step]) -> Route? {
+  claim result?.end == played(start, steps)
+  claim if result is some(route) { route.start == start and route.steps == steps }
+
+  var end = start
+  for step in steps { end = try after(end, step) }
+  Route { start, steps, end }
 }
 
 // Paper that's open at the start has had its folding counted already.
