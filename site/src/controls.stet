@@ -78,11 +78,7 @@ pub view Controls() {
       <button class="ghost small" disabled={not game.can_undo} on.click={game.take_back()}>
         <Icon name={icons.undo_2}/>"Undo"
       </button>
-      <button
-        class="ghost small"
-        disabled={not game.can_undo}
-        on.click={game.start(game.level_index)}
-      >
+      <button class="ghost small" disabled={not game.can_undo} on.click={game.restart()}>
         <Icon name={icons.refresh_ccw}/>"Restart"
       </button>
       // This appears just where "Next desk" was, and a double click there mustn't spoil the desk.

@@ -1,6 +1,7 @@
 // The desk that's being played, and everything that the player can do to it.
 import extra/undo
 import ./animation
+import ./journeys
 import ./picture/frame { Motion }
 import ./records
 import ./rules/grid { Cell }
@@ -8,28 +9,49 @@ import ./rules/journey { Journey, Refusal }
 import ./rules/levels { levels }
 import ./rules/nets { Layout, Net }
 import ./rules/plan { Choices, Plan }
+import ./rules/route { Route }
 
 // Undo brings back the plan too, so that a near miss is easy to adjust. While the paper is open,
 // the plan's aim is the square that's to stay put.
-data Turn { journey: Journey, plan: Plan }
+data Turn { route: Route, plan: Plan }
 
-fn turn_for(start: Journey) -> Turn { Turn { journey: start, plan: Choices(start).first_plan() } }
+fn turn_for(route: Route) -> Turn {
+  if route.end.sheet is some(sheet) and route.steps.last() is some(:unfold(layout)) {
+    return Turn { route, plan: Plan { layout, aim: sheet.flaps()[4].cell } }
+  }
+
+  Turn { route, plan: Choices(route.end).first_plan() }
+}
+
+// The turn on which a route's last step was about to be made.
+fn turn_before(route: Route) -> Turn {
+  last = route.steps.size - 1
+  var before = turn_for(
+    Route.along(route.start, route.steps[..last]) else panic("each step of a route is allowed")
+  )
+  match route.steps[last] {
+    :unfold(layout) => before.plan.layout = layout
+    :close(kept) => before.plan.aim = kept
+  }
+
+  before
+}
 
 pub type Phase = planning | open | delivered
 
 // What Unfold would do.
 pub type Forecast = opens(Journey) | refused(Refusal)
 
-pub var level_index = records.first_undelivered() else 0
-var turn = turn_for(Journey(levels[@level_index].desk()))
+pub var level_index = journeys.desk_being_played() else records.first_undelivered() else 0
+var turn = turn_for(journeys.left_on(levels[@level_index]))
 var history = undo.History<Turn>.new()
 
 pub live level = levels[@level_index]
-pub live journey = @turn.journey
+pub live journey = @turn.route.end
 pub live plan = @turn.plan
 pub live choices = Choices(@journey)
 pub live ways = @choices.ways_to(@plan.aim)
-pub live can_undo = @history.can_undo()
+pub live can_undo = @history.can_undo() or not @turn.route.steps.is_empty()
 
 pub live phase: Phase = if @journey.is_delivered() {
   :delivered
@@ -47,14 +69,30 @@ fn try_plan() -> Forecast {
 
 pub fn start(index: Int) {
   @level_index = index
-  @turn = turn_for(Journey(@level.desk()))
+  @turn = turn_for(journeys.left_on(@level))
+  @history.clear()
+  journeys.note_desk(@level.title)
+  animation.stop()
+}
+
+pub fn restart() {
+  move_on(turn_for(Route(@turn.route.start)))
   @history.clear()
   animation.stop()
 }
 
+// A journey that has come back has no history, but it has its steps.
 pub fn take_back() {
-  @history.undo(edit @turn)
+  if not @can_undo { return }
+  if not @history.undo(edit @turn) { @turn = turn_before(@turn.route) }
+  journeys.keep(@level, @turn.route)
   animation.stop()
+}
+
+fn move_on(next: Turn) {
+  @history.record(@turn)
+  @turn = next
+  journeys.keep(@level, next.route)
 }
 
 pub fn propose(next: Plan) {
@@ -86,24 +124,22 @@ pub fn make_move() {
 fn unfold() {
   if animation.is_traveling or @phase != :planning { return }
   sheet = @plan.layout.open(@journey.cube)
-  some(:opens(open)) = @forecast else return animation.play([:balking(sheet)])
+  open = @turn.route.then(:unfold(@plan.layout)) else return animation.play([:balking(sheet)])
   kept = sheet.flaps().first_where(flap => flap.cell == @plan.aim) else sheet.flaps()[4]
   animation.play([:opening(sheet, @journey)])
-  @history.record(@turn)
-  @turn = Turn { journey: open, plan: Plan { ..@plan, aim: kept.cell } }
+  move_on(Turn { route: open, plan: Plan { ..@plan, aim: kept.cell } })
 }
 
 pub fn close_around(cell: Cell) {
   if animation.is_traveling { return }
   sheet = @journey.sheet else return
-  closed = @journey.closed(cell) else return
-  var motions: List<Motion> = [:closing(sheet.hung_from(closed.cube))]
-  if closed.is_delivered() {
+  closed = @turn.route.then(:close(cell)) else return
+  var motions: List<Motion> = [:closing(sheet.hung_from(closed.end.cube))]
+  if closed.end.is_delivered() {
     motions.push(:posting)
-    records.note_delivery(@level, closed.foldings.size)
+    records.note_delivery(@level, closed.end.foldings.size)
   }
 
   animation.play(motions)
-  @history.record(@turn)
-  @turn = turn_for(closed)
+  move_on(turn_for(closed))
 }

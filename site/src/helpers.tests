@@ -2,8 +2,8 @@ import test_tabs { BrowserTab, css, open_tab, wait }
 import ./rules/cube { Face }
 
 // Sound needs a real browser, which is slow, so only sound.tests leaves it on.
-pub fn open_game() -> BrowserTab {
-  tab = open_tab("/")
+pub fn open_game(browser: Str = "tab") -> BrowserTab {
+  tab = open_tab("/", browser)
   if tab.attribute("Sound", "aria-pressed") == "true" { tab.click("Sound") }
   tab.set_frame_rate(20)
   tab
@@ -11,6 +11,7 @@ pub fn open_game() -> BrowserTab {
 
 pub fn remark(tab: BrowserTab) -> Text { tab.texts(css(".remark")).join("") }
 pub fn choice(tab: BrowserTab) -> Text { tab.texts(css(".choice")).join("") }
+pub fn count(tab: BrowserTab) -> Int? { tab.texts(css(".count")).join("").to_int() }
 
 pub fn square(name: Str) -> Text { ".target[data-cell={name}]" }
 
@@ -28,6 +29,24 @@ pub fn planned(tab: BrowserTab) -> Text {
     .filter(face => tab.count(css(".flap.face-{face.name}")) == 1)
     .map(face => "{face.name} {tab.attribute(css(".flap.face-{face.name}"), "data-cell") else ""}")
     .join(", ")
+}
+
+// Unfolds over five squares, such as "A5 B4 B6 C5 D5".
+pub fn unfold_over(tab: BrowserTab, squares: Str) {
+  names = squares.words().list()
+  for _ in 0..100 {
+    tab.click(css(square(names[4])))
+    if names.all(name => tab.count(css(".flap[data-cell={name}]")) == 1) {
+      return play(tab, ["Unfold"])
+    }
+  }
+
+  panic("no choice covers those squares")
+}
+
+pub fn fold_over(tab: BrowserTab, squares: Str, kept: Str) {
+  unfold_over(tab, squares)
+  play(tab, [kept])
 }
 
 // A delivery of the first desk, in its par of two.

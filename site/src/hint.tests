@@ -155,7 +155,7 @@ test "the latest hint is answered, whatever the player did while an earlier one 
   set_time_limit(240s)
   button = each("Undo", "Restart", "Fold up", "Next choice", "Hint", "Desks")
   answers = [true, false].map(was_asked_before => {
-    tab = open_game()
+    tab = open_game(browser: "{was_asked_before}")
     tab.set_frame_rate(4)
     go_to_desk(tab, 9)
     play(tab, ["Unfold"])

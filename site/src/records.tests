@@ -25,7 +25,7 @@ test "stars are three at par, two within two of it, and otherwise one" {
 test "a delivery in another tab is counted, and doesn't disturb the journey in this one" {
   tab = open_game()
   play(tab, ["Unfold"])
-  play(open_game(), first_route)
+  play(open_game(), ["Restart"] + first_route)
   tab.click("Desks")
   expect tab.texts(css(".total")) == ["3 of 36 stars"]
   tab.click(css("[data-desk='1']"))
