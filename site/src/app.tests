@@ -55,7 +55,7 @@ test "Undo takes back a closing and then an unfolding, and Restart takes back ev
   play(tab, ["Undo"])
   expect choice(tab) == "Way 1 of 1 to F3" and tab.is_disabled("Undo")
   play(tab, ["Unfold", "Fold up", "Restart", "F3"])
-  expect choice(tab) == "Way 1 of 1 to F3" and tab.is_disabled("Undo")
+  expect choice(tab) == "Way 1 of 1 to F3" and tab.texts(css(".count")) == ["0"]
 }
 
 test "the preview shows where each face would land, and follows Flip and Turn" {

@@ -76,8 +76,8 @@ pub fn start(index: Int) {
 }
 
 pub fn restart() {
+  if @turn.route.steps.is_empty() { return }
   move_on(turn_for(Route(@turn.route.start)))
-  @history.clear()
   animation.stop()
 }
 

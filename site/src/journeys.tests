@@ -89,6 +89,39 @@ test "a reload opens the desk that was being played, and another opens where it 
   expect is_at_b3_with_the_crown(open_game())
 }
 
+test "Undo takes back a Restart, even one that's pressed twice" {
+  tab = open_game()
+  begin_desk_12(tab)
+  play(tab, ["Restart", "Turn"])
+  before = planned(tab)
+  play(tab, ["Restart"])
+  expect is_at(tab, 12, "B6", 0) and planned(tab) == before
+  play(tab, ["Undo"])
+  expect is_at_b3_with_the_crown(tab)
+  tab.reload()
+  expect is_at_b3_with_the_crown(tab)
+}
+
+test "Undo goes back through later moves and a Restart, and on to the start" {
+  tab = open_game()
+  begin_desk_12(tab)
+  play(tab, ["Restart", "Unfold", "Undo", "Undo"])
+  expect is_at_b3_with_the_crown(tab)
+  play(tab, ["Undo", "Undo"])
+  expect is_at(tab, 12, "B6", 0) and tab.is_disabled("Undo")
+}
+
+test "a journey that has come back can be restarted, and the Restart is kept" {
+  tab = open_game()
+  begin_desk_12(tab)
+  tab.reload()
+  play(tab, ["Restart", "Undo"])
+  expect is_at_b3_with_the_crown(tab)
+  play(tab, ["Restart"])
+  tab.reload()
+  expect is_at(tab, 12, "B6", 0) and tab.is_disabled("Undo")
+}
+
 test "a delivered desk starts afresh, and a reload just then opens the first that's undelivered" {
   tab = open_game()
   go_to_desk(tab, 2)
