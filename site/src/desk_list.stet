@@ -1,13 +1,20 @@
 // The dialog in which to choose a desk. All of them are open from the start.
 import icons { Icon }
+import storage
 import widgets/dialog
 import ./game
+import ./journeys
 import ./receipt { Stars }
 import ./records
 import ./rules/desk { Desk }
 import ./rules/levels { levels }
 
 pub view DeskList(on.close) {
+  var under_way = journeys.desks_under_way()
+  live other_tabs = storage.watch(journeys.key_prefix, on.outside_change: look_again())
+
+  fn look_again() { @under_way = journeys.desks_under_way() }
+
   <dialog.Dialog class="desks" aria-label="Choose a desk" on.close={on.close()}>
     <header class="dialog-title">
       <h2>"Choose a desk"</h2>
@@ -35,13 +42,14 @@ pub view DeskList(on.close) {
             if records.best_on(level) is some(best) { "best {best}, " }
             "par {level.par}"
           </small>
+          if @under_way.has(level) { <span class="under-way">"Under way"</span> }
         </button>
       }
     </div>
   </dialog.Dialog>
 }
 
-// Choosing the desk that's under way goes back to it, and doesn't throw the journey away.
+// Choosing the desk that's being played goes back to it just as it is, whatever another tab saved.
 fn choose(index: Int) {
   if index != game.level_index or game.phase == :delivered { game.start(index) }
 }

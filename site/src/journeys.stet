@@ -6,7 +6,7 @@ import ./rules/journey { Journey }
 import ./rules/levels { Level, levels }
 import ./rules/route { Route }
 
-const key_prefix = "journey/"
+pub const key_prefix = "journey/"
 
 // It holds a desk's title, or is blank after a delivery. A tab has its own for a reload, and the
 // browser has one for a new tab.
@@ -20,6 +20,10 @@ fn key_of(level: Level) -> Text { "{key_prefix}{level.title}" }
 pub fn left_on(level: Level) -> Route {
   text = @unsaved.get(key_of(level)) else Storage.get(:local, key_of(level)) else ""
   diary.resumed(Journey(level.desk()), text)
+}
+
+pub fn desks_under_way() -> List<Level> {
+  levels.filter(level => not left_on(level).steps.is_empty())
 }
 
 pub fn keep(level: Level, route: Route) {

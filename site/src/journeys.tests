@@ -13,6 +13,19 @@ fn shown(tab: BrowserTab) -> List<Text> {
   faces + [picture(tab)] + tab.texts(css(".slip h2, .count, .state, .stop, .move"))
 }
 
+fn marked(tab: BrowserTab) -> List<Int> {
+  List
+    .filled_by(12, index => index + 1)
+    .filter(desk => tab.has_text(css("[data-desk='{desk}']"), "Under way"))
+}
+
+fn under_way(tab: BrowserTab) -> List<Int> {
+  tab.click("Desks")
+  desks = marked(tab)
+  tab.click("Close")
+  desks
+}
+
 fn begin_desk_10(tab: BrowserTab) {
   go_to_desk(tab, 10)
   fold_over(tab, "A5 B4 B6 C5 D5", "D5")
@@ -79,7 +92,7 @@ test "a reload opens the desk that was being played, and another opens where it 
   go_to_desk(tab, 1)
   play(tab, ["F3", "Unfold", "F3"])
   tab.reload()
-  expect is_at(tab, 1, "F3", 1)
+  expect is_at(tab, 1, "F3", 1) and under_way(tab) == [1, 12]
   go_to_desk(tab, 5)
   tab.reload()
   expect is_at(tab, 5, "B5", 0)
@@ -129,7 +142,7 @@ test "a delivered desk starts afresh, and a reload just then opens the first tha
   tab.reload()
   expect is_at(tab, 1, "B4", 0)
   tab.click("Desks")
-  expect tab.count(css("[data-desk='2'] .earned")) == 3
+  expect tab.count(css("[data-desk='2'] .earned")) == 3 and marked(tab).is_empty()
   tab.click(css("[data-desk='2']"))
   expect is_at(tab, 2, "B4", 0) and tab.is_disabled("Undo")
 }
@@ -146,7 +159,7 @@ test "a journey that's damaged or refused starts afresh, and nothing else is los
   tab.reload()
   expect is_at(tab, 10, "B5", 0) and tab.is_disabled("Undo")
   tab.click("Desks")
-  expect tab.texts(css("[data-desk='2'] small")) == ["best 1, par 1"]
+  expect tab.texts(css("[data-desk='2'] small")) == ["best 1, par 1"] and marked(tab) == [12]
   tab.click(css("[data-desk='12']"))
   expect is_at_b3_with_the_crown(tab)
 }
@@ -167,6 +180,21 @@ test "two tabs that move by turns on different desks each keep their own" {
   expect is_at_b3_with_the_crown(first)
 }
 
+test "the list marks a desk from its first unfolding to its delivery, as another tab plays" {
+  (watcher, player) = (open_game(), open_game())
+  watcher.click("Desks")
+  go_to_desk(player, 2)
+  expect marked(watcher).is_empty()
+  unfold_over(player, "C3 C4 C5 D4 E4")
+  expect marked(watcher) == [2]
+  play(player, ["Restart"])
+  expect marked(watcher).is_empty()
+  play(player, ["Undo"])
+  expect marked(watcher) == [2]
+  play(player, ["E4"])
+  expect marked(watcher).is_empty()
+}
+
 test "a tab that only leaves a desk doesn't wipe another's journey there" {
   (idle, busy) = (open_game(), open_game())
   go_to_desk(idle, 12)
@@ -182,7 +210,7 @@ test "where nothing more can be saved, a journey lasts until a reload, and no ol
   tab.set_storage_full(true)
   play(tab, ["B3"])
   for desk in [1, 12] { go_to_desk(tab, desk) }
-  expect is_at_b3_with_the_crown(tab)
+  expect is_at_b3_with_the_crown(tab) and under_way(tab) == [12]
   tab.reload()
   go_to_desk(tab, 12)
   expect is_at(tab, 12, "B6", 0)
