@@ -1,7 +1,8 @@
 import test_tabs { BrowserTab, css, wait }
 import ./helpers { browse_to, choice, go_to_desk, open_game, planned, play, remark }
+import ./rules/diary
 import ./rules/model { fewest_foldings, random_desk }
-import ./rules/route { route_on }
+import ./rules/route { Route, route_on }
 
 with test_tabs
 
@@ -116,13 +117,38 @@ test "after a poor start on the last desk, the hints count down from five foldin
   expect tab.is_visible("Delivered!") and tab.texts(css(".count")) == ["7"]
 }
 
-// No position on the twelve desks takes the page that far, so the search is stopped by hand.
+// With erasers on G3 and G5, many ways look like seven foldings on the chart, and all of them jam.
+fn hardest_known() -> Route {
+  foldings = [
+    ("A5 B4 B5 B7 C5", "B5"), ("B3 B4 C1 C2 C3", "B3"), ("C2 C3 D3 E3 E4", "E4"),
+    ("E5 F4 G3 G4 H3", "E5"), ("D3 E3 E4 F5 F6", "E3"), ("F3 F4 F5 F6 G4", "F4"),
+    ("D3 E3 E4 E5 G4", "D3"), ("A2 A3 B3 B4 C3", "A3"),
+  ]
+  route_on(12, foldings.flat_map(((squares, kept)) => [squares, kept])) else panic("it's allowed")
+}
+
+test "the hardest position that's known gets its hint within 100 batches" {
+  set_time_limit(240s)
+  tab = open_game()
+  tab.store(:local, "journey/Round the World", diary.written(hardest_known()))
+  go_to_desk(tab, 12)
+  tab.click("Hint")
+  wait(100ms)  // Here only the pause after a batch takes time. A real one is about 25 ms.
+  expect remark(tab).ends_with("It's 8 foldings to the envelope.")
+}
+
+// No known position takes the page to its limit, so the search is stopped by hand.
 test "a hint that gives up says only what it has ruled out" {
-  route = route_on(12, ["A6 B3 B4 B5 C5", "B3", "A3 B4 C2 C3 D3", "D3"]) else panic("it's allowed")
-  var search = Search(route.end)
-  while search.least_foldings == 0 { search.advance() }
-  expect describe(search)
-    == warning("The hint gave up. Any way from here takes at least 5 foldings. Try Undo.")
+  set_time_limit(240s)
+  var search = Search(hardest_known().end), said = List<Remark>()
+  while search.verdict is none {
+    if not said.has(describe(search)) { said.push(describe(search)) }
+    search.advance()
+  }
+
+  expect said == [0, 7, 8].map(least => {
+    warning("The hint gave up. Any way from here takes at least {least} foldings. Try Undo.")
+  })
 }
 
 test "once a stamp is spoiled, a hint proposes nothing, and the page goes on saying why" {

@@ -7,16 +7,23 @@ import ./cube { Cube }
 import ./desk { Desk }
 import ./grid { Cell, origin }
 import ./journey { Journey }
-import ./nets { layouts, poses }
-import ./sheet { Sheet }
+import ./nets { Layout, layouts, poses }
+import ./route { Step }
 import ./stamps { Stamp }
 
 // A set of the desk's stamps, with a bit for each.
 type Stamps = Int
 
-// A net on the mat. The cube can open into it from any of its stances, and close into any other.
-// `pickings` are all the sets of stamps that it could pick up without spoiling one.
-data Paper { stances: List<Int>, covered: Stamps, pickings: List<Stamps> }
+// A net on the mat, as `layout` lies from `cell`. The cube can open into it from any of its
+// stances, and close into any other. `pickings` are the sets of stamps that it could pick up
+// unspoiled.
+data Paper {
+  cell: Cell,
+  layout: Layout,
+  stances: List<Int>,
+  covered: Stamps,
+  pickings: List<Stamps>,
+}
 
 data Place { stance: Int, loose: Stamps }
 
@@ -73,13 +80,29 @@ pub fn Chart.new(journey: Journey) -> Chart {
 
 pub fn Chart.is_complete(self) -> Bool { @waiting.is_empty() }
 
-// This is for a closed cube that has come on from the chart's journey, and spoiled no stamp. It's
-// none if it couldn't be delivered even without erasers.
-pub fn Chart.least_foldings(self, journey: Journey) -> Int? {
+// The steps that could begin a delivery, each with the foldings that it would take. The journey has
+// to have come on from the chart's own, and spoiled no stamp.
+pub fn Chart.steps_from(self, journey: Journey) -> List<(Step, Int)> {
   require @is_complete()
 
   loose = those_of(journey.stamps, stamp => stamp.stuck is none)
-  @foldings_by_place[@index_of(Place { stance: stance_of(journey.cube, @desk), loose })]
+  if journey.sheet is some(sheet) {
+    return sheet.flaps().filter_map(flap => {
+      (Step.close(flap.cell), try @foldings_from(stance_of(flap.cube(), @desk), loose))
+    })
+  }
+
+  from = stance_of(journey.cube, @desk)
+  @papers_by_stance[from].filter_map(paper => {
+    if not paper.pickings.has(loose & paper.covered) { return none }
+    flaps = paper.stances.filter(stance => stance != from)
+    rest = try flaps.filter_map(stance => @foldings_from(stance, loose & ~paper.covered)).min()
+    (Step.unfold(paper.layout.slid(paper.cell.minus(journey.cube.cell))), rest + 1)
+  })
+}
+
+fn Chart.foldings_from(self, stance: Int, loose: Stamps) -> Int? {
+  @foldings_by_place[@index_of(Place { stance, loose })]
 }
 
 pub fn Chart.advance(edit self) {
@@ -96,14 +119,17 @@ fn Chart.survey(edit self, cell: Cell) {
     if layout.offsets[0] != origin { continue }
     if not layout.cells(cell).all(covered => @desk.is_clear(covered)) { continue }
     for pose in poses {
-      paper = Frozen.of(paper_of(layout.open(Cube { cell, pose }), @desk))
+      paper = Frozen.of(paper_of(layout, Cube { cell, pose }, @desk))
       for stance in paper.stances { @papers_by_stance[stance].push(paper) }
     }
   }
 }
 
-fn paper_of(sheet: Sheet, desk: Desk) -> Paper {
+fn paper_of(layout: Layout, cube: Cube, desk: Desk) -> Paper {
+  sheet = layout.open(cube)
   Paper {
+    cell: cube.cell,
+    layout,
     stances: sheet.squares.map(square => stance_of(square.cube(), desk)),
     covered: those_of(desk.stamps, stamp => sheet.covers(stamp.cell)),
     pickings: subsets_of(those_of(desk.stamps, stamp => stamp.under(sheet).status() == :placed)),

@@ -1,6 +1,6 @@
 import ./levels { levels }
 import ./model { fewest_foldings, random_desk }
-import ./route { foldings_from, random_route }
+import ./route { harmless_moves, random_route }
 
 fn chart_of(journey: Journey) -> Chart {
   var chart = Chart(journey)
@@ -8,29 +8,48 @@ fn chart_of(journey: Journey) -> Chart {
   chart
 }
 
+fn least_foldings(chart: Chart, journey: Journey) -> Int? {
+  if journey.is_delivered() {
+    0
+  } else {
+    chart.steps_from(journey).map(((_, least)) => least).min()
+  }
+}
+
 test "the chart gives what the plain game needs once the erasers are gone" (seed: u32) {
   set_time_limit(120s)
   desk = random_desk(seed, width: 5, height: 4, pins: 3, erasers: 2, stamps: 2)
   journey = Journey(desk)
-  expect chart_of(journey).least_foldings(journey) == fewest_foldings(Desk { ..desk, erasers: [] })
+  expect least_foldings(chart_of(journey), journey) == fewest_foldings(Desk { ..desk, erasers: [] })
 }
 
 // A chart that passes this at every place is exact, by induction on the foldings.
-test "on each desk without its erasers, every place is one folding worse than its best move" {
+test "on each desk without erasers, each step that the rules allow is rated by where it leads" {
   set_time_limit(480s)
   start = Journey(Desk { ..levels[each(0..12)].desk(), erasers: [] })
   chart = chart_of(start)
-  var waiting: List<Journey> = [start], seen = Set<(Cube, Stamps)>()
+  var waiting: List<Journey> = [start], least_by_place = Map<(Cube, Stamps), Int?>()
   while waiting.pop() is some(journey) {
-    onward = foldings_from(journey)
-    best = onward.filter_map(next => chart.least_foldings(next)).min()
-    expected: Int? = if journey.is_delivered() { 0 } else { best.map(foldings => foldings + 1) }
-    expect chart.least_foldings(journey) == expected
-    for next in onward {
-      if seen.add((next.cube, those_of(next.stamps, stamp => stamp.stuck is none))) {
-        waiting.push(next)
+    var unfoldings = List<(Step, Int)>()
+    for (unfolding, open) in harmless_moves(journey) {
+      var closings = List<(Step, Int)>()
+      for (closing, closed) in harmless_moves(open) {
+        place = (closed.cube, those_of(closed.stamps, stamp => stamp.stuck is none))
+        if not least_by_place.has(place) {
+          least_by_place[place] = least_foldings(chart, closed)
+          if not closed.is_delivered() { waiting.push(closed) }
+        }
+
+        if least_by_place[place] is some(least) { closings.push((closing, least)) }
+      }
+
+      expect chart.steps_from(open) == closings
+      if closings.map(((_, least)) => least).min() is some(least) {
+        unfoldings.push((unfolding, least + 1))
       }
     }
+
+    expect Set.of(chart.steps_from(journey)) == Set.of(unfoldings)
   }
 }
 
@@ -38,8 +57,5 @@ test "a chart that's begun partway agrees with one from the start" (seed: u32) {
   set_time_limit(120s)
   desk = random_desk(seed, width: 5, height: 4, pins: 1, erasers: 2, stamps: 3)
   route = random_route(desk, seed, steps: Int(seed % 9))
-  (whole, rest) = (chart_of(route.start), chart_of(route.end))
-  for next in foldings_from(route.end) {
-    expect rest.least_foldings(next) == whole.least_foldings(next)
-  }
+  expect chart_of(route.end).steps_from(route.end) == chart_of(route.start).steps_from(route.end)
 }

@@ -12,7 +12,7 @@ pub fn written(route: Route) -> Text { json.encode(Diary { steps: route.steps })
 // delivery.
 pub fn resumed(start: Journey, text: Str) -> Route {
   // Whatever the text is, the rules lead to the result.
-  claim result.start == start and played(start, result.steps) == result.end
+  claim result.start == Frozen.of(start) and played(start, result.steps) == result.end
   claim result.steps.is_empty() or not result.end.is_delivered()
 
   // It's all that was saved, or none of it.

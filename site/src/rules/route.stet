@@ -22,13 +22,15 @@ pub spec fn played(start: Journey, steps: [Step]) -> Journey? {
 }
 
 pub type Route {
-  pub readonly start: Journey,
+  pub readonly start: Frozen<Journey>,
   pub readonly steps: List<Step>,
   pub readonly end: Journey,
 }
   claim played(@start, @steps) == @end
 
-pub fn Route.new(start: Journey) -> Route { Route { start, steps: [], end: start } }
+pub fn Route.new(start: Journey) -> Route {
+  Route { start: Frozen.of(start), steps: [], end: start }
+}
 
 pub fn Route.then(self, step: Step) -> Route? {
   end = try after(@end, step)
@@ -37,11 +39,16 @@ pub fn Route.then(self, step: Step) -> Route? {
 
 pub fn Route.along(start: Journey, steps: [Step]) -> Route? {
   claim result?.end == played(start, steps)
-  claim if result is some(route) { route.start == start and route.steps == steps }
+  claim if result is some(route) { route.start == Frozen.of(start) and route.steps == steps }
 
-  var end = start
-  for step in steps { end = try after(end, step) }
-  Route { start, steps, end }
+  var route = Route(start)
+  for step in steps {
+    next = try after(route.end, step)
+    route.steps.push(step)
+    route.end = next
+  }
+
+  route
 }
 
 // Paper that's open at the start has had its folding counted already.

@@ -20,7 +20,7 @@ pub fn route_on(number: Int, moves: [Str]) -> Route? {
 }
 
 // The moves that are allowed from here and spoil no stamp, and where each leads.
-fn harmless_moves(journey: Journey) -> List<(Step, Journey)> {
+pub fn harmless_moves(journey: Journey) -> List<(Step, Journey)> {
   steps: List<Step> = if journey.sheet is some(sheet) {
     sheet.flaps().map(flap => Step.close(flap.cell))
   } else {
@@ -30,12 +30,6 @@ fn harmless_moves(journey: Journey) -> List<(Step, Journey)> {
   steps
     .filter_map(step => (step, try after(journey, step)))
     .filter(((_, next)) => next.spoiled_stamp() is none)
-}
-
-// Wherever the cube could next be closed, with no stamp spoiled.
-pub fn foldings_from(journey: Journey) -> List<Journey> {
-  onward = harmless_moves(journey).map(((_, next)) => next)
-  if journey.sheet is none { onward.flat_map(open => foldings_from(open)) } else { onward }
 }
 
 // It spoils no stamp, and stops short of a delivery.

@@ -2,22 +2,23 @@
 // search that's guided by a chart. It goes a little at a time, so that a page can stay responsive
 // while it looks.
 import ./chart { Chart }
-import ./grid { Cell }
 import ./journey { Journey }
-import ./nets { Layout }
 import ./position { Position, position_of }
-import ./route { Route }
+import ./route { Route, Step }
 import ./scout { Scout }
 
 pub type Verdict = route(Route) | hopeless
 
-// No delivery that begins with `route` has fewer than `least` foldings in all.
-data Lead { route: Route, least: Int, number: Int }
+// A step that may follow a route, if no eraser forbids it. A delivery that goes that way has at
+// least `least` foldings, of which `left` come after the route.
+data Lead { route: Frozen<Route>, step: Step, least: Int, left: Int, number: Int }
 
-// Of two that promise as much, the one that has gone further is nearer to settling it.
+// Of two that promise as much, the one with less left is nearer to settling it.
 fn comes_first(a: Lead, b: Lead) -> Bool {
-  (a.least, b.route.foldings(), a.number) < (b.least, a.route.foldings(), b.number)
+  (a.least, a.left, a.number) < (b.least, b.left, b.number)
 }
+
+const leads_per_advance = 40
 
 pub type Search {
   pub readonly start: Journey,
@@ -26,8 +27,6 @@ pub type Search {
   leads: Heap<Lead> = Heap(),
   leads_made: Int = 0,
   fewest_to: Map<Position, Int> = Map(),
-  // Pins never move, so the layouts that miss them are worked out once for each cell.
-  clear_layouts: Map<Cell, Frozen<List<Layout>>> = Map(),
   pub readonly verdict: Verdict?,
   // Every delivery with fewer foldings than this has been ruled out.
   pub readonly least_foldings: Int = 0,
@@ -42,7 +41,7 @@ pub fn Search.new(journey: Journey) -> Search {
   }
 }
 
-// Does about one position's worth of work.
+// Does a millisecond or so of work.
 pub fn Search.advance(edit self) {
   if @verdict is not none { return }
   if @scout.is_walled_off() {
@@ -53,7 +52,9 @@ pub fn Search.advance(edit self) {
     @chart.advance()
     if @chart.is_complete() { @reach(Route(@start)) }
   } else {
-    @follow_best_lead()
+    for _ in 0..leads_per_advance {
+      if @verdict is none { @follow_best_lead() }
+    }
   }
 }
 
@@ -64,32 +65,28 @@ fn Search.follow_best_lead(edit self) {
   }
 
   @least_foldings = lead.least
-  route = lead.route
+  if lead.route.then(lead.step) is some(route) { @reach(route) }
+}
+
+fn Search.reach(edit self, take route: Route) {
   if route.end.is_delivered() {
     @verdict = :route(route)
     return
   }
 
-  cell = route.end.cube.cell
-  if not @clear_layouts.has(cell) {
-    @clear_layouts[cell] = Frozen.of(@start.desk.clear_layouts(cell))
+  made = route.foldings()
+  if route.end.sheet is none {
+    position = position_of(route.end)
+    if @fewest_to.get(position) is some(fewest) and fewest <= made { return }
+    @fewest_to[position] = made
   }
 
-  for layout in copy @clear_layouts[cell] { @reach(route.then(:unfold(layout)) else continue) }
-}
-
-fn Search.reach(edit self, route: Route) {
-  journey = route.end
-  if journey.spoiled_stamp() is not none { return }
-  if journey.sheet is some(sheet) {
-    for flap in sheet.flaps() {
-      @reach(route.then(:close(flap.cell)) else panic("the cube closes around any flap"))
-    }
-  } else if @chart.least_foldings(journey) is some(left) {
-    position = position_of(journey)
-    if @fewest_to.get(position) is some(fewest) and fewest <= route.foldings() { return }
-    @fewest_to[position] = route.foldings()
-    @leads.push(Lead { route, least: route.foldings() + left, number: @leads_made }, comes_first)
+  shared = Frozen.of(route)
+  for (step, left) in @chart.steps_from(shared.end) {
+    @leads.push(
+      Lead { route: shared, step, least: made + left, left, number: @leads_made },
+      comes_first,
+    )
     @leads_made += 1
   }
 }
