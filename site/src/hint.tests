@@ -117,12 +117,12 @@ test "after a poor start on the last desk, the hints count down from five foldin
   expect tab.is_visible("Delivered!") and tab.texts(css(".count")) == ["7"]
 }
 
-// With erasers on G3 and G5, many ways look like seven foldings on the chart, and all of them jam.
+// A great many ways from here look as short as any on the chart, and then jam an eraser.
 fn hardest_known() -> Route {
   foldings = [
-    ("A5 B4 B5 B7 C5", "B5"), ("B3 B4 C1 C2 C3", "B3"), ("C2 C3 D3 E3 E4", "E4"),
-    ("E5 F4 G3 G4 H3", "E5"), ("D3 E3 E4 F5 F6", "E3"), ("F3 F4 F5 F6 G4", "F4"),
-    ("D3 E3 E4 E5 G4", "D3"), ("A2 A3 B3 B4 C3", "A3"),
+    ("A5 B4 B5 B7 C5", "B5"), ("B3 B4 C1 C2 C3", "C3"), ("C2 D3 E3 E4 F3", "C2"),
+    ("C3 D3 E3 E4 F4", "F4"), ("G4 H4 I3 I4 I5", "I4"), ("H3 I3 I5 I6 J3", "H3"),
+    ("E4 E5 F4 G4 H4", "E5"), ("F5 F6 F7 G6 H6", "H6"),
   ]
   route_on(12, foldings.flat_map(((squares, kept)) => [squares, kept])) else panic("it's allowed")
 }
@@ -133,8 +133,8 @@ test "the hardest position that's known gets its hint within 100 batches" {
   tab.store(:local, "journey/Round the World", diary.written(hardest_known()))
   go_to_desk(tab, 12)
   tab.click("Hint")
-  wait(100ms)  // Here only the pause after a batch takes time. A real one is about 25 ms.
-  expect remark(tab).ends_with("It's 8 foldings to the envelope.")
+  wait(100ms)  // Here only the pause after a batch takes time. A real one is about 30 ms.
+  expect remark(tab).ends_with("It's 6 foldings to the envelope.")
 }
 
 // No known position takes the page to its limit, so the search is stopped by hand.
@@ -146,7 +146,7 @@ test "a hint that gives up says only what it has ruled out" {
     search.advance()
   }
 
-  expect said == [0, 7, 8].map(least => {
+  expect said == [0, 5, 6].map(least => {
     warning("The hint gave up. Any way from here takes at least {least} foldings. Try Undo.")
   })
 }

@@ -9,7 +9,7 @@ import ./nets { Layout }
 import ./sheet { Square }
 
 // All that matters to the rest of a closed cube's journey, if it hasn't spoiled a stamp.
-pub type Position { cube: Cube, erasers: List<Cell>, collected: List<Bool> }
+pub type Position { pub cube: Cube, erasers: List<Cell>, collected: List<Bool> }
 
 pub fn position_of(journey: Journey) -> Position {
   Position {
@@ -44,6 +44,13 @@ pub proof fn journeys_at_one_position_are_alike(a: Journey, b: Journey) {
   require a.desk == b.desk and a.sheet is none and b.sheet is none
   require a.spoiled_stamp() is none and b.spoiled_stamp() is none
   claim if position_of(a) == position_of(b) { are_alike(a, b) }
+}
+
+// So the search can tell where a closing leads without making it.
+pub proof fn closing_moves_only_the_cube(open: Journey, cell: Cell) {
+  claim if open.closed(cell) is some(after) and open.sheet?.square_at(cell) is some(kept) {
+    position_of(after) == Position { ..position_of(open), cube: kept.cube() }
+  }
 }
 
 pub proof fn they_unfold_alike(a: Journey, b: Journey, layout: Layout) {

@@ -75,18 +75,18 @@ fn Search.reach(edit self, take route: Route) {
   }
 
   made = route.foldings()
-  if route.end.sheet is none {
-    position = position_of(route.end)
-    if @fewest_to.get(position) is some(fewest) and fewest <= made { return }
-    @fewest_to[position] = made
-  }
-
+  var position = position_of(route.end)
   shared = Frozen.of(route)
   for (step, left) in @chart.steps_from(shared.end) {
-    @leads.push(
-      Lead { route: shared, step, least: made + left, left, number: @leads_made },
-      comes_first,
-    )
+    // Most closings lead somewhere that another has reached as soon.
+    if step is :close(kept) and shared.end.sheet?.square_at(kept) is some(square) {
+      position.cube = square.cube()
+      if @fewest_to.get(position) is some(fewest) and fewest <= made { continue }
+      @fewest_to[position] = made
+    }
+
+    lead = Lead { route: shared, step, least: made + left, left, number: @leads_made }
+    @leads.push(lead, comes_first)
     @leads_made += 1
   }
 }
