@@ -21,3 +21,15 @@ h1 { margin: 0 auto 0 0; font-size: clamp(1.1rem, 2.6vw, 2rem); font-style: ital
 @media (max-width: 960px) {
   main { grid-template: "header" "slip" "stage" "controls" "tray" / minmax(0, 1fr); align-content: start; padding: .5rem }
 }
+
+/* In a short, wide window, the mat stays put and all the rest scrolls beside it. */
+@media (orientation: landscape) and (max-height: 540px), (orientation: landscape) and (max-height: 640px) and (max-width: 960px) {
+  main {
+    grid-template: "stage header" "stage controls" "stage tray" "stage slip" 1fr / minmax(0, 1fr) clamp(16.5rem, 40vw, 19.5rem);
+    align-items: start;
+    gap: .4rem .5rem;
+    padding: .5rem;
+  }
+  h1 { font-size: .95rem; line-height: 1.1 }
+  .wide-only { display: none }
+}

@@ -1,5 +1,6 @@
-import test_tabs { css, wait }
+import test_tabs { BoundingBox, BrowserTab, css, wait }
 import ./helpers { browse_to, choice, first_route, go_to_desk, open_game, planned, play, remark }
+import ./rules/nets { Net }
 
 with test_tabs
 
@@ -237,4 +238,63 @@ test "a narrow window shows all that a wide one does, and none of it runs off th
     expect tab.screen() == wide
     expect not tab.overflows_horizontally(css(if opened == "" { "html" } else { "dialog" }))
   }
+}
+
+fn are_in_view(boxes: [BoundingBox], width: Int, height: Int) -> Bool {
+  boxes.all(box => {
+    box.x >= 0.0
+      and box.y >= 0.0
+      and box.x + box.width <= F64(width)
+      and box.y + box.height <= F64(height)
+  })
+}
+
+fn expect_playable(tab: BrowserTab, width: Int, height: Int) {
+  squares = tab.bounding_boxes(css(".target"))
+  buttons: List<Text> = ["Previous choice", "Next choice", "Turn", "Flip", css(".move"), "Undo"]
+  needed = (buttons + [css(".remark"), css(".count")]).map(target => tab.bounding_box(target))
+  expect are_in_view(squares + needed, width, height)
+  expect needed.all(box => needed.count(other => other.overlaps(box)) == 1)
+  for note in tab.bounding_boxes(css("main > header, .note, .tray, .postmark")) {
+    expect not squares.any(square => square.overlaps(note))
+  }
+
+  expect not tab.overflows_horizontally(css(".controls"))
+}
+
+test "on a phone held sideways, a move is made without scrolling, and the mat never leaves" {
+  set_time_limit(240s)
+  (width, height) = each((844, 390), (667, 375), (568, 320), (960, 600), (1024, 450))
+  tab = open_game()
+  tab.resize(width, height)
+  for desk in [2, 12] {
+    go_to_desk(tab, desk)
+    expect_playable(tab, width, height)
+  }
+
+  // The status line is at its longest with a refusal on top of a spoiled stamp.
+  play(tab, ["C4"])
+  while tab.count(css(".verdict.wrong")) == 0 { tab.click("Next choice") }
+  play(tab, ["Unfold"])
+  expect_playable(tab, width, height)
+  play(tab, ["C4", "D4"])
+  expect remark(tab).starts_with("A flap would") and remark(tab).ends_with("peel it off.")
+  expect_playable(tab, width, height)
+
+  for target in Net.all.map(net => "{net.title}") + [css(".slip li:last-child")] {
+    tab.click(target)
+    boxes = tab.bounding_boxes(css(".target"))
+    expect boxes.size == 70 and are_in_view(boxes, width, height)
+  }
+
+  expect are_in_view([tab.bounding_box(css(".slip li:last-child .request"))], width, height)
+}
+
+test "on a phone held sideways, the receipt is in view beside the mat" {
+  set_time_limit(120s)
+  tab = open_game()
+  tab.resize(667, 375)
+  play(tab, first_route)
+  expect are_in_view(tab.bounding_boxes(css(".target, .receipt")), 667, 375)
+  expect not tab.overflows_horizontally(css(".receipt"))
 }

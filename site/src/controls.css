@@ -14,3 +14,10 @@
   .controls { grid-template-columns: 1fr 1fr; gap: .4rem }
   .remark, .browser, .buttons:last-child { grid-column: span 2 }
 }
+
+@media (orientation: landscape) and (max-height: 540px), (orientation: landscape) and (max-height: 640px) and (max-width: 960px) {
+  .controls { grid-template-columns: 1fr 1fr; gap: .3rem; padding: .5rem }
+  .remark, .browser, .buttons:last-child { grid-column: span 2 }
+  .remark { font-size: .85rem }
+  .controls button:not(.icon) { padding-inline: .5rem }
+}

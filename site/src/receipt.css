@@ -25,3 +25,7 @@ footer button { flex: 1; min-height: 2.6rem }
 .stars span { display: flex }
 .earned { color: #b77a08 }
 .earned :global(svg) { fill: #f7c331 }
+
+@media (orientation: landscape) and (max-height: 540px), (orientation: landscape) and (max-height: 640px) and (max-width: 960px) {
+  .trophy { width: 4.5rem }
+}

@@ -39,7 +39,7 @@ li svg { grid-row: span 2; width: 2.1rem; border-radius: 3px; background: var(--
 .placed .state { color: #1d7431; font-weight: 600 }
 .spoiled .state { color: #a8231c; font-weight: 600 }
 
-@media (max-width: 960px) {
+@media (max-width: 960px), (max-height: 540px) {
   .slip { gap: .25rem; padding: .35rem .5rem; border-width: 4px }
   h2 { font-size: 1.15rem }
   .brief { font-size: .82rem }
@@ -49,4 +49,10 @@ li svg { grid-row: span 2; width: 2.1rem; border-radius: 3px; background: var(--
   li svg { width: 1.8rem }
   .request { font-size: .72rem }
   .state { font-size: .68rem }
+}
+
+/* The slip is a scroll away, so its postmark goes in the corner that the tilted mat leaves free. */
+@media (orientation: landscape) and (max-height: 540px), (orientation: landscape) and (max-height: 640px) and (max-width: 960px) {
+  .slip { z-index: 1; grid-template-columns: 1fr 0 }
+  .postmark { position: fixed; bottom: .5rem; left: .5rem; background: var(--paper) }
 }

@@ -3,3 +3,7 @@
 /* Beside the notes, the picture takes the room that's left, and doesn't ask for any. */
 @media (min-width: 961px) { .stage { contain: size } }
 @media (max-width: 960px) { .stage { max-height: 70dvh } }
+
+@media (orientation: landscape) and (max-height: 540px), (orientation: landscape) and (max-height: 640px) and (max-width: 960px) {
+  .stage { position: sticky; top: .5rem; height: calc(100dvh - 1rem); max-height: none }
+}

@@ -28,7 +28,7 @@ small { min-height: 1lh; color: inherit; font-size: .72rem; white-space: nowrap 
 .net { width: 100%; max-width: 3.9rem }
 rect { fill: #fff; stroke: #5b4a36; stroke-width: 1 }
 
-@media (max-width: 640px) {
+@media (max-width: 640px), (orientation: landscape) and (max-height: 540px), (orientation: landscape) and (max-height: 640px) and (max-width: 960px) {
   .tray { flex-wrap: wrap; gap: .3rem }
   button { flex-basis: calc(100% / 6 - .26rem); padding: .3rem .1rem .2rem }
   button[aria-pressed=true] { translate: none }
@@ -36,3 +36,5 @@ rect { fill: #fff; stroke: #5b4a36; stroke-width: 1 }
   small { font-size: .65rem }
   .net { max-width: 2.5rem }
 }
+
+@media (orientation: landscape) and (max-height: 640px) and (max-width: 800px) { b { font-size: .62rem } }
