@@ -11,6 +11,27 @@ import ./nets { Layout, layouts, poses }
 import ./route { Step }
 import ./stamps { Stamp }
 
+// Whatever a journey can do, it could do on the same desk without erasers, and to the same effect.
+pub proof fn erasers_only_forbid(real: Journey, bare: Journey, layout: Layout, cell: Cell) {
+  require is_bare_twin(bare, real)
+  claim if real.sheet is none and real.unfolded(layout) returns open {
+    is_bare_twin(bare.unfolded(layout), open)
+  }
+
+  claim if real.closed(cell) is some(closed) {
+    bare.closed(cell) is some(twin) and is_bare_twin(twin, closed)
+  }
+
+  claim bare.is_delivered() == real.is_delivered()
+}
+
+spec fn is_bare_twin(bare: Journey, real: Journey) -> Bool {
+  bare.desk == Frozen.of(Desk { ..real.desk, erasers: [] })
+    and bare.cube == real.cube
+    and bare.sheet == real.sheet
+    and bare.stamps == real.stamps
+}
+
 // A set of the desk's stamps, with a bit for each.
 type Stamps = Int
 

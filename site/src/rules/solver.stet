@@ -4,7 +4,7 @@
 import ./chart { Chart }
 import ./journey { Journey }
 import ./position { Position, position_of }
-import ./route { Route, Step }
+import ./route { Route, Step, played }
 import ./scout { Scout }
 
 pub type Verdict = route(Route) | hopeless
@@ -31,8 +31,17 @@ pub type Search {
   // Every delivery with fewer foldings than this has been ruled out.
   pub readonly least_foldings: Int = 0,
 }
+  // Playing the route that's found delivers the cube, in the foldings that the route counts.
+  claim if @verdict is some(:route(route)) {
+    played(@start, route.steps) is some(end)
+      and end.is_delivered()
+      and end.foldings.size == @start.foldings.size + route.foldings()
+  }
+  claim every lead in @leads.items() { lead.route.start == Frozen.of(@start) }
 
 pub fn Search.new(journey: Journey) -> Search {
+  claim result.start == journey
+
   Search {
     start: journey,
     scout: Scout(journey),
@@ -43,6 +52,8 @@ pub fn Search.new(journey: Journey) -> Search {
 
 // Does a millisecond or so of work.
 pub fn Search.advance(edit self) {
+  claim @start == old @start
+
   if @verdict is not none { return }
   if @scout.is_walled_off() {
     @verdict = :hopeless
@@ -69,6 +80,8 @@ fn Search.follow_best_lead(edit self) {
 }
 
 fn Search.reach(edit self, take route: Route) {
+  proved require route.start == Frozen.of(@start)
+
   if route.end.is_delivered() {
     @verdict = :route(route)
     return
