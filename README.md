@@ -23,7 +23,7 @@ Undo and Hint are free, and **How to play** lists the keys. Par earns three star
 foldings earns two, and any other delivery earns one.
 
 In a short, wide window, such as a phone held sideways, the mat stays in view beside the controls,
-and the shapes and the stamps are a scroll away.
+while the shapes and the stamps scroll. Short is up to 540 px, or 640 if it's at most 960 wide.
 
 ### What's kept
 
@@ -41,8 +41,20 @@ and the shapes and the stamps are a scroll away.
 ### Hints
 
 A hint shows the next move of a shortest way, and how many foldings are still to come, whether the
-paper is open or closed. It has three seconds to find it. As a last resort it gives up, and then says
-how many foldings any way would take at least.
+paper is open or closed. That should take three seconds at most. As a last resort it gives up, and
+then says how many foldings any way would take at least. No position is known to make it do so.
+
+These times are from the built page, in Chromium on four cores. A slower device takes longer.
+
+| Positions | Slowest hint |
+|-|-|
+| Desk 12 after Key to B3 and Glider to D3, which used to give up after 27 s | 0.5 s |
+| 395 drawn from all twelve desks that can be delivered, over half of them open | 0.7 s |
+| Hopeless ones, on desks 10 and 12 | 1.6 s |
+| The hardest that's known, on desk 12 (`hardest_known` in hint.tests) | 2.2 s |
+
+The last was picked by a throwaway copy of the search, which counted its work from each of the 15
+million closed positions that can be reached and delivered.
 
 ## The rules
 
@@ -91,12 +103,20 @@ Decided here:
   unfolding adds one, closing adds none, and neither changes the desk. The envelope and the stamps
   are never on a pin or off the mat. The build works out that all twelve desks are tidy.
 - **What the search skips.** Two journeys that it takes for one position allow the same moves, and
-  are delivered by the same ones. A journey with a wrongly stuck stamp is never delivered.
+  are delivered by the same ones. A journey with a wrongly stuck stamp is never delivered. Any move
+  that's allowed would be allowed without the erasers, and do the same to the cube and the stamps.
+- **A hint's way.** If the search finds a way, playing it delivers the cube, in the number of
+  foldings that the search gives. That none is shorter, and that it finds one whenever there is one,
+  is only tested.
+- **Kept journeys.** The text that's written for an undelivered journey reads back as that very
+  journey, with all its steps. Any text at all reads as a journey that the rules lead to from the
+  start, with all of the text's steps or none. Putting that text in the browser is only tested.
 
 These are about calls that return. Opening and rehanging the paper are also proved not to panic,
-short of overflowing a coordinate. Three things are checked as the page runs: that a new journey's
-desk is tidy, that only a closed cube is unfolded, and that paper is hung from one of its own
-squares. No claim covers what the page draws or says, or which move it hands to the rules.
+short of overflowing a coordinate. Four things are checked as the page runs: that a new journey's
+desk is tidy, that only a closed cube is unfolded, that paper is hung from one of its own squares,
+and that a hint's chart is finished before it's read. No claim covers what the page draws or says,
+or which move it hands to the rules.
 
 ## What's only tested
 
@@ -110,10 +130,16 @@ squares. No claim covers what the page draws or says, or which move it hands to 
 - That each par can be reached and can't be beaten. The hints' search and the plain game's own both
   find it, and they agree on small random desks, hopeless ones included. They share only the list of
   shapes and the reading of a desk's drawing, and each desk is compared with its drawing.
-- Hints on the page, including one that finds a position hopeless, one that gives up, and one that's
-  asked for while another is under way.
+- That no way is shorter than a hint's, and that a hint is right to call a position hopeless. The two
+  searches also agree partway through journeys, open and closed. The chart that guides a hint is
+  compared with the rules at every place that can be reached on all twelve desks. Its scout ignores
+  colors, so every layout is checked to land the same way however the cube stands.
+- Hints on the page, including one that finds a position hopeless, and one that's asked for while
+  another is under way. What one says when it gives up is tested on a search that's stopped by hand.
+- That a saved or hinted step is the move that it names, and that none follows a delivery.
+- Keeping journeys on the page: reloads, Undo and Restart, two tabs, damage and full storage.
 - The rest of the page: where the paper and its stamps are drawn, the preview, the messages, the
-  counts and stars, the keys, the pointer, narrow windows, reduced motion and what's saved.
+  counts and stars, the keys, the pointer, narrow and short windows, reduced motion and best results.
 
 The tests play the sound, but nobody has listened to it.
 
@@ -122,8 +148,10 @@ The tests play the sound, but nobody has listened to it.
 | In site/src | What it has |
 |-|-|
 | rules/ | The game, with no vars or views. Start at journey.stet. The desks are in levels.stet, and the plain version in model.tests |
+| rules/solver.stet | The search for a hint. scout.stet looks for walls first, and chart.stet guides it |
 | picture/ | Where the paper is in space, and how each thing is drawn |
 | game.stet | The state of play, which the other files show and act on |
+| journeys.stet | What the browser keeps of it, written as rules/diary.stet says |
 
 It uses Stet's look, icons, dialog, shortcuts and extra/undo. It leaves out toasts and tooltips,
 because one status line says what a move would do before it's made, and works by touch too. It
