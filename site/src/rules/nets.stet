@@ -1,5 +1,4 @@
 // The eleven nets of the cube, and every way to lay one down around it.
-import json { Json }
 import ./cube { Cube, Pose }
 import ./grid { Cell, Heading, origin }
 import ./sheet { Sheet }
@@ -108,15 +107,27 @@ const catalog: Catalog = Catalog.of(Net.all.flat_map(shapes_of)) else panic("eve
 pub type Layout { pub readonly net: Net, pub readonly offsets: List<Cell> }
   claim catalog.shapes.has(Shape { net: @net, offsets: @offsets })
 
-// Reading one checks that claim.
-pub Layout is Json
+// No layout is left out.
+type Offer { layouts: List<Layout> }
+  claim every layout: Layout { @layouts.has(layout) }
 
-pub const layouts: List<Layout> = catalog.shapes.map(shape => shape.offered())
+const offer: Offer = Offer { layouts: catalog.shapes.map(shape => shape.offered()) }
+pub const layouts: List<Layout> = offer.layouts
 
 fn Shape.offered(self) -> Layout {
   proved require catalog.shapes.has(self)
 
   Layout { net: @net, offsets: @offsets }
+}
+
+// It looks among the layouts, so that the page needn't download the catalog as well.
+pub fn find_layout(net: Net, offsets: [Cell]) -> Layout? {
+  claim every layout: Layout {
+    (result == layout) == (layout.net == net and layout.offsets == offsets)
+  }
+
+  prove layouts == offer.layouts
+  layouts.first_where(layout => layout.net == net and layout.offsets == offsets)
 }
 
 fn Layout.shape(self) -> Shape { Shape { net: @net, offsets: @offsets } }

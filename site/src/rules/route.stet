@@ -1,11 +1,9 @@
 // A run of moves that the rules allow, and the journey that it leads to.
-import json { Json }
 import ./grid { Cell }
 import ./journey { Journey }
 import ./nets { Layout }
 
 pub type Step = unfold(Layout) | close(Cell)
-pub Step is Json
 
 // This is none if the rules refuse the step. Nothing follows a delivery.
 fn after(journey: Journey, step: Step) -> Journey? {
