@@ -56,6 +56,45 @@ These times are from the built page, in Chromium on four cores. A slower device 
 The last was picked by a throwaway copy of the search, which counted its work from each of the 15
 million closed positions that can be reached and delivered.
 
+## Making a desk
+
+**Desks** offers a blank mat, or a copy of any desk. The twelve never change.
+
+- A mat is 4 to 10 squares wide and 4 to 7 high. It's resized at its right and bottom edges, but
+  never so as to cut something off.
+- A square holds one thing. There's one cube, standing as it always starts, one envelope, at most
+  eight erasers, and at most one stamp for each face.
+- A title has 1 to 40 characters, and needn't be unique.
+- A change that breaks these rules is refused, with the reason. Every change can be undone, and the
+  draft survives a reload.
+
+### Par
+
+After each change to the layout, the page works out the par while you go on editing. It gives the
+par, or says that the desk can't be delivered, or gives up and says how many foldings it would take
+at least. A copy of one of the twelve takes three seconds at most, and any desk thirty. It never
+gives up on a desk without erasers.
+
+If a stamp could never go on as requested, even without the erasers and the other stamps, the page
+names it, and says which ways of pointing it would cure that.
+
+### My desks
+
+- Only a desk with a par can be saved, played or shared.
+- Saved desks are listed after the twelve, and play like them. Their stars don't count toward the 36.
+- Saving a different layout drops a desk's journey and best result, after a warning. A new title
+  alone keeps both. Deleting a desk asks first.
+- Two tabs don't wipe each other's desks, and a damaged desk doesn't harm the others. Where the
+  browser can't save, the page says so, and the desk can still be played and shared.
+
+### Links
+
+- A saved desk's link holds its layout and title, and needs no server.
+- Opening it starts that desk and adds it to My desks, even in a tab that already shows the game. If
+  one there has the same title and layout, that one opens instead, where it was left.
+- If a link is cut short, breaks the rules above, or holds a desk with no par, the page says so and
+  changes nothing.
+
 ## The rules
 
 From [SPEC.md](SPEC.md):
@@ -70,6 +109,9 @@ From the owner since:
   that the rules couldn't reach.
 - A way that a hint shows really delivers in the number of foldings that it says, and none is shorter.
 - A hint never says that the cube can't be delivered when it can.
+- A desk's par can be reached and can't be beaten, whatever a link says.
+- A link that the page gave opens as just that desk, with the same par, however slow the device is.
+- A journey or a best result belongs to its own desk and layout, and never turns up on another.
 
 Decided here:
 
