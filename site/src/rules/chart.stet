@@ -39,6 +39,7 @@ type Stamps = Int
 // stances, and close into any other. `pickings` are the sets of stamps that it could pick up
 // unspoiled.
 data Paper {
+  number: Int,
   cell: Cell,
   layout: Layout,
   stances: List<Int>,
@@ -56,7 +57,12 @@ pub type Chart {
   unsurveyed: List<Cell>,
   papers_by_stance: List<List<Frozen<Paper>>>,
   foldings_by_place: List<Int?>,
-  waiting: Deque<(Place, Int)> = Deque(),
+  // A stance waits once for all of its places that take as many foldings.
+  waiting: Deque<(Int, Int)> = Deque(),
+  latest_by_stance: List<Int?>,
+  papers_made: Int = 0,
+  // For each paper and each set of loose stamps, how many of its closings have been traced back.
+  traced: List<u8> = [],
 }
 
 // A number for a cube's square and pose. Two of its faces fix the pose.
@@ -90,6 +96,7 @@ pub fn Chart.new(journey: Journey) -> Chart {
     unsurveyed: desk.cells(),
     papers_by_stance: List.filled(stances, []),
     foldings_by_place: List.filled(stances * (loose + 1), none),
+    latest_by_stance: List.filled(stances, none),
   }
 
   for pose in poses {
@@ -128,9 +135,19 @@ fn Chart.foldings_from(self, stance: Int, loose: Stamps) -> Int? {
 
 pub fn Chart.advance(edit self) {
   if @unsurveyed.pop() is some(cell) { return @survey(cell) }
-  for _ in 0..places_per_advance {
-    (place, foldings) = @waiting.pop_front() else return
-    @mark_ways_into(place, foldings + 1)
+  var places = 0
+  while places < places_per_advance {
+    (stance, foldings) = @waiting.pop_front() else return
+    sets = subsets_of(@loose).filter(loose => @foldings_from(stance, loose) == foldings)
+    for paper in copy @papers_by_stance[stance] {
+      for loose in sets {
+        if (paper.covered & loose) == 0 {
+          @mark_ways_into(Place { stance, loose }, paper, foldings + 1)
+        }
+      }
+    }
+
+    places += sets.size
   }
 }
 
@@ -140,15 +157,18 @@ fn Chart.survey(edit self, cell: Cell) {
     if layout.offsets[0] != origin { continue }
     if not layout.cells(cell).all(covered => @desk.is_clear(covered)) { continue }
     for pose in poses {
-      paper = Frozen.of(paper_of(layout, Cube { cell, pose }, @desk))
+      paper = Frozen.of(paper_of(@papers_made, layout, Cube { cell, pose }, @desk))
+      @papers_made += 1
+      @traced.grow_by(@loose + 1, 0)
       for stance in paper.stances { @papers_by_stance[stance].push(paper) }
     }
   }
 }
 
-fn paper_of(layout: Layout, cube: Cube, desk: Desk) -> Paper {
+fn paper_of(number: Int, layout: Layout, cube: Cube, desk: Desk) -> Paper {
   sheet = layout.open(cube)
   Paper {
+    number,
     cell: cube.cell,
     layout,
     stances: sheet.squares.map(square => stance_of(square.cube(), desk)),
@@ -157,15 +177,16 @@ fn paper_of(layout: Layout, cube: Cube, desk: Desk) -> Paper {
   }
 }
 
-fn Chart.mark_ways_into(edit self, place: Place, foldings: Int) {
-  for paper in copy @papers_by_stance[place.stance] {
-    if (paper.covered & place.loose) != 0 { continue }
-    for picked in paper.pickings {
-      if (picked & @loose) != picked { continue }
-      for stance in paper.stances {
-        if stance != place.stance {
-          @mark(Place { stance, loose: place.loose | picked }, foldings)
-        }
+fn Chart.mark_ways_into(edit self, place: Place, paper: Paper, foldings: Int) {
+  // A paper's two best closings serve all six stances, since each serves all but its own.
+  index = paper.number * (@loose + 1) + place.loose
+  if @traced[index] == 2 { return }
+  @traced[index] += 1
+  for picked in paper.pickings {
+    if (picked & @loose) != picked { continue }
+    for stance in paper.stances {
+      if stance != place.stance {
+        @mark(Place { stance, loose: place.loose | picked }, foldings)
       }
     }
   }
@@ -173,9 +194,11 @@ fn Chart.mark_ways_into(edit self, place: Place, foldings: Int) {
 
 fn Chart.mark(edit self, place: Place, foldings: Int) {
   index = @index_of(place)
-  if @foldings_by_place[index] is none {
-    @foldings_by_place[index] = foldings
-    @waiting.push_back((place, foldings))
+  if @foldings_by_place[index] is not none { return }
+  @foldings_by_place[index] = foldings
+  if @latest_by_stance[place.stance] != foldings {
+    @latest_by_stance[place.stance] = foldings
+    @waiting.push_back((place.stance, foldings))
   }
 }
 
