@@ -7,9 +7,8 @@ import ./rules/route { Step }
 import ./rules/solver { Search }
 import ./wording { Remark, warning }
 
-// The page gets a turn between batches. A search gives up once it has used them all.
+// The page gets a turn between batches.
 const advances_per_batch = 40
-const most_batches = 500
 
 // What was said about a plan is only shown for as long as that's still the plan.
 data Advice { journey: Journey, plan: Plan, remark: Remark }
@@ -38,9 +37,9 @@ action look() {
   journey = copy game.journey
   @searched = journey
   var search = Search(journey)
-  for _ in 0..most_batches {
+  loop {
     for _ in 0..advances_per_batch { search.advance() }
-    if search.verdict is not none { break }
+    if search.is_over() { break }
     await sleep(1ms)
     if game.journey != journey { return }
   }

@@ -24,12 +24,15 @@ pub fn Scout.has_found_all(self) -> Bool { @wanted.all(cell => @visited.has(cell
 
 pub fn Scout.is_walled_off(self) -> Bool { @waiting.is_empty() and not @has_found_all() }
 
-// Tries every unfolding from one more position.
-pub fn Scout.advance(edit self) {
-  journey = @waiting.pop_front() else return
-  for layout in journey.desk.clear_layouts(journey.cube.cell) {
+// Tries every unfolding from one more position, and returns how many that was.
+pub fn Scout.advance(edit self) -> ignorable Int {
+  journey = @waiting.pop_front() else return 0
+  layouts = journey.desk.clear_layouts(journey.cube.cell)
+  for layout in layouts {
     @reach(journey.unfolded(layout) catch _ { continue })
   }
+
+  layouts.size
 }
 
 fn Scout.reach(edit self, journey: Journey) {

@@ -3,12 +3,13 @@ import ./levels { levels }
 import ./model { fewest_foldings, fewest_foldings_left, random_desk }
 import ./route { random_route }
 
+fn finished(take search: Search) -> Search {
+  while not search.is_over() { search.advance() }
+  search
+}
+
 pub fn solve(journey: Journey) -> Verdict {
-  var search = Search(journey)
-  loop {
-    if search.verdict is some(verdict) { return verdict }
-    search.advance()
-  }
+  finished(Search(journey)).verdict else panic("the search gave up")
 }
 
 // Plays the route that the search finds, and counts its foldings. It's none if the journey is
@@ -71,4 +72,35 @@ expect levels.size == 12
 
 test "a wall of pins is hopeless" {
   expect solve(Journey(Desk.read(". . . . * .\nC . . . * E\n. . . . * ."))) == :hopeless
+}
+
+// The eraser jams the only gap in the wall, and the others can be pushed almost anywhere.
+pub const jammed_gap = """
+  C . . . . . . . = *
+  . = . . . = . * . .
+  . . . = . . . * . .
+  = . . . . . . * . E
+  . . = = . . . * . .
+  . . . . = . . * . .
+  . . . . . . . * . .
+  """
+
+test "a search that runs out of work gives up, and has at least the chart's bound" {
+  set_time_limit(120s)
+  desk = Desk.read(jammed_gap)
+  search = finished(Search(Journey(desk), work_limit: 20_000))
+  expect search.has_given_up() and search.work < 21_000
+  expect foldings_found(Journey(Desk { ..desk, erasers: [] })) == 3 and search.least_foldings >= 3
+}
+
+test "a wall of pins is hopeless, though the erasers could keep a scout busy for ever" {
+  set_time_limit(120s)
+  desk = Desk.read(jammed_gap.replace(". = *", "* = *"))
+  expect finished(Search(Journey(desk), work_limit: 20_000)).verdict == :hopeless
+}
+
+test "however little work is allowed, a search without erasers doesn't give up" {
+  level = levels[3]
+  search = finished(Search(Journey(Desk { ..level.desk(), erasers: [] }), work_limit: 0))
+  expect search.verdict is some(:route(route)) and route.foldings() == 2
 }
