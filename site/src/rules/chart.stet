@@ -3,7 +3,7 @@
 // delivery is shorter than the chart says.
 //
 // It's worked out backward from the envelope, a little at a time.
-import ./cube { Cube }
+import ./cube { Cube, Pose }
 import ./desk { Desk }
 import ./grid { Cell, origin }
 import ./journey { Journey }
@@ -203,3 +203,26 @@ fn Chart.mark(edit self, place: Place, foldings: Int) {
 }
 
 fn Chart.index_of(self, place: Place) -> Int { place.loose * @papers_by_stance.size + place.stance }
+
+// For each of the desk's stamps, every way that the first flap to land on it could lie, if there
+// were no erasers and no other stamps.
+pub fn first_landings(desk: Desk) -> List<List<Pose>> {
+  var chart = Chart(Journey(desk))
+  while not chart.unsurveyed.is_empty() { chart.advance() }
+  List.filled_by(desk.stamps.size, index => chart.first_landings_on(index))
+}
+
+fn Chart.first_landings_on(self, index: Int) -> List<Pose> {
+  var waiting: List<Int> = [stance_of(Cube { cell: @desk.start }, @desk)]
+  var reached = Set.of(waiting), landed = Set<Int>()
+  while waiting.pop() is some(from) {
+    for paper in @papers_by_stance[from] {
+      is_landing = (paper.covered & (1 << index)) != 0
+      for stance in paper.stances {
+        if is_landing { landed.add(stance) } else if reached.add(stance) { waiting.push(stance) }
+      }
+    }
+  }
+
+  poses.filter(pose => landed.has(stance_of(Cube { cell: @desk.stamps[index].cell, pose }, @desk)))
+}

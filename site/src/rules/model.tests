@@ -120,6 +120,21 @@ fn fewest_from(desk: Desk, starts: [State]) -> Int? {
   none
 }
 
+// Whether this stamp could go on as requested, if it had the desk to itself but for the pins.
+pub fn could_go_on(stamp: Stamp, desk: Desk) -> Bool {
+  bare = Desk { ..desk, erasers: [], stamps: [stamp] }
+  var waiting: List<State> = [first_state(bare)], seen = Set<State>()
+  while waiting.pop() is some(state) {
+    for next in layouts.flat_map(layout => state.foldings(bare, layout.offsets)) {
+      if next.has_wrong_stamp(bare) { continue }
+      if not next.stuck.has(none) { return true }
+      if seen.add(next) { waiting.push(next) }
+    }
+  }
+
+  false
+}
+
 // Each thing is dealt a square of its own.
 pub fn random_desk(
   seed: u32,
