@@ -1,11 +1,14 @@
 .desks { width: 54rem }
 .total { white-space: nowrap }
-.cards { display: grid; grid-template-columns: repeat(auto-fill, minmax(min(11rem, 45%), 1fr)); gap: .5rem }
+.cards { display: grid; grid-template-columns: repeat(auto-fill, minmax(min(11rem, 45%), 1fr)); gap: .5rem; margin: 0; padding: 0; outline: none }
+li { display: grid; grid-template-rows: 1fr auto; margin: 0 }
+h3 { margin: 0; font-family: var(--font-heading) }
+.empty-shelf { margin: 0 }
 
-.cards button { position: relative; display: grid; grid-template-columns: auto 1fr; align-content: start; align-items: center; gap: .2rem; padding: .4rem; border-radius: 8px; text-align: start }
-.cards button:hover, .cards button[aria-current=true] { background: #ecdfc0 }
+.desk { position: relative; display: grid; grid-template-columns: auto 1fr; align-content: start; align-items: center; gap: .2rem; padding: .4rem; border-radius: 8px; text-align: start }
+.desk:hover, .desk[aria-current=true] { background: #ecdfc0 }
 .map, b { grid-column: span 2 }
-b { font: 600 .95rem/1.2 var(--font-heading) }
+b { font: 600 .95rem/1.2 var(--font-heading); overflow-wrap: anywhere; white-space: pre-wrap }
 small { font-size: .72rem; text-align: end }
 .under-way { position: absolute; top: .15rem; right: .15rem; padding: .05rem .45rem; border: 3px double; border-radius: 6px; background: var(--paper); color: #38589a; font-size: .72rem; font-weight: 600; rotate: 3deg }
 

@@ -7,13 +7,19 @@ import ./journeys
 import ./receipt { Stars }
 import ./records
 import ./rules/desk { Desk }
-import ./rules/levels { levels }
+import ./rules/levels { Level, levels }
+import ./shelf
 
 pub view DeskList(on.close) {
-  var under_way = journeys.desks_under_way()
-  live other_tabs = storage.watch(journeys.key_prefix, on.outside_change: look_again())
+  var mine = shelf.desks()
+  var under_way = (levels + @mine).filter(level => journeys.is_under_way(level))
+  live other_journeys = storage.watch(journeys.key_prefix, on.outside_change: look_again())
+  live other_desks = storage.watch(shelf.id_prefix, on.outside_change: look_again())
 
-  fn look_again() { @under_way = journeys.desks_under_way() }
+  fn look_again() {
+    @mine = shelf.desks()
+    @under_way = (levels + @mine).filter(level => journeys.is_under_way(level))
+  }
 
   <dialog.Dialog class="desks" aria-label="Choose a desk" on.close={on.close()}>
     <header class="dialog-title">
@@ -25,33 +31,43 @@ pub view DeskList(on.close) {
     </header>
     <div class="cards">
       for index, level in levels key index {
-        <button
-          class="plain"
-          data-desk={index + 1}
-          aria-current={index == game.level_index}
-          autofocus={index == game.level_index}
-          on.click={
-            choose(index)
-            on.close()
-          }
-        >
-          <DeskMap desk={level.desk()}/>
-          <b>"{index + 1}. {level.title}"</b>
-          <Stars count={records.stars_on(level)}/>
-          <small>
-            if records.best_on(level) is some(best) { "best {best}, " }
-            "par {level.par}"
-          </small>
-          if @under_way.has(level) { <span class="under-way">"Under way"</span> }
-        </button>
+        <Card level={level} is_under_way={@under_way.has(level)} on.choose={on.close()}/>
       }
     </div>
+    <h3>"My desks"</h3>
+    if @mine.is_empty() { <p class="empty-shelf">"Desks that you make, or open from a link, are kept here."</p> }
+    <ul class="cards mine" aria-label="My desks" tabindex="-1">
+      for level in @mine key level.key() {
+        <li>
+          <Card level={level} is_under_way={@under_way.has(level)} on.choose={on.close()}/>
+        </li>
+      }
+    </ul>
   </dialog.Dialog>
 }
 
-// Choosing the desk that's being played goes back to it just as it is, whatever another tab saved.
-fn choose(index: Int) {
-  if index != game.level_index or game.phase == :delivered { game.start(index) }
+view Card(level: Level, is_under_way: Bool, on.choose) {
+  number = level.number()
+
+  <button
+    class="plain desk"
+    data-desk={number}
+    aria-current={level == game.level}
+    autofocus={level == game.level}
+    on.click={
+      game.choose(level)
+      on.choose()
+    }
+  >
+    <DeskMap desk={level.desk()}/>
+    <b>if number is some(place) { "{place}. {level.title}" } else { {level.title} }</b>
+    <Stars count={records.stars_on(level)}/>
+    <small>
+      if records.best_on(level) is some(best) { "best {best}, " }
+      "par {level.par}"
+    </small>
+    if is_under_way { <span class="under-way">"Under way"</span> }
+  </button>
 }
 
 view DeskMap(desk: Desk) {

@@ -6,7 +6,7 @@ import ./picture/frame { Motion }
 import ./records
 import ./rules/grid { Cell }
 import ./rules/journey { Journey, Refusal }
-import ./rules/levels { levels }
+import ./rules/levels { Level, levels }
 import ./rules/nets { Layout, Net }
 import ./rules/plan { Choices, Plan }
 import ./rules/route { Route }
@@ -42,11 +42,10 @@ pub type Phase = planning | open | delivered
 // What Unfold would do.
 pub type Forecast = opens(Journey) | refused(Refusal)
 
-pub var level_index = journeys.desk_being_played() else records.first_undelivered() else 0
-var turn = turn_for(journeys.left_on(levels[@level_index]))
+pub var level = journeys.desk_being_played() else records.first_undelivered() else levels[0]
+var turn = turn_for(journeys.left_on(@level))
 var history = undo.History<Turn>.new()
 
-pub live level = levels[@level_index]
 pub live journey = @turn.route.end
 pub live plan = @turn.plan
 pub live choices = Choices(@journey)
@@ -67,12 +66,17 @@ fn try_plan() -> Forecast {
   Forecast.opens(@journey.unfolded(@plan.layout)) catch refusal { :refused(refusal) }
 }
 
-pub fn start(index: Int) {
-  @level_index = index
+pub fn start(next: Level) {
+  @level = next
   @turn = turn_for(journeys.left_on(@level))
   @history.clear()
-  journeys.note_desk(@level.title)
+  journeys.note_desk(@level)
   animation.stop()
+}
+
+// Choosing the desk that's being played goes back to it just as it is, whatever another tab saved.
+pub fn choose(next: Level) {
+  if next != @level or @phase == :delivered { start(next) }
 }
 
 pub fn restart() {

@@ -66,3 +66,22 @@ pub fn browse_to(tab: BrowserTab, flap: Str) {
 
   panic("no choice has that flap")
 }
+
+pub fn mine(place: Int, part: Str) -> Text { css(".mine li:nth-child({place}) {part}") }
+
+pub fn open_mine(tab: BrowserTab, place: Int) {
+  tab.click("Desks")
+  tab.click(mine(place, ".desk"))
+}
+
+// Each entry under My desks, such as "Hop: best 1, par 1, Under way".
+pub fn my_desks(tab: BrowserTab) -> List<Text> {
+  tab.click("Desks")
+  entries = List.filled_by(tab.count(css(".mine li")), index => {
+    facts = ["small", ".under-way"].flat_map(part => tab.texts(mine(index + 1, part)))
+    "{tab.texts(mine(index + 1, "b"))[0]}: {facts.join(", ")}"
+  })
+
+  tab.click("Close")
+  entries
+}

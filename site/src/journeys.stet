@@ -5,26 +5,25 @@ import ./rules/diary
 import ./rules/journey { Journey }
 import ./rules/levels { Level, levels }
 import ./rules/route { Route }
+import ./shelf
 
 pub const key_prefix = "journey/"
 
-// It holds a desk's title, or is blank after a delivery. A tab has its own for a reload, and the
-// browser has one for a new tab.
+// It holds the title of one of the twelve, or the id of one of My desks, or is blank after a
+// delivery. A tab has its own for a reload, and the browser has one for a new tab.
 const desk_key = "desk"
 
 // What the browser wouldn't take lasts as long as the page does.
 var unsaved = Map<Text, Text>()
 
-fn key_of(level: Level) -> Text { "{key_prefix}{level.title}" }
+fn key_of(level: Level) -> Text { "{key_prefix}{level.key()}" }
 
 pub fn left_on(level: Level) -> Route {
   text = @unsaved.get(key_of(level)) else Storage.get(:local, key_of(level)) else ""
   diary.resumed(Journey(level.desk()), text)
 }
 
-pub fn desks_under_way() -> List<Level> {
-  levels.filter(level => not left_on(level).steps.is_empty())
-}
+pub fn is_under_way(level: Level) -> Bool { not left_on(level).steps.is_empty() }
 
 pub fn keep(level: Level, route: Route) {
   text = diary.written(route)
@@ -34,17 +33,18 @@ pub fn keep(level: Level, route: Route) {
     @unsaved[key_of(level)] = text
   }
 
-  note_desk(if route.end.is_delivered() { "" } else { level.title })
+  note_desk(if route.end.is_delivered() { none } else { level })
 }
 
-pub fn note_desk(title: Str) {
-  _ = store(:session, desk_key, title)
-  _ = store(:local, desk_key, title)
+pub fn note_desk(level: Level?) {
+  name = level?.id() else level?.title else ""
+  _ = store(:session, desk_key, name)
+  _ = store(:local, desk_key, name)
 }
 
-pub fn desk_being_played() -> Int? {
-  title = noted_desk()
-  levels.find_where(level => level.title == title)
+pub fn desk_being_played() -> Level? {
+  name = noted_desk()
+  levels.first_where(level => level.title == name) else shelf.find(name)
 }
 
 fn noted_desk() -> Text {

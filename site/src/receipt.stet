@@ -10,7 +10,7 @@ import ./tray { NetIcon }
 
 pub view Receipt(on.finish) {
   foldings = game.journey.foldings
-  next = game.level_index + 1
+  next = game.level.number() else levels.size
 
   <section class="receipt note" aria-label="Receipt">
     <TumblingCube/>
@@ -32,9 +32,9 @@ pub view Receipt(on.finish) {
       }
     </ol>
     <footer>
-      <button on.click={game.start(game.level_index)}>"Play again"</button>
+      <button on.click={game.start(game.level)}>"Play again"</button>
       if next < levels.size {
-        <button class="primary" autofocus on.click={game.start(next)}>"Next desk"</button>
+        <button class="primary" autofocus on.click={game.start(levels[next])}>"Next desk"</button>
       } else {
         <button class="primary" autofocus on.click={on.finish()}>"See all desks"</button>
       }

@@ -3,7 +3,7 @@ import json { Json }
 import storage
 import ./rules/levels { Level, levels }
 
-// These are kept by each desk's title, so that the desks can be put in another order.
+// These are kept by each desk's key, so that the desks can be put in another order.
 data Records { fewest_foldings: Map<Text, Int> = Map() }
 Records is Json
 
@@ -11,15 +11,15 @@ live saved = storage.slot("records", Records {})
 
 pub live total_stars = levels.sum(level => stars_on(level))
 
-pub fn best_on(level: Level) -> Int? { @saved.value.fewest_foldings.get(level.title) }
+pub fn best_on(level: Level) -> Int? { @saved.value.fewest_foldings.get(level.key()) }
 
 pub fn stars_on(level: Level) -> Int { best_on(level).map(best => level.stars_for(best)) else 0 }
 
-pub fn first_undelivered() -> Int? { levels.find_where(level => best_on(level) is none) }
+pub fn first_undelivered() -> Level? { levels.first_where(level => best_on(level) is none) }
 
 pub fn note_delivery(level: Level, foldings: Int) {
-  @saved.change(it => {
-    it.fewest_foldings[level.title] =
-      min(foldings, it.fewest_foldings.get(level.title) else foldings)
-  })
+  key = level.key()
+  @saved.change(
+    it => it.fewest_foldings[key] = min(foldings, it.fewest_foldings.get(key) else foldings)
+  )
 }

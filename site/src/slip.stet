@@ -8,7 +8,7 @@ import ./wording
 pub view Slip() {
   <section class="slip note" aria-label="This desk">
     <hgroup>
-      <p>"Desk {game.level_index + 1} of {levels.size}"</p>
+      <p>if game.level.number() is some(number) { "Desk {number} of {levels.size}" } else { "My desks" }</p>
       <h2>{game.level.title}</h2>
     </hgroup>
     <p class="postmark">
@@ -16,7 +16,7 @@ pub view Slip() {
       <b class="count">{game.journey.foldings.size}</b>
       <small class="par">"par {game.level.par}"</small>
     </p>
-    <p class="brief">{game.level.note}</p>
+    if game.level.id() is none { <p class="brief">{game.level.note}</p> }
     if not game.journey.stamps.is_empty() {
       <ul aria-label="Stamps">
         for stamp in game.journey.stamps key stamp.cell { <Request stamp={stamp}/> }

@@ -75,7 +75,7 @@ pub fn picture_of(journey: Journey) -> Text {
   erasers = journey.erasers.filter(eraser => desk.has(eraser))
   var text =
     "The cube is on {name_of(journey.cube.cell)}, and the envelope on {name_of(desk.envelope)}."
-  text.add(" Pins: {listed(desk.pins.map(name_of))}.")
+  if not desk.pins.is_empty() { text.add(" Pins: {listed(desk.pins.map(name_of))}.") }
   if not erasers.is_empty() { text.add(" Erasers: {listed(erasers.map(name_of))}.") }
   text
 }

@@ -12,11 +12,16 @@ fn word_for(desk: Desk, cell: Cell) -> Text {
   if desk.pins.has(cell) { "*" } else if desk.erasers.has(cell) { "=" } else { "." }
 }
 
+pub fn drawing_of(level: Level) -> Text {
+  :drawn(drawing) = level.source else panic("it's one of the twelve")
+  drawing
+}
+
 // A stray word or a short row reads as empty squares, and the desk would still be tidy.
 test "each desk has just what its drawing shows" {
   level = levels[each(0..12)]
   desk = level.desk()
-  expect level.drawing.lines().map(line => line.words().list().join(" "))
+  expect drawing_of(level).lines().map(line => line.words().list().join(" "))
     == List.filled_by(desk.height, y => {
       List.filled_by(desk.width, x => word_for(desk, Cell { x, y })).join(" ")
     })

@@ -86,10 +86,26 @@ pub fn written_design(design: Design) -> Text { sealed(bytes_of(design)) }
 
 pub fn read_design(text: Str) -> Design fails Unreadable { design_of(unsealed(text)) }
 
-pub fn written(parcel: Parcel) -> Text { sealed(bytes_of(parcel.design) + parcel.title.bytes) }
+pub fn written(parcel: Parcel) -> Text { sealed(packed(parcel)) }
 
-pub fn read(text: Str) -> Parcel fails Unreadable {
+pub fn read(text: Str) -> Parcel fails Unreadable { unpacked(unsealed(text)) }
+
+// A par can take seconds to work out, so the browser keeps it, under the same checksum as its desk.
+pub fn written_with_par(parcel: Parcel, par: u32) -> Text {
+  var bytes = List<u8>()
+  bytes.put_be32(par)
+  sealed(bytes + packed(parcel))
+}
+
+pub fn read_with_par(text: Str) -> (Parcel, u32) fails Unreadable {
   bytes = unsealed(text)
+  par = bytes.be32(0) else fail Unreadable.damaged
+  (unpacked(bytes[4..]), par)
+}
+
+fn packed(parcel: Parcel) -> List<u8> { bytes_of(parcel.design) + parcel.title.bytes }
+
+fn unpacked(bytes: [u8]) -> Parcel fails Unreadable {
   if bytes.size < layout_size { fail Unreadable.damaged }
   design = design_of(bytes[..layout_size])
   words = bytes[layout_size..].utf8() else fail Unreadable.damaged

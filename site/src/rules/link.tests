@@ -20,9 +20,10 @@ test "a link that has been sent still opens" {
   expect read(sent) == sample() and written(sample()) == sent
 }
 
-test "any desk and title come back from their link" (seed: u32, title: Title) {
+test "any desk and title come back from their link" (seed: u32, title: Title, par: u32) {
   parcel = Parcel { title, design: random_design(seed) }
   expect read(written(parcel)) == parcel
+  expect read_with_par(written_with_par(parcel, par)) == (parcel, par)
   expect read_design(written_design(parcel.design)) == parcel.design
 }
 

@@ -1,4 +1,4 @@
-import ./levels { levels }
+import ./levels { drawing_of, levels }
 import ./model { could_go_on, fewest_foldings, random_desk }
 import ./solver { jammed_gap }
 
@@ -23,7 +23,7 @@ test "desk 4 takes one folding less without its erasers" {
   expect appraise(Desk { ..levels[3].desk(), erasers: [] }) == :par(2)
 }
 
-fn desk_2_with(stamp: Str) -> Desk { Desk.read(levels[1].drawing.replace("v^", stamp)) }
+fn desk_2_with(stamp: Str) -> Desk { Desk.read(drawing_of(levels[1]).replace("v^", stamp)) }
 
 test "half of an upright stamp's directions are impossible, and the other half would cure it" {
   for desk in ["V^", "Vv"].map(desk_2_with) {

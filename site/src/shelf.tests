@@ -1,0 +1,58 @@
+import test_tabs { BrowserTab, css }
+import ./helpers { count, fold_over, go_to_desk, my_desks, open_game, open_mine, play, unfold_over }
+import ./rules/design { Design, cell_named }
+
+with test_tabs
+
+// The empty 8 by 5 mat, with the cube on B3 and the envelope on F4. Its par is 1.
+pub fn short_hop() -> Design {
+  Design.blank().changed(:move(cell_named("G3"), cell_named("F4")))
+}
+
+pub fn shelve(tab: BrowserTab, id: Str, title: link.Title, design: Design, par: u32) {
+  tab.store(:local, id, link.written_with_par(Parcel { title, design }, par))
+}
+
+test "one of My desks has its own journey and best result, though it's named like one of the twelve" {
+  tab = open_game()
+  expect my_desks(tab).is_empty()
+  go_to_desk(tab, 10)
+  fold_over(tab, "A5 B4 B6 C5 D5", "D5")
+  for id in ["my/1", "my/2"] { shelve(tab, id, "Dead Letter Office", short_hop(), par: 1) }
+  open_mine(tab, 1)
+  expect count(tab) == 0
+  unfold_over(tab, "C3 D3 D4 E4 F4")
+  tab.reload()
+  expect tab.texts(css(".slip hgroup p, .count, .move")) == ["My desks", "1", "Fold up"]
+  expect my_desks(tab) == ["Dead Letter Office: par 1, Under way", "Dead Letter Office: par 1"]
+  play(tab, ["F4"])
+  expect tab.count(css(".earned")) == 3 and tab.is_focused("See all desks")
+  expect my_desks(tab) == ["Dead Letter Office: best 1, par 1", "Dead Letter Office: par 1"]
+  tab.click("Desks")
+  expect tab.texts(css(".total, [data-desk='10'] small")) == ["0 of 36 stars", "par 4"]
+  tab.click(css("[data-desk='10']"))
+  expect count(tab) == 1
+}
+
+test "a tab that's still playing a replaced layout leaves nothing on the new one" {
+  tab = open_game()
+  shelve(tab, "my/1", "Hop", short_hop(), par: 1)
+  open_mine(tab, 1)
+  shelve(tab, "my/1", "Hop", Design.blank(), par: 2)
+  unfold_over(tab, "C3 D3 D4 E4 F4")
+  expect my_desks(tab) == ["Hop: par 2"]
+  play(tab, ["F4"])
+  expect tab.is_visible("Delivered!") and my_desks(tab) == ["Hop: par 2"]
+}
+
+test "a damaged desk is left out, even if only its par is wrong, and the others are unharmed" {
+  tab = open_game()
+  for id in ["my/1", "my/2", "my/3"] { shelve(tab, id, "Desk {id}", Design.blank(), par: 2) }
+  open_mine(tab, 2)
+  good = tab.stored(:local, "my/2") else panic("it was stored")
+  expect good.starts_with("AAAAAg")
+  tab.store(:local, "my/2", each("", "nonsense", good.replace("AAAAAg", "AAAAAw")))
+  tab.reload()
+  expect tab.is_visible("Desk 1 of 12")
+    and my_desks(tab) == ["Desk my/1: par 2", "Desk my/3: par 2"]
+}
