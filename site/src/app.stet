@@ -1,6 +1,8 @@
 import icons { Icon }
+import router
 import site
 import ./animation
+import ./arrival { Arrival }
 import ./controls { Controls }
 import ./desk_list { DeskList }
 import ./game
@@ -31,6 +33,9 @@ view Page() {
     }
     if @popup == :desks { <DeskList on.close={@popup = none}/> }
     if @popup == :help { <Help on.close={@popup = none}/> }
+    if router.fragment() != "" {
+      <Arrival key={router.fragment()} fragment={router.fragment()} on.open={@popup = none}/>
+    }
   </main>
 }
 

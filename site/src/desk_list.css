@@ -7,9 +7,10 @@ h3 { margin: 0; font-family: var(--font-heading) }
 
 .desk { position: relative; display: grid; grid-template-columns: auto 1fr; align-content: start; align-items: center; gap: .2rem; padding: .4rem; border-radius: 8px; text-align: start }
 .desk:hover, .desk[aria-current=true] { background: #ecdfc0 }
-.map, b { grid-column: span 2 }
+.map, b, .unsaved { grid-column: span 2 }
 b { font: 600 .95rem/1.2 var(--font-heading); overflow-wrap: anywhere; white-space: pre-wrap }
 small { font-size: .72rem; text-align: end }
+.unsaved { color: #a8231c; font-size: .72rem; font-weight: 600 }
 .under-way { position: absolute; top: .15rem; right: .15rem; padding: .05rem .45rem; border: 3px double; border-radius: 6px; background: var(--paper); color: #38589a; font-size: .72rem; font-weight: 600; rotate: 3deg }
 
 .map { width: 100%; aspect-ratio: 3 / 2; border-radius: 6px; background: #2d6365 }

@@ -66,6 +66,7 @@ view Card(level: Level, is_under_way: Bool, on.choose) {
       if records.best_on(level) is some(best) { "best {best}, " }
       "par {level.par}"
     </small>
+    if shelf.is_unsaved(level) { <span class="unsaved">"Couldn't be saved"</span> }
     if is_under_way { <span class="under-way">"Under way"</span> }
   </button>
 }

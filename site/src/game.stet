@@ -70,7 +70,7 @@ pub fn start(next: Level) {
   @level = next
   @turn = turn_for(journeys.left_on(@level))
   @history.clear()
-  journeys.note_desk(@level)
+  journeys.note_desk(journeys.name_of(@level))
   animation.stop()
 }
 

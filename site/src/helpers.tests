@@ -11,6 +11,7 @@ pub fn open_game(browser: Str = "tab") -> BrowserTab {
 
 pub fn remark(tab: BrowserTab) -> Text { tab.texts(css(".remark")).join("") }
 pub fn choice(tab: BrowserTab) -> Text { tab.texts(css(".choice")).join("") }
+pub fn picture(tab: BrowserTab) -> Text { tab.attribute(css(".stage"), "aria-label") else "" }
 pub fn count(tab: BrowserTab) -> Int? { tab.texts(css(".count")).join("").to_int() }
 
 pub fn square(name: Str) -> Text { ".target[data-cell={name}]" }
@@ -78,7 +79,7 @@ pub fn open_mine(tab: BrowserTab, place: Int) {
 pub fn my_desks(tab: BrowserTab) -> List<Text> {
   tab.click("Desks")
   entries = List.filled_by(tab.count(css(".mine li")), index => {
-    facts = ["small", ".under-way"].flat_map(part => tab.texts(mine(index + 1, part)))
+    facts = ["small", ".unsaved", ".under-way"].flat_map(part => tab.texts(mine(index + 1, part)))
     "{tab.texts(mine(index + 1, "b"))[0]}: {facts.join(", ")}"
   })
 

@@ -33,11 +33,12 @@ pub fn keep(level: Level, route: Route) {
     @unsaved[key_of(level)] = text
   }
 
-  note_desk(if route.end.is_delivered() { none } else { level })
+  note_desk(if route.end.is_delivered() { "" } else { name_of(level) })
 }
 
-pub fn note_desk(level: Level?) {
-  name = level?.id() else level?.title else ""
+pub fn name_of(level: Level) -> Text { level.id() else level.title }
+
+pub fn note_desk(name: Str) {
   _ = store(:session, desk_key, name)
   _ = store(:local, desk_key, name)
 }

@@ -1,9 +1,7 @@
 import test_tabs { BrowserTab, css }
-import ./helpers { choice, count, fold_over, go_to_desk, open_game, planned, play, unfold_over }
+import ./helpers { choice, count, fold_over, go_to_desk, open_game, picture, planned, play, unfold_over }
 
 with test_tabs
-
-fn picture(tab: BrowserTab) -> Text { tab.attribute(css(".stage"), "aria-label") else "" }
 
 // All that shows of a journey, leaving out the preview.
 fn shown(tab: BrowserTab) -> List<Text> {

@@ -12,7 +12,7 @@ var unsaved = Map<Text, Level>()
 // Ids sort in the order that they were made.
 pub fn new_id() -> Text { "{id_prefix}{Clock.now().ms().zero_pad(14)}-{page.uuid()}" }
 
-pub fn level_of(id: Str, parcel: Parcel, par: Int) -> Level {
+fn level_of(id: Str, parcel: Parcel, par: Int) -> Level {
   Level { title: parcel.title, note: "", par, source: :made(id, parcel.design) }
 }
 
@@ -27,3 +27,17 @@ pub fn desks() -> List<Level> {
   stored = Storage.keys(:local).filter(key => key.starts_with(id_prefix) and not @unsaved.has(key))
   (stored + @unsaved.keys()).sorted().filter_map(id => find(id))
 }
+
+// If the browser won't take it, any older version stays there, and comes back after a reload.
+pub fn save(id: Str, parcel: Parcel, par: Int) -> Level {
+  level = level_of(id, parcel, par)
+  if Storage.set(:local, id, link.written_with_par(parcel, u32(par))) {
+    _ = @unsaved.swap_remove(id)
+  } else {
+    @unsaved[id] = level
+  }
+
+  level
+}
+
+pub fn is_unsaved(level: Level) -> Bool { level.id() is some(id) and @unsaved.has(id) }

@@ -15,6 +15,7 @@ p, h2, ul { margin: 0 }
 hgroup p { font-size: .72rem; letter-spacing: .12em; text-transform: uppercase }
 h2 { font-size: 1.4rem; line-height: 1.1; overflow-wrap: anywhere; white-space: pre-wrap }
 .brief { grid-column: span 2; font-size: .92rem; line-height: 1.35 }
+.unsaved { color: #a8231c; font-weight: 600 }
 
 .postmark {
   display: grid;

@@ -3,6 +3,7 @@ import ./game
 import ./picture/print { StampPrint }
 import ./rules/levels { levels }
 import ./rules/stamps { Stamp }
+import ./shelf
 import ./wording
 
 pub view Slip() {
@@ -17,6 +18,11 @@ pub view Slip() {
       <small class="par">"par {game.level.par}"</small>
     </p>
     if game.level.id() is none { <p class="brief">{game.level.note}</p> }
+    if shelf.is_unsaved(game.level) {
+      <p class="brief unsaved" role="alert">
+        "This browser couldn't save this desk, so it lasts only until a reload. Keep its link."
+      </p>
+    }
     if not game.journey.stamps.is_empty() {
       <ul aria-label="Stamps">
         for stamp in game.journey.stamps key stamp.cell { <Request stamp={stamp}/> }

@@ -1,7 +1,9 @@
 // What the page says about a move.
+import ./rules/design { Breach, least_side, most_erasers, most_height, most_width }
 import ./rules/desk { name_of }
 import ./rules/grid { Cell }
 import ./rules/journey { Journey, Refusal }
+import ./rules/link { Unreadable, most_title_characters }
 import ./rules/stamps { Stamp }
 
 pub data Remark { text: Text, is_warning: Bool = false }
@@ -66,6 +68,29 @@ pub fn state_of(stamp: Stamp) -> Text {
     :loose => "waiting on {name_of(stamp.cell)}"
     :placed => "in place"
     :on_wrong_face | :crooked => "stuck {fault_of(stamp)}"
+  }
+}
+
+pub fn about_breach(breach: Breach) -> Text {
+  match breach {
+    :bad_width => "A mat is {least_side} to {most_width} squares wide."
+    :bad_height => "A mat is {least_side} to {most_height} squares high."
+    :off_mat(cell) => "The mat would cut off what's on {name_of(cell)}."
+    :taken(cell) => "{name_of(cell)} is taken, and a square holds one thing."
+    :not_one_cube => "A desk has just one cube."
+    :not_one_envelope => "A desk has just one envelope."
+    :too_many_erasers => "A desk has at most {most_erasers} erasers."
+    :second_stamp(face) => "A desk has at most one {face.name} stamp."
+  }
+}
+
+pub const title_rule: Text = "A title has 1 to {most_title_characters} characters."
+
+pub fn about_link(fault: Unreadable) -> Text {
+  match fault {
+    :damaged => "This link is damaged. It may have been cut short, so ask for it again."
+    :bad_title => "This link's desk breaks the rules. {title_rule}"
+    :breaks(breach) => "This link's desk breaks the rules. {about_breach(breach)}"
   }
 }
 

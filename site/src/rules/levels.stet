@@ -16,6 +16,10 @@ pub fn Level.desk(self) -> Desk {
   }
 }
 
+pub fn Level.design(self) -> Design {
+  if @source is :made(_, design) { design } else { Design.of(@desk()) }
+}
+
 // Its place among the twelve, from 1.
 pub fn Level.number(self) -> Int? { (try levels.find(self)) + 1 }
 

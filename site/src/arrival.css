@@ -1,0 +1,2 @@
+.arrival { width: 26rem }
+p { overflow-wrap: anywhere }
