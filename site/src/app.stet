@@ -1,6 +1,7 @@
 import icons { Icon }
 import router
 import site
+import widgets/dialog
 import ./animation
 import ./arrival { Arrival }
 import ./controls { Controls }
@@ -36,6 +37,7 @@ view Page() {
     if router.fragment() != "" {
       <Arrival key={router.fragment()} fragment={router.fragment()} on.open={@popup = none}/>
     }
+    <dialog.ConfirmDialog/>
   </main>
 }
 

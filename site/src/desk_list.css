@@ -3,6 +3,8 @@
 .cards { display: grid; grid-template-columns: repeat(auto-fill, minmax(min(11rem, 45%), 1fr)); gap: .5rem; margin: 0; padding: 0; outline: none }
 li { display: grid; grid-template-rows: 1fr auto; margin: 0 }
 h3 { margin: 0; font-family: var(--font-heading) }
+.actions { display: flex; flex-wrap: wrap }
+.actions > :global(button) { padding-inline: .4rem }
 .empty-shelf { margin: 0 }
 
 .desk { position: relative; display: grid; grid-template-columns: auto 1fr; align-content: start; align-items: center; gap: .2rem; padding: .4rem; border-radius: 8px; text-align: start }

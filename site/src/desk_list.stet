@@ -8,6 +8,7 @@ import ./receipt { Stars }
 import ./records
 import ./rules/desk { Desk }
 import ./rules/levels { Level, levels }
+import ./share { ShareButton }
 import ./shelf
 
 pub view DeskList(on.close) {
@@ -19,6 +20,14 @@ pub view DeskList(on.close) {
   fn look_again() {
     @mine = shelf.desks()
     @under_way = (levels + @mine).filter(level => journeys.is_under_way(level))
+  }
+
+  fn delete(level: Level) {
+    detail = "Its journey and its best result go with it. Any link to it will still work."
+    if await dialog.confirm("Delete “{level.title}”?", detail, accept: "Delete", is_destructive: true) {
+      game.delete(level)
+      look_again()
+    }
   }
 
   <dialog.Dialog class="desks" aria-label="Choose a desk" on.close={on.close()}>
@@ -40,6 +49,12 @@ pub view DeskList(on.close) {
       for level in @mine key level.key() {
         <li>
           <Card level={level} is_under_way={@under_way.has(level)} on.choose={on.close()}/>
+          <div class="actions">
+            <ShareButton level={level}/>
+            <button class="ghost small" aria-label="Delete {level.title}" on.click={await delete(level)}>
+              <Icon name={icons.trash_2}/>"Delete"
+            </button>
+          </div>
         </li>
       }
     </ul>

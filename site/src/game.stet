@@ -10,6 +10,7 @@ import ./rules/levels { Level, levels }
 import ./rules/nets { Layout, Net }
 import ./rules/plan { Choices, Plan }
 import ./rules/route { Route }
+import ./shelf
 
 // Undo brings back the plan too, so that a near miss is easy to adjust. While the paper is open,
 // the plan's aim is the square that's to stay put.
@@ -77,6 +78,18 @@ pub fn start(next: Level) {
 // Choosing the desk that's being played goes back to it just as it is, whatever another tab saved.
 pub fn choose(next: Level) {
   if next != @level or @phase == :delivered { start(next) }
+}
+
+pub fn delete(doomed: Level) {
+  id = doomed.id() else return
+  shelf.remove(id)
+  forget(doomed)
+  if @level.id() == id { start(records.first_undelivered() else levels[0]) }
+}
+
+fn forget(gone: Level) {
+  journeys.forget(gone)
+  records.forget(gone)
 }
 
 pub fn restart() {

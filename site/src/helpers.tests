@@ -86,3 +86,10 @@ pub fn my_desks(tab: BrowserTab) -> List<Text> {
   tab.click("Close")
   entries
 }
+
+// Copies the link of the desk that's being played, and gives it from its path on.
+pub fn copy_link(tab: BrowserTab) -> Text {
+  play(tab, [css(".slip [aria-label^=Share]"), "Copy link", "Close"])
+  whole = tab.copied() else panic("it was copied")
+  "/#{whole.cut_text("/#").1 else panic("it has a fragment")}"
+}

@@ -36,6 +36,11 @@ pub fn keep(level: Level, route: Route) {
   note_desk(if route.end.is_delivered() { "" } else { name_of(level) })
 }
 
+pub fn forget(level: Level) {
+  _ = Storage.set(:local, key_of(level), none)
+  _ = @unsaved.swap_remove(key_of(level))
+}
+
 pub fn name_of(level: Level) -> Text { level.id() else level.title }
 
 pub fn note_desk(name: Str) {

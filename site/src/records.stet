@@ -23,3 +23,8 @@ pub fn note_delivery(level: Level, foldings: Int) {
     it => it.fewest_foldings[key] = min(foldings, it.fewest_foldings.get(key) else foldings)
   )
 }
+
+pub fn forget(level: Level) {
+  key = level.key()
+  if best_on(level) is not none { @saved.change(it => { _ = it.fewest_foldings.swap_remove(key) }) }
+}

@@ -40,4 +40,9 @@ pub fn save(id: Str, parcel: Parcel, par: Int) -> Level {
   level
 }
 
+pub fn remove(id: Str) {
+  _ = Storage.set(:local, id, none)
+  _ = @unsaved.swap_remove(id)
+}
+
 pub fn is_unsaved(level: Level) -> Bool { level.id() is some(id) and @unsaved.has(id) }

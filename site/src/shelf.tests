@@ -1,5 +1,7 @@
 import test_tabs { BrowserTab, css }
-import ./helpers { count, fold_over, go_to_desk, my_desks, open_game, open_mine, play, unfold_over }
+import ./helpers {
+  mine, count, fold_over, go_to_desk, my_desks, open_game, open_mine, play, unfold_over,
+}
 import ./rules/design { Design, cell_named }
 
 with test_tabs
@@ -55,4 +57,19 @@ test "a damaged desk is left out, even if only its par is wrong, and the others 
   tab.reload()
   expect tab.is_visible("Desk 1 of 12")
     and my_desks(tab) == ["Desk my/1: par 2", "Desk my/3: par 2"]
+}
+
+test "a desk is deleted once that's confirmed, along with its journey and its best result" {
+  tab = open_game()
+  for id in ["my/1", "my/2"] { shelve(tab, id, "Hop", short_hop(), par: 1) }
+  open_mine(tab, 1)
+  fold_over(tab, "C3 D3 D4 E4 F4", "F4")
+  play(tab, ["Play again", "Unfold", "Desks", mine(1, "[aria-label='Delete Hop']"), "Cancel"])
+  expect tab.count(css(".mine li")) == 2
+  play(tab, [mine(1, "[aria-label='Delete Hop']"), css(".confirm .danger"), "Close"])
+  expect tab.is_visible("Desk 1 of 12") and my_desks(tab) == ["Hop: par 1"]
+  tab.reload()
+  expect my_desks(tab) == ["Hop: par 1"]
+  expect tab.stored_keys(:local).filter(key => key.contains("my/")) == ["my/2"]
+  expect tab.stored(:local, "records") == `{"fewest_foldings":{}}`
 }

@@ -3,6 +3,7 @@ import ./game
 import ./picture/print { StampPrint }
 import ./rules/levels { levels }
 import ./rules/stamps { Stamp }
+import ./share { ShareButton }
 import ./shelf
 import ./wording
 
@@ -17,7 +18,11 @@ pub view Slip() {
       <b class="count">{game.journey.foldings.size}</b>
       <small class="par">"par {game.level.par}"</small>
     </p>
-    if game.level.id() is none { <p class="brief">{game.level.note}</p> }
+    if game.level.id() is none {
+      <p class="brief">{game.level.note}</p>
+    } else {
+      <div class="brief"><ShareButton key={game.level.key()} level={game.level}/></div>
+    }
     if shelf.is_unsaved(game.level) {
       <p class="brief unsaved" role="alert">
         "This browser couldn't save this desk, so it lasts only until a reload. Keep its link."

@@ -1,0 +1,56 @@
+// The button and the dialog that give a desk's link.
+import browser
+import icons { Icon }
+import router
+import widgets/dialog
+import ./arrival { link_prefix }
+import ./rules/levels { Level }
+import ./rules/link { Parcel }
+
+pub view ShareButton(level: Level) {
+  var is_open = false
+
+  <button class="ghost small" aria-label="Share {level.title}" on.click={@is_open = true}>
+    <Icon name={icons.send}/>"Share"
+  </button>
+  if @is_open { <Share level={level} on.close={@is_open = false}/> }
+}
+
+view Share(level: Level, on.close) {
+  var origin = window.origin
+  live address = "{@origin}{link_to(level)}"
+  var notice = ""
+
+  action copy_link() {
+    skip if running
+
+    @notice = if await Clipboard.write(@address) {
+      "Copied."
+    } else {
+      "This browser wouldn't copy it, so select the link and copy it yourself."
+    }
+  }
+
+  <dialog.Dialog class="share" aria-label="Post it to a friend" on.close={on.close()}>
+    <header class="dialog-title">
+      <h2>"Post it to a friend"</h2>
+      <button class="ghost icon" aria-label="Close" on.click={on.close()}>
+        <Icon name={icons.x}/>
+      </button>
+    </header>
+    <p>"This link holds all of “{level.title}”, as it is now."</p>
+    <textarea readonly aria-label="Link" value={@address}></textarea>
+    <footer>
+      <p role="status">{@notice}</p>
+      <button class="primary" autofocus on.click={copy_link()}>
+        <Icon name={icons.link}/>"Copy link"
+      </button>
+    </footer>
+  </dialog.Dialog>
+}
+
+fn link_to(level: Level) -> Text {
+  path = router.url.cut('#').0.cut('?').0
+  parcel = Parcel { title: level.title, design: level.design() }
+  "{path}#{link_prefix}{link.written(parcel)}"
+}
