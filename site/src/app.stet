@@ -9,6 +9,8 @@ import ./desk_list { DeskList }
 import ./game
 import ./help { Help }
 import ./keys
+import ./maker/draft
+import ./maker/maker { Maker }
 import ./receipt { Receipt }
 import ./slip { Slip }
 import ./sound
@@ -22,23 +24,32 @@ type Popup = desks | help
 var popup: Popup? = none
 
 view Page() {
-  <main class="light" on.keydown={keys.press(event)}>
+  <main class="light" on.keydown={if not draft.is_open { keys.press(event) }}>
     <Masthead/>
-    <Slip/>
-    <Stage/>
-    <Tray/>
-    if game.phase != :delivered {
-      <Controls/>
-    } else if not animation.is_traveling {
-      <Receipt on.finish={@popup = :desks}/>
-    }
-    if @popup == :desks { <DeskList on.close={@popup = none}/> }
+    if draft.is_open { <Maker/> } else { <Play/> }
+    if @popup == :desks { <DeskList on.play={show_game()} on.close={@popup = none}/> }
     if @popup == :help { <Help on.close={@popup = none}/> }
     if router.fragment() != "" {
-      <Arrival key={router.fragment()} fragment={router.fragment()} on.open={@popup = none}/>
+      <Arrival key={router.fragment()} fragment={router.fragment()} on.open={show_game()}/>
     }
     <dialog.ConfirmDialog/>
   </main>
+}
+
+view Play() {
+  <Slip/>
+  <Stage/>
+  <Tray/>
+  if game.phase != :delivered {
+    <Controls/>
+  } else if not animation.is_traveling {
+    <Receipt on.finish={@popup = :desks}/>
+  }
+}
+
+fn show_game() {
+  @popup = none
+  draft.close()
 }
 
 view Masthead() {

@@ -2,7 +2,8 @@
 .total { white-space: nowrap }
 .cards { display: grid; grid-template-columns: repeat(auto-fill, minmax(min(11rem, 45%), 1fr)); gap: .5rem; margin: 0; padding: 0; outline: none }
 li { display: grid; grid-template-rows: 1fr auto; margin: 0 }
-h3 { margin: 0; font-family: var(--font-heading) }
+h3 { margin: 1rem 0 .4rem; font-size: 1.2rem; font-family: var(--font-heading) }
+.making { display: flex; flex-wrap: wrap; gap: .5rem }
 .actions { display: flex; flex-wrap: wrap }
 .actions > :global(button) { padding-inline: .4rem }
 .empty-shelf { margin: 0 }

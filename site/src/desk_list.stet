@@ -4,6 +4,8 @@ import storage
 import widgets/dialog
 import ./game
 import ./journeys
+import ./maker/draft { Draft }
+import ./maker/tools
 import ./receipt { Stars }
 import ./records
 import ./rules/desk { Desk }
@@ -11,7 +13,7 @@ import ./rules/levels { Level, levels }
 import ./share { ShareButton }
 import ./shelf
 
-pub view DeskList(on.close) {
+pub view DeskList(on.play, on.close) {
   var mine = shelf.desks()
   var under_way = (levels + @mine).filter(level => journeys.is_under_way(level))
   live other_journeys = storage.watch(journeys.key_prefix, on.outside_change: look_again())
@@ -20,6 +22,12 @@ pub view DeskList(on.close) {
   fn look_again() {
     @mine = shelf.desks()
     @under_way = (levels + @mine).filter(level => journeys.is_under_way(level))
+  }
+
+  fn make(fresh: Draft) {
+    draft.begin(fresh)
+    tools.pick(:select)
+    on.close()
   }
 
   fn delete(level: Level) {
@@ -38,18 +46,25 @@ pub view DeskList(on.close) {
         <Icon name={icons.x}/>
       </button>
     </header>
-    <div class="cards">
-      for index, level in levels key index {
-        <Card level={level} is_under_way={@under_way.has(level)} on.choose={on.close()}/>
-      }
+    <div class="making">
+      <button on.click={make(draft.blank())}><Icon name={icons.plus}/>"Make a desk"</button>
     </div>
+    <ul class="cards" aria-label="The twelve">
+      for index, level in levels key index {
+        <li>
+          <Card level={level} is_under_way={@under_way.has(level)} on.choose={on.play()}/>
+          <div class="actions"><CopyButton level={level} on.make={make(value)}/></div>
+        </li>
+      }
+    </ul>
     <h3>"My desks"</h3>
     if @mine.is_empty() { <p class="empty-shelf">"Desks that you make, or open from a link, are kept here."</p> }
     <ul class="cards mine" aria-label="My desks" tabindex="-1">
       for level in @mine key level.key() {
         <li>
-          <Card level={level} is_under_way={@under_way.has(level)} on.choose={on.close()}/>
+          <Card level={level} is_under_way={@under_way.has(level)} on.choose={on.play()}/>
           <div class="actions">
+            <CopyButton level={level} on.make={make(value)}/>
             <ShareButton level={level}/>
             <button class="ghost small" aria-label="Delete {level.title}" on.click={await delete(level)}>
               <Icon name={icons.trash_2}/>"Delete"
@@ -83,6 +98,16 @@ view Card(level: Level, is_under_way: Bool, on.choose) {
     </small>
     if shelf.is_unsaved(level) { <span class="unsaved">"Couldn't be saved"</span> }
     if is_under_way { <span class="under-way">"Under way"</span> }
+  </button>
+}
+
+view CopyButton(level: Level, on.make: Draft) {
+  <button
+    class="ghost small"
+    aria-label="Copy {level.title}"
+    on.click={on.make(Draft { title: level.title, design: level.design() })}
+  >
+    <Icon name={icons.copy_plus}/>"Copy"
   </button>
 }
 

@@ -47,11 +47,7 @@ view Rules() {
       </p>
     </li>
     <li>
-      <svg viewBox="-85 -85 170 170" aria-hidden="true">
-        for panel in tumbling(Cube { cell: origin }, 0.0) key panel.square.face() {
-          <Paper panel={panel} stamps={[]}/>
-        }
-      </svg>
+      <CubeFigure/>
       <p><b>"Fold up. "</b>"Click the flap that stays put, and the cube closes around it."</p>
     </li>
     <li>
@@ -83,6 +79,14 @@ view Rules() {
   </ul>
 }
 
-view Figure(children: view()) {
+pub view CubeFigure() {
+  <svg viewBox="-85 -85 170 170" aria-hidden="true">
+    for panel in tumbling(Cube { cell: origin }, 0.0) key panel.square.face() {
+      <Paper panel={panel} stamps={[]}/>
+    }
+  </svg>
+}
+
+pub view Figure(children: view()) {
   <svg viewBox="-58 -58 116 100" aria-hidden="true">children()</svg>
 }

@@ -93,3 +93,36 @@ pub fn copy_link(tab: BrowserTab) -> Text {
   whole = tab.copied() else panic("it was copied")
   "/#{whole.cut_text("/#").1 else panic("it has a fragment")}"
 }
+
+pub fn make_blank() -> BrowserTab {
+  tab = open_game()
+  play(tab, ["Desks", "Make a desk"])
+  tab
+}
+
+pub fn copy_desk(number: Int) -> BrowserTab {
+  tab = open_game()
+  go_to_desk(tab, number)
+  play(tab, ["Desks", "Copy {tab.texts(css(".slip h2"))[0]}"])
+  tab
+}
+
+// Clicks each of these one-word buttons or squares, as in "Pin A1 A2".
+pub fn click_all(tab: BrowserTab, targets: Str) {
+  for target in targets.words() {
+    if target.size == 2 { tab.click(css(square(target))) } else { tab.click(target) }
+  }
+}
+
+// The stamps that are drawn on the mat, in the order of the rainbow.
+pub fn stamps(tab: BrowserTab) -> Text {
+  Face.all
+    .filter_map(face => {
+      holder = ".loose:has(.face-{face.name})"
+      if tab.count(css(holder)) == 0 { return none }
+      cell = try tab.attribute(css(holder), "data-cell")
+      turn = try tab.attribute(css("{holder} .stamp"), "transform")
+      "{face.name} {cell} {turn}{if tab.count(css("{holder} .motif")) == 2 { " upright" } else { "" }}"
+    })
+    .join(", ")
+}

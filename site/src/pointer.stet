@@ -40,17 +40,24 @@ fn click(cell: Cell) {
   if game.phase == :open { game.close_around(cell) }
 }
 
+pub view Target(cell: Cell) {
+  <Square
+    cell={cell}
+    on.pointerdown={if event.button == 0 { press(cell) }}
+    on.pointerenter={enter(cell)}
+    on.click={click(cell)}
+  />
+}
+
 // An invisible square that takes the pointer, over whatever is drawn there. The arrow keys do the
 // same job for the keyboard.
-pub view Target(cell: Cell) {
+pub view Square(cell: Cell, ...path) {
   <path
     class="target"
     role="presentation"
     data-cell={name_of(cell)}
     d="M-50-50H50V50H-50Z"
     transform={lying_on(cell)}
-    on.pointerdown={if event.button == 0 { press(cell) }}
-    on.pointerenter={enter(cell)}
-    on.click={click(cell)}
+    ...
   />
 }

@@ -26,5 +26,7 @@ pub fn note_delivery(level: Level, foldings: Int) {
 
 pub fn forget(level: Level) {
   key = level.key()
-  if best_on(level) is not none { @saved.change(it => { _ = it.fewest_foldings.swap_remove(key) }) }
+  if best_on(level) is not none {
+    @saved.change(it => { _ = it.fewest_foldings.swap_remove(key) })
+  }
 }

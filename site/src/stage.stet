@@ -7,6 +7,7 @@ import ./picture/frame { at_rest, in_motion }
 import ./picture/pieces { LooseStamps, Pieces }
 import ./picture/scenery { Scenery, view_box }
 import ./pointer { Target }
+import ./rules/desk { Desk }
 import ./rules/grid { Cell }
 import ./wording
 
@@ -35,13 +36,7 @@ pub view Stage() {
   journey = game.journey
   is_settled = not animation.is_traveling
 
-  <svg
-    class="stage"
-    viewBox={view_box(journey.desk)}
-    role="img"
-    aria-label={wording.picture_of(journey)}
-  >
-    <Scenery desk={journey.desk}/>
+  <Picture desk={journey.desk} role="img" aria-label={wording.picture_of(journey)}>
     <Trail journey={journey}/>
     if is_settled and game.phase == :planning { <PlannedNet/> }
     <Envelope cell={journey.desk.envelope} is_sealed={is_settled and game.phase == :delivered}/>
@@ -54,5 +49,12 @@ pub view Stage() {
     if is_settled and game.forecast is some(:opens(after)) { <StampVerdicts after={after}/> }
     if is_settled and journey.sheet is some(sheet) { <PlannedClosing sheet={sheet}/> }
     for cell in journey.desk.cells() key cell { <Target cell={cell}/> }
+  </Picture>
+}
+
+pub view Picture(desk: Desk, children: view(), ...svg) {
+  <svg class="stage" viewBox={view_box(desk)} ...>
+    <Scenery desk={desk}/>
+    children()
   </svg>
 }

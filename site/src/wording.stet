@@ -1,7 +1,7 @@
 // What the page says about a move.
-import ./rules/design { Breach, least_side, most_erasers, most_height, most_width }
+import ./rules/design { Breach, Thing, least_side, most_erasers, most_height, most_width }
 import ./rules/desk { name_of }
-import ./rules/grid { Cell }
+import ./rules/grid { Cell, Heading }
 import ./rules/journey { Journey, Refusal }
 import ./rules/link { Unreadable, most_title_characters }
 import ./rules/stamps { Stamp }
@@ -69,6 +69,27 @@ pub fn state_of(stamp: Stamp) -> Text {
     :placed => "in place"
     :on_wrong_face | :crooked => "stuck {fault_of(stamp)}"
   }
+}
+
+pub table direction_of(heading: Heading) -> Str {
+  :north => "up"
+  :east => "right"
+  :south => "down"
+  :west => "left"
+}
+
+fn noun_for(thing: Thing) -> Text {
+  match thing {
+    :cube => "cube"
+    :envelope => "envelope"
+    :pin => "pin"
+    :eraser => "eraser"
+    :stamp(postage) => "{postage.face.name} stamp"
+  }
+}
+
+pub fn about_selection(thing: Thing, cell: Cell) -> Text {
+  "The {noun_for(thing)} on {name_of(cell)} is selected. Click a square to move it there."
 }
 
 pub fn about_breach(breach: Breach) -> Text {

@@ -1,0 +1,11 @@
+.label { grid-area: slip; display: grid; gap: .5rem }
+h2 { margin: 0; font-size: 1.4rem; line-height: 1.1 }
+.sizes { display: flex; flex-wrap: wrap; justify-content: space-between; gap: .4rem }
+.stepper { display: flex; align-items: center; gap: .25rem }
+.size { min-width: 3.3rem; font-size: .85rem; font-weight: 600; text-align: center; white-space: nowrap }
+
+.bench { grid-area: controls; align-self: end; display: grid; gap: .5rem }
+.remark { min-height: 2lh; margin: 0; align-content: center; font-size: .92rem; line-height: 1.3; text-align: center; text-wrap: balance }
+.trouble { color: #a8231c; font-weight: 600 }
+.buttons { display: flex; gap: .4rem }
+.buttons button { flex: 1 }

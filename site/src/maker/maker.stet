@@ -1,0 +1,48 @@
+// The screen on which a desk is laid out.
+import icons { Icon }
+import ./draft
+import ./mat { Mat }
+import ./toolbox { PostagePicker, Toolbox }
+import ./tools
+
+pub view Maker() {
+  <section class="label note" aria-label="Your desk">
+    <h2>"Make a desk"</h2>
+    <div class="sizes">
+      <Stepper
+        size="{draft.design.width} wide"
+        less="Narrower"
+        more="Wider"
+        on.step={tools.resize(value, 0)}
+      />
+      <Stepper
+        size="{draft.design.height} high"
+        less="Shorter"
+        more="Taller"
+        on.step={tools.resize(0, value)}
+      />
+    </div>
+  </section>
+  <Mat/>
+  <Toolbox/>
+  <section class="bench note" aria-label="Your change">
+    <p role="status" class="remark" class.trouble={tools.remark.is_warning}>{tools.remark.text}</p>
+    if tools.postage is some(postage) { <PostagePicker postage={postage}/> }
+    <div class="buttons">
+      <button disabled={not draft.can_undo} on.click={tools.take_back()}>
+        <Icon name={icons.undo_2}/>"Undo"
+      </button>
+      <button on.click={draft.close()}>"Leave"</button>
+    </div>
+  </section>
+}
+
+view Stepper(size: Str, less: Str, more: Str, on.step: Int) {
+  <div class="stepper">
+    <button class="icon" aria-label={less} on.click={on.step(-1)}>
+      <Icon name={icons.minus}/>
+    </button>
+    <span class="size">{size}</span>
+    <button class="icon" aria-label={more} on.click={on.step(1)}><Icon name={icons.plus}/></button>
+  </div>
+}

@@ -1,0 +1,72 @@
+import test_tabs { BrowserTab, css }
+import ../helpers { click_all, copy_desk, make_blank, picture, remark, stamps }
+
+with test_tabs
+
+fn size(tab: BrowserTab) -> Text { tab.texts(css(".size")).join(", ") }
+
+test "things are placed, moved and removed, and Undo takes back each change" {
+  tab = make_blank()
+  var seen: List<Text> = [picture(tab)]
+  for clicks in ["Pin A1", "Eraser H5", "Cube C2", "Envelope F4", "Select A1 D1", "Remove H5"] {
+    click_all(tab, clicks)
+    seen.push(picture(tab))
+  }
+
+  expect seen[0] == "The cube is on B3, and the envelope on G3."
+  expect seen[5] == "The cube is on C2, and the envelope on F4. Pins: D1. Erasers: H5."
+  expect seen[6] == "The cube is on C2, and the envelope on F4. Pins: D1."
+  expect tab.attribute(css(".stage .pin"), "data-cell") == "D1"
+  click_all(tab, "A5 Select D1 D1")  // These change nothing, so there's nothing to undo.
+  for earlier in seen[..6].reversed() {
+    tab.click("Undo")
+    expect picture(tab) == earlier
+  }
+
+  expect tab.is_disabled("Undo")
+}
+
+test "a change that breaks a rule is refused, with the reason" {
+  (allowed, refused, reason) = each(
+    ("Narrower", "Narrower", "The mat would cut off what's on G3."),
+    ("Wider Wider", "Wider", "A mat is 4 to 10 squares wide."),
+    ("Shorter", "Shorter", "A mat is 4 to 7 squares high."),
+    ("Pin", "B3", "B3 is taken, and a square holds one thing."),
+    ("Select B3", "G3", "G3 is taken, and a square holds one thing."),
+    ("Remove", "G3", "A desk has just one envelope."),
+    ("Eraser A1 B1 C1 D1 E1 F1 G1 H1", "A2", "A desk has at most 8 erasers."),
+    ("Stamp red A1", "A2", "A desk has at most one red stamp."),
+    ("Stamp red A1 blue B1 Select B1", "red", "A desk has at most one red stamp."),
+  )
+  tab = make_blank()
+  click_all(tab, allowed)
+  expect tab.count(css(".trouble")) == 0
+  before = (picture(tab), stamps(tab), size(tab))
+  click_all(tab, refused)
+  expect remark(tab) == reason and (picture(tab), stamps(tab), size(tab)) == before
+}
+
+test "the mat grows and shrinks at its right and bottom edges" {
+  tab = make_blank()
+  click_all(tab, "Narrower Taller Taller")
+  expect size(tab) == "7 wide, 7 high" and tab.count(css(".target")) == 49
+  expect picture(tab) == "The cube is on B3, and the envelope on G3."
+}
+
+test "a stamp's color, direction and uprightness are chosen before or after it's placed" {
+  tab = copy_desk(2)
+  click_all(tab, "Stamp blue Upright")
+  tab.click("Point left")
+  click_all(tab, "A1 green")
+  expect stamps(tab) == "blue A1 rotate(270) upright, violet C3 rotate(0)"
+  click_all(tab, "Select A1 C3 yellow Upright")
+  tab.click("Point down")
+  click_all(tab, "D2")
+  expect stamps(tab) == "yellow D2 rotate(180) upright, blue A1 rotate(270) upright"
+}
+
+test "making a desk leaves the journey as it was" {
+  tab = copy_desk(4)
+  click_all(tab, "Remove C2 Leave")
+  expect tab.is_visible("Desk 4 of 12") and tab.count(css(".eraser")) == 4
+}

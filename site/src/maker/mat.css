@@ -1,0 +1,1 @@
+.selected { fill: #f7c33188; stroke: #f7c331; stroke-width: 5 }
