@@ -10,6 +10,7 @@ import ./game
 import ./help { Help }
 import ./keys
 import ./maker/draft
+import ./maker/keys as maker_keys
 import ./maker/maker { Maker }
 import ./receipt { Receipt }
 import ./slip { Slip }
@@ -24,7 +25,7 @@ type Popup = desks | help
 var popup: Popup? = none
 
 view Page() {
-  <main class="light" on.keydown={if not draft.is_open { keys.press(event) }}>
+  <main class="light" on.keydown={if draft.is_open { maker_keys.press(event) } else { keys.press(event) }}>
     <Masthead/>
     if draft.is_open { <Maker/> } else { <Play/> }
     if @popup == :desks { <DeskList on.play={show_game()} on.close={@popup = none}/> }

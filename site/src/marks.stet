@@ -47,7 +47,7 @@ view EraserTracks(after: Journey) {
   }
 }
 
-view Sight(cell: Cell) {
+pub view Sight(cell: Cell) {
   <path
     class="sight"
     d="M-49-24V-49H-24M24-49H49V-24M49 24V49H24M-24 49H-49V24"

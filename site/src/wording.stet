@@ -88,6 +88,10 @@ fn noun_for(thing: Thing) -> Text {
   }
 }
 
+pub fn about_square(thing: Thing?, cell: Cell) -> Text {
+  "{name_of(cell)}: {thing.map(noun_for) else "empty"}"
+}
+
 pub fn about_selection(thing: Thing, cell: Cell) -> Text {
   "The {noun_for(thing)} on {name_of(cell)} is selected. Click a square to move it there."
 }

@@ -1,6 +1,6 @@
 // What's in the maker's hand, and what it does to a square.
 import ../rules/design { Change, Postage, Thing }
-import ../rules/grid { Cell }
+import ../rules/grid { Cell, origin }
 import ../wording { Remark }
 import ./draft
 
@@ -16,8 +16,12 @@ pub table Tool | title: Str | advice: Str {
 
 pub var tool = Tool.select
 pub var selected: Cell? = none
+var pointed_at = origin
 var next_postage = Postage { face: :red }
 var refusal: Text? = none
+
+// The keyboard's square, which stays on the mat as that shrinks.
+pub live cursor = nearest_on_mat(@pointed_at)
 
 live selected_thing: Thing? = if @selected is some(cell) { draft.design.thing_on(cell) } else { none }
 
@@ -44,7 +48,14 @@ pub fn pick(next: Tool) {
   @refusal = none
 }
 
+pub fn point_at(cell: Cell) { @pointed_at = nearest_on_mat(cell) }
+
+fn nearest_on_mat(cell: Cell) -> Cell {
+  Cell { x: cell.x.clamp(0, draft.design.width - 1), y: cell.y.clamp(0, draft.design.height - 1) }
+}
+
 pub fn use_on(cell: Cell) {
+  point_at(cell)
   match @tool {
     :select => select(cell)
     :pin => attempt(:place(cell, :pin))
@@ -52,7 +63,7 @@ pub fn use_on(cell: Cell) {
     :stamp => attempt(:place(cell, :stamp(@next_postage)))
     :cube => attempt(:move(draft.design.desk().start, cell))
     :envelope => attempt(:move(draft.design.desk().envelope, cell))
-    :remove => attempt(:remove(cell))
+    :remove => remove(cell)
   }
 }
 
@@ -67,6 +78,11 @@ fn select(cell: Cell) {
 
 pub fn move(from: Cell, to: Cell) {
   attempt(:move(from, to))
+  @selected = none
+}
+
+pub fn remove(cell: Cell) {
+  attempt(:remove(cell))
   @selected = none
 }
 

@@ -1,0 +1,32 @@
+import test_tabs { BrowserTab, css }
+import ../helpers { count, make_blank, picture, stamps }
+
+with test_tabs
+
+fn press_all(tab: BrowserTab, keys: Str) {
+  for key in keys.words() { tab.press(key) }
+}
+
+test "a desk can be laid out with the keyboard alone" {
+  tab = make_blank()
+  press_all(tab, "up left p enter right e space right t enter down c enter right v enter")
+  expect picture(tab) == "The cube is on C2, and the envelope on D2. Pins: A1. Erasers: B1."
+  press_all(tab, "s left up")
+  expect tab.texts(css(".cursor")) == ["C1: red stamp"]
+  press_all(tab, "enter")
+  tab.press_in("blue", "enter")
+  press_all(tab, "right enter left left delete left r enter")
+  expect picture(tab) == "The cube is on C2, and the envelope on D2."
+  expect stamps(tab) == "blue D1 rotate(0)"
+  press_all(tab, "z")
+  expect picture(tab).ends_with("Pins: A1.")
+}
+
+test "the cursor stays on the mat as that shrinks, and the game's keys do nothing" {
+  tab = make_blank()
+  press_all(tab, "right ".repeat(9) + "u")
+  tab.click("Narrower")
+  expect tab.texts(css(".cursor")) == ["G1: empty"]
+  tab.click("Leave")
+  expect count(tab) == 0
+}
