@@ -126,3 +126,9 @@ pub fn stamps(tab: BrowserTab) -> Text {
     })
     .join(", ")
 }
+
+// What the maker says of the par, once it has been worked out.
+pub fn verdict(tab: BrowserTab) -> Text {
+  wait(1s)
+  tab.texts(css(".verdict")).join("")
+}

@@ -4,6 +4,7 @@ import ./rules/desk { name_of }
 import ./rules/grid { Cell, Heading }
 import ./rules/journey { Journey, Refusal }
 import ./rules/link { Unreadable, most_title_characters }
+import ./rules/par { Appraisal, Misfit }
 import ./rules/stamps { Stamp }
 
 pub data Remark { text: Text, is_warning: Bool = false }
@@ -107,6 +108,24 @@ pub fn about_breach(breach: Breach) -> Text {
     :too_many_erasers => "A desk has at most {most_erasers} erasers."
     :second_stamp(face) => "A desk has at most one {face.name} stamp."
   }
+}
+
+pub fn about_par(appraisal: Appraisal?) -> Remark {
+  match appraisal {
+    none => Remark { text: "Working out the par…" }
+    some(:par(par)) => Remark { text: "The par is {par}." }
+    some(:hopeless(misfits)) => warning((["It can't be delivered."] + misfits.map(about_misfit)).join(" "))
+    some(:at_least(least)) => warning(
+      "The search for a par gave up. It would take at least {least.with_noun("folding", "foldings")}. Try fewer erasers."
+    )
+  }
+}
+
+fn about_misfit(misfit: Misfit) -> Text {
+  stamp = misfit.stamp
+  fault = "The {stamp.requested.name} stamp on {name_of(stamp.cell)} can never go on as requested."
+  if misfit.cures.is_empty() { return fault }
+  "{fault} Turn it to point {misfit.cures.map(direction_of).join(" or ")}."
 }
 
 pub const title_rule: Text = "A title has 1 to {most_title_characters} characters."

@@ -6,6 +6,8 @@ h2 { margin: 0; font-size: 1.4rem; line-height: 1.1 }
 
 .bench { grid-area: controls; align-self: end; display: grid; gap: .5rem }
 .remark { min-height: 2lh; margin: 0; align-content: center; font-size: .92rem; line-height: 1.3; text-align: center; text-wrap: balance }
+.verdict { margin: 0; padding: .3rem .5rem; border: 4px double; border-radius: 6px; color: #38589a; font: 600 1.15rem/1.25 var(--font-heading); text-align: center }
+.verdict.trouble { font: 600 .85rem/1.3 var(--font-sans) }
 .trouble { color: #a8231c; font-weight: 600 }
 .buttons { display: flex; gap: .4rem }
 .buttons button { flex: 1 }

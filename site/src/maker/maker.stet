@@ -1,11 +1,35 @@
 // The screen on which a desk is laid out.
 import icons { Icon }
+import ../appraiser { appraisal_of }
+import ../rules/design { Design }
+import ../rules/par { Appraisal }
+import ../wording
 import ./draft
 import ./mat { Mat }
 import ./toolbox { PostagePicker, Toolbox }
 import ./tools
 
+// An answer is only shown for as long as its design is the draft's.
+data Answer { design: Design, appraisal: Appraisal }
+
 pub view Maker() {
+  var answer: Answer? = none
+  live appraisal: Appraisal? = if @answer is some(answer) and answer.design == draft.design {
+    answer.appraisal
+  } else {
+    none
+  }
+
+  task work_out_par {
+    restart on draft.design
+
+    design = copy draft.design
+    found = await appraisal_of(design)
+    @answer = Answer { design, appraisal: found }
+  }
+
+  verdict = wording.about_par(@appraisal)
+
   <section class="label note" aria-label="Your desk">
     <h2>"Make a desk"</h2>
     <div class="sizes">
@@ -28,6 +52,7 @@ pub view Maker() {
   <section class="bench note" aria-label="Your change">
     <p role="status" class="remark" class.trouble={tools.remark.is_warning}>{tools.remark.text}</p>
     if tools.postage is some(postage) { <PostagePicker postage={postage}/> }
+    <p role="status" class="verdict" class.trouble={verdict.is_warning}>{verdict.text}</p>
     <div class="buttons">
       <button disabled={not draft.can_undo} on.click={tools.take_back()}>
         <Icon name={icons.undo_2}/>"Undo"

@@ -1,5 +1,5 @@
 import test_tabs { BrowserTab, css }
-import ../helpers { click_all, copy_desk, make_blank, picture, remark, stamps }
+import ../helpers { click_all, copy_desk, make_blank, picture, remark, stamps, verdict }
 
 with test_tabs
 
@@ -70,3 +70,52 @@ test "making a desk leaves the journey as it was" {
   click_all(tab, "Remove C2 Leave")
   expect tab.is_visible("Desk 4 of 12") and tab.count(css(".eraser")) == 4
 }
+
+test "the par follows each change, and an earlier layout's is never shown" {
+  tab = make_blank()
+  expect verdict(tab) == "The par is 2."
+  click_all(tab, "Envelope F4")
+  expect tab.texts(css(".verdict")) == ["Working out the par…"]
+  expect verdict(tab) == "The par is 1."
+  click_all(tab, "Undo")
+  expect verdict(tab) == "The par is 2."
+  click_all(tab, "F4")
+  always(
+    () => not tab.has_text(css(".verdict"), "The par is 1."),
+    () => {
+      click_all(tab, "H1")
+      expect verdict(tab) == "The par is 2."
+    },
+  )
+}
+
+test "a wall, a gap in it and an eraser in the gap each change the answer" {
+  tab = make_blank()
+  answers = ["Pin E1 E2 E3 E4 E5", "Remove E1 Pin G1", "Eraser F1", "Remove G1"].map(clicks => {
+    click_all(tab, clicks)
+    verdict(tab)
+  })
+
+  expect answers
+    == ["It can't be delivered.", "The par is 2.", "It can't be delivered.", "The par is 2."]
+}
+
+test "a stamp that can never go on is named, with the ways of pointing it that would cure that" {
+  tab = copy_desk(2)
+  click_all(tab, "C3 Upright")
+  answers = ["up", "down", "right", "left"].map(way => {
+    tab.click("Point {way}")
+    verdict(tab)
+  })
+
+  never_on = "It can't be delivered. The violet stamp on C3 can never go on as requested."
+  turn_it = "{never_on} Turn it to point right or left."
+  expect answers == [turn_it, turn_it, "The par is 1.", "The par is 2."]
+  click_all(tab, "red Upright")
+  expect verdict(tab) == "The par is 3."
+  click_all(tab, "violet Pin C2 B3 D3 C4")
+  expect verdict(tab) == never_on
+}
+
+expect wording.about_par(Appraisal.at_least(5)).text
+  == "The search for a par gave up. It would take at least 5 foldings. Try fewer erasers."
