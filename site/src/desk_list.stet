@@ -64,6 +64,9 @@ pub view DeskList(on.play, on.close) {
         <li>
           <Card level={level} is_under_way={@under_way.has(level)} on.choose={on.play()}/>
           <div class="actions">
+            <button class="ghost small" aria-label="Edit {level.title}" on.click={make(draft.edit_of(level))}>
+              <Icon name={icons.pencil}/>"Edit"
+            </button>
             <CopyButton level={level} on.make={make(value)}/>
             <ShareButton level={level}/>
             <button class="ghost small" aria-label="Delete {level.title}" on.click={await delete(level)}>
@@ -105,7 +108,7 @@ view CopyButton(level: Level, on.make: Draft) {
   <button
     class="ghost small"
     aria-label="Copy {level.title}"
-    on.click={on.make(Draft { title: level.title, design: level.design() })}
+    on.click={on.make(draft.copy_of(level))}
   >
     <Icon name={icons.copy_plus}/>"Copy"
   </button>

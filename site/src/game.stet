@@ -7,6 +7,7 @@ import ./records
 import ./rules/grid { Cell }
 import ./rules/journey { Journey, Refusal }
 import ./rules/levels { Level, levels }
+import ./rules/link { Parcel }
 import ./rules/nets { Layout, Net }
 import ./rules/plan { Choices, Plan }
 import ./rules/route { Route }
@@ -78,6 +79,20 @@ pub fn start(next: Level) {
 // Choosing the desk that's being played goes back to it just as it is, whatever another tab saved.
 pub fn choose(next: Level) {
   if next != @level or @phase == :delivered { start(next) }
+}
+
+// Saves one of My desks and starts it. Its journey and best result last only if its layout does.
+pub fn save(id: Str, parcel: Parcel, par: Int) {
+  before = shelf.find(id)
+  saved = shelf.save(id, parcel, par)
+  if before?.key() != saved.key() {
+    if before is some(replaced) { forget(replaced) }
+
+    // It may have had this layout once before, and another tab may have played on since.
+    forget(saved)
+  }
+
+  start(saved)
 }
 
 pub fn delete(doomed: Level) {

@@ -31,7 +31,17 @@ pub view Maker() {
   verdict = wording.about_par(@appraisal)
 
   <section class="label note" aria-label="Your desk">
-    <h2>"Make a desk"</h2>
+    <h2>if draft.current.id is none { "Make a desk" } else { "Edit my desk" }</h2>
+    <label>
+      <span>"Title"</span>
+      <input
+        value={draft.current.title}
+        aria-invalid={draft.title is none}
+        on.input={draft.retitle(value)}
+        on.change={draft.stop_typing()}
+      />
+    </label>
+    if draft.title is none { <p role="alert" class="title-rule trouble">{wording.title_rule}</p> }
     <div class="sizes">
       <Stepper
         size="{draft.design.width} wide"
@@ -58,6 +68,13 @@ pub view Maker() {
         <Icon name={icons.undo_2}/>"Undo"
       </button>
       <button on.click={draft.close()}>"Leave"</button>
+      <button
+        class="primary"
+        disabled={@appraisal is not some(:par(_)) or draft.title is none}
+        on.click={if @appraisal is some(:par(par)) { draft.save(par) }}
+      >
+        "Save"
+      </button>
     </div>
   </section>
 }

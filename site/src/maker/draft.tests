@@ -1,0 +1,139 @@
+import test_tabs { BrowserTab, css, wait }
+import ../helpers {
+  click_all, copy_desk, copy_link, count, fold_over, go_to_desk, make_blank, my_desks, open_game,
+  picture, play, stamps, unfold_over, verdict,
+}
+
+with test_tabs
+
+fn press_save(tab: BrowserTab) {
+  wait(1s)
+  play(tab, ["Save"])
+}
+
+fn slip(tab: BrowserTab) -> List<Text> { tab.texts(css(".slip h2, .count, .par")) }
+
+fn save_short_hop(tab: BrowserTab, title: Str) {
+  play(tab, ["Desks", "Make a desk", "Envelope", "F4"])
+  tab.type("Title", title)
+  press_save(tab)
+}
+
+test "only a desk with a par can be saved" {
+  tab = make_blank()
+  click_all(tab, "Pin E1 E2 E3 E4 E5")
+  expect verdict(tab) == "It can't be delivered." and tab.is_disabled("Save")
+  click_all(tab, "Undo")
+  expect tab.is_disabled("Save")
+  expect verdict(tab).starts_with("The par is") and tab.is_enabled("Save")
+  expect my_desks(tab).is_empty()
+}
+
+test "a title has 1 to 40 characters, and a spell of typing is undone at once" {
+  tab = make_blank()
+  wait(1s)
+  for (title, is_good) in [
+    ("", false),
+    ("  ", false),
+    ("x", true),
+    ("{"é".repeat(40)}", true),
+    ("{"x".repeat(41)}", false),
+  ] {
+    tab.type("Title", title)
+    expect tab.is_enabled("Save") == is_good
+    expect tab.is_visible("A title has 1 to 40 characters.") == not is_good
+  }
+
+  tab.click("Undo")
+  expect tab.value("Title") == "My desk" and tab.is_disabled("Undo")
+}
+
+test "a copy is saved as a desk of its own, and the original doesn't change" {
+  tab = copy_desk(4)
+  expect verdict(tab) == "The par is 3."
+  click_all(tab, "Remove C2 F2 E4 F4")
+  expect verdict(tab) == "The par is 2."
+  press_save(tab)
+  expect slip(tab) == ["Elbow Room", "0", "par 2"] and my_desks(tab) == ["Elbow Room: par 2"]
+  go_to_desk(tab, 4)
+  expect slip(tab) == ["Elbow Room", "0", "par 3"] and tab.count(css(".eraser")) == 4
+}
+
+test "a desk that's saved and shared reaches a friend just as it was made" {
+  (tab, friend) = (copy_desk(2), open_game(browser: "friend"))
+  play(tab, ["C3", "Upright", "Point right"])
+  tab.type("Title", "Zoë's <b>post</b> & #1 100%")
+  press_save(tab)
+  friend.visit(copy_link(tab))
+  wait(1s)
+  expect slip(friend) == ["Zoë's <b>post</b> & #1 100%", "0", "par 1"]
+  expect picture(friend) == picture(tab) and stamps(friend) == "violet C3 rotate(90) upright"
+}
+
+test "a new title keeps the best result, a new layout drops it, and an old link still opens the old" {
+  set_time_limit(120s)
+  tab = open_game()
+  save_short_hop(tab, "Dead Letter Office")
+  fold_over(tab, "C3 D3 D4 E4 F4", "F4")
+  address = copy_link(tab)
+  play(tab, ["Desks", "Edit Dead Letter Office"])
+  tab.type("Title", "Short Hop")
+  press_save(tab)
+  expect my_desks(tab) == ["Short Hop: best 1, par 1"]
+  play(tab, ["Desks", "Edit Short Hop", "Envelope", "G3", "Save"])
+  expect tab.has_text(css(".confirm"), "“Short Hop” will lose its journey and its best result.")
+  play(tab, ["Cancel"])
+  expect my_desks(tab) == ["Short Hop: best 1, par 1"]
+  play(tab, ["Save", "Save anyway"])
+  expect my_desks(tab) == ["Short Hop: par 2"]
+  tab.visit(address)
+  wait(1s)
+  expect picture(tab) == "The cube is on B3, and the envelope on F4."
+  expect my_desks(tab) == ["Short Hop: par 2", "Dead Letter Office: par 1"]
+  play(tab, ["Desks", "Delete Short Hop", css(".confirm .danger")])
+  tab.reload()
+  expect my_desks(tab) == ["Dead Letter Office: par 1"]
+}
+
+test "a journey outlasts a new title but not a new layout, and doesn't return with the old one" {
+  set_time_limit(120s)
+  (tab, stale) = (open_game(), open_game())
+  save_short_hop(tab, "Hop")
+  unfold_over(tab, "C3 D3 D4 E4 F4")
+  play(tab, ["Desks", "Edit Hop"])
+  tab.type("Title", "Skip")
+  press_save(tab)
+  expect slip(tab) == ["Skip", "1", "par 1"]
+  play(stale, ["Desks", css(".mine .desk")])
+  play(tab, ["Desks", "Edit Skip", "Pin", "H1", "Save", "Save anyway"])
+  expect count(tab) == 0
+  play(stale, ["F4"])
+  expect stale.is_visible("Delivered!")
+  play(tab, ["Desks", "Edit Skip", "Remove", "H1", "Save", "Save anyway"])
+  expect count(tab) == 0 and my_desks(tab) == ["Skip: par 1"]
+}
+
+test "two tabs that make desks side by side keep both" {
+  (first, second) = (make_blank(), make_blank())
+  first.type("Title", "First")
+  second.type("Title", "Second")
+  wait(1s)
+  for tab in [first, second] { tab.click("Save") }
+  for tab in [first, second] {
+    tab.reload()
+    expect my_desks(tab).sorted() == ["First: par 2", "Second: par 2"]
+  }
+}
+
+test "an edit that can't be saved is played and shared, and the older desk is there after a reload" {
+  (tab, friend) = (open_game(), open_game(browser: "friend"))
+  save_short_hop(tab, "Hop")
+  tab.set_storage_full(true)
+  play(tab, ["Desks", "Edit Hop", "Envelope", "G3", "Save", "Save anyway"])
+  expect slip(tab) == ["Hop", "0", "par 2"] and my_desks(tab) == ["Hop: par 2, Couldn't be saved"]
+  friend.visit(copy_link(tab))
+  wait(1s)
+  expect slip(friend) == ["Hop", "0", "par 2"]
+  tab.reload()
+  expect my_desks(tab) == ["Hop: par 1"]
+}
