@@ -4,7 +4,8 @@ import storage
 import widgets/dialog
 import ./game
 import ./journeys
-import ./maker/draft { Draft }
+import ./maker/draft
+import ./maker/kept_draft { Draft }
 import ./maker/tools
 import ./receipt { Stars }
 import ./records
@@ -24,8 +25,22 @@ pub view DeskList(on.play, on.close) {
     @under_way = (levels + @mine).filter(level => journeys.is_under_way(level))
   }
 
-  fn make(fresh: Draft) {
-    draft.begin(fresh)
+  action make(fresh: Draft) {
+    skip if running
+
+    if draft.current.is_changed {
+      detail = "The changes to “{draft.current.title}” haven't been saved."
+      if not await dialog.confirm("Discard your draft?", detail, accept: "Discard", is_destructive: true) {
+        return
+      }
+    }
+
+    draft.start_over(fresh)
+    open_draft()
+  }
+
+  fn open_draft() {
+    draft.open()
     tools.pick(:select)
     on.close()
   }
@@ -48,6 +63,9 @@ pub view DeskList(on.play, on.close) {
     </header>
     <div class="making">
       <button on.click={make(draft.blank())}><Icon name={icons.plus}/>"Make a desk"</button>
+      if draft.current.is_changed {
+        <button on.click={open_draft()}><Icon name={icons.pencil}/>"Go on with my draft"</button>
+      }
     </div>
     <ul class="cards" aria-label="The twelve">
       for index, level in levels key index {

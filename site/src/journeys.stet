@@ -61,7 +61,7 @@ fn noted_desk() -> Text {
 task hold_desk { _ = store(:session, desk_key, noted_desk()) }
 
 // If the new text won't go in, the old is removed, so that it can't come back as the latest.
-fn store(area: page.StorageArea, key: Str, text: Str) -> Bool {
+pub fn store(area: page.StorageArea, key: Str, text: Str) -> Bool {
   is_stored = Storage.set(area, key, text)
   if not is_stored { _ = Storage.set(area, key, none) }
   is_stored

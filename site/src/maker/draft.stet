@@ -7,9 +7,7 @@ import ../rules/design { Breach, Change, Design }
 import ../rules/levels { Level }
 import ../rules/link { Parcel, Title }
 import ../shelf
-
-// The title is whatever has been typed. A draft has an id if it's to replace one of My desks.
-pub data Draft { title: Text, design: Design, id: Text? = none, is_changed: Bool = false }
+import ./kept_draft { Draft }
 
 pub fn blank() -> Draft { Draft { title: "My desk", design: Design.blank() } }
 
@@ -17,8 +15,9 @@ pub fn copy_of(level: Level) -> Draft { Draft { title: level.title, design: leve
 
 pub fn edit_of(level: Level) -> Draft { Draft { ..copy_of(level), id: level.id() } }
 
-pub var current = blank()
-pub var is_open = false
+pub var current = kept_draft.find() else blank()
+pub var is_open = kept_draft.was_open()
+pub var is_kept = true
 var history = undo.History<Draft>.new(max_steps: Size.largest())
 var is_typing = false
 
@@ -26,35 +25,48 @@ pub live design = @current.design
 pub live title: Title? = Title.of(unicode.trim(@current.title))
 pub live can_undo = @history.can_undo()
 
-pub fn begin(fresh: Draft) {
-  @current = fresh
-  @is_open = true
-  @history.clear()
+fn set(next: Draft) {
+  @is_kept = kept_draft.keep(next, @current)
+  @current = next
   @is_typing = false
 }
 
-pub fn close() { @is_open = false }
+pub fn start_over(fresh: Draft) {
+  set(fresh)
+  @history.clear()
+}
+
+pub fn open() {
+  set(copy @current)
+  set_open(true)
+}
+
+pub fn close() { set_open(false) }
+
+fn set_open(is_wanted: Bool) {
+  @is_open = is_wanted
+  kept_draft.note_open(is_wanted)
+}
 
 pub fn change(wanted: Change) fails Breach {
   changed = @design.changed(wanted)
   if changed == @design { return }
   @history.record(@current)
-  @current = Draft { ..@current, design: changed, is_changed: true }
-  @is_typing = false
+  set(Draft { ..@current, design: changed, is_changed: true })
 }
 
 // A spell of typing is one step to undo.
 pub fn retitle(typed: Str) {
   if not @is_typing { @history.record(@current) }
-  @current = Draft { ..@current, title: typed, is_changed: true }
+  set(Draft { ..@current, title: typed, is_changed: true })
   @is_typing = true
 }
 
 pub fn stop_typing() { @is_typing = false }
 
 pub fn take_back() {
-  @history.undo(edit @current)
-  @is_typing = false
+  var earlier = copy @current
+  if @history.undo(edit earlier) { set(earlier) }
 }
 
 // `par` has to be that of the draft as it is now.
@@ -76,6 +88,6 @@ pub action save(par: Int) {
   }
 
   game.save(id, parcel, par)
-  begin(blank())
+  start_over(blank())
   close()
 }

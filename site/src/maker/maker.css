@@ -1,7 +1,7 @@
 .label { grid-area: slip; display: grid; gap: .5rem }
 h2 { margin: 0; font-size: 1.4rem; line-height: 1.1 }
 label { grid-template-columns: auto minmax(0, 1fr); align-items: center; gap: .5rem; margin: 0 }
-.title-rule { margin: 0; font-size: .85rem }
+.fault { margin: 0; font-size: .85rem }
 .sizes { display: flex; flex-wrap: wrap; justify-content: space-between; gap: .4rem }
 .stepper { display: flex; align-items: center; gap: .25rem }
 .size { min-width: 3.3rem; font-size: .85rem; font-weight: 600; text-align: center; white-space: nowrap }

@@ -41,7 +41,10 @@ pub view Maker() {
         on.change={draft.stop_typing()}
       />
     </label>
-    if draft.title is none { <p role="alert" class="title-rule trouble">{wording.title_rule}</p> }
+    if draft.title is none { <p role="alert" class="fault trouble">{wording.title_rule}</p> }
+    if not draft.is_kept {
+      <p role="alert" class="fault trouble">"This browser couldn't save the draft, so a reload may lose it."</p>
+    }
     <div class="sizes">
       <Stepper
         size="{draft.design.width} wide"

@@ -1,0 +1,49 @@
+// The draft as the browser keeps it. A tab has its own for a reload, and the browser has the one
+// that was last changed, for a new tab.
+import json { Json }
+import ../journeys { store }
+import ../rules/design { Design }
+import ../rules/link
+import ../shelf
+
+// The title is whatever has been typed. A draft has an id if it's to replace one of My desks.
+pub data Draft { title: Text, design: Design, id: Text? = none, is_changed: Bool = false }
+
+data Kept { title: Text, layout: Text, id: Text?, is_changed: Bool }
+Kept is Json { is_saved = true }
+
+const draft_key = "draft"
+const open_key = "making"
+
+fn written(draft: Draft) -> Text {
+  layout = link.written_design(draft.design)
+  json.encode(Kept { title: draft.title, layout, id: draft.id, is_changed: draft.is_changed })
+}
+
+// This is none if there's no draft, or it's damaged.
+pub fn find() -> Draft? {
+  text = try (Storage.get(:session, draft_key) else Storage.get(:local, draft_key))
+  kept = try json.try_decode<Kept>(text)
+  design = link.read_design(kept.layout) catch _ { return none }
+  if kept.id is some(id) and not id.starts_with(shelf.id_prefix) { return none }
+  Draft { title: kept.title, design, id: kept.id, is_changed: kept.is_changed }
+}
+
+// Returns false if the browser wouldn't take it.
+pub fn keep(draft: Draft, in_place_of: Draft) -> Bool {
+  is_kept = store(:session, draft_key, written(draft))
+  if draft.is_changed { return store(:local, draft_key, written(draft)) and is_kept }
+  if Storage.get(:local, draft_key) == written(in_place_of) {
+    _ = Storage.set(:local, draft_key, none)
+  }
+
+  is_kept
+}
+
+pub fn was_open() -> Bool {
+  Storage.get(:session, open_key) is not none and find() is not none
+}
+
+pub fn note_open(is_open: Bool) {
+  _ = Storage.set(:session, open_key, if is_open { "yes" } else { none })
+}
