@@ -20,6 +20,12 @@ h1 { margin: 0 auto 0 0; font-size: clamp(1.1rem, 2.6vw, 2rem); font-style: ital
 
 @media (max-width: 960px) {
   main { grid-template: "header" "slip" "stage" "controls" "tray" / minmax(0, 1fr); align-content: start; padding: .5rem }
+  .making { grid-template: "header" "stage" "tray" "controls" "slip" / minmax(0, 1fr) }
+}
+
+/* A sticky box can't leave its row of a grid, and the maker's mat has to stay in view. */
+@media (max-width: 960px) and (orientation: portrait) {
+  .making { display: flex; flex-direction: column }
 }
 
 /* In a short, wide window, the mat stays put and all the rest scrolls beside it. */
@@ -30,6 +36,7 @@ h1 { margin: 0 auto 0 0; font-size: clamp(1.1rem, 2.6vw, 2rem); font-style: ital
     gap: .4rem .5rem;
     padding: .5rem;
   }
+  .making { grid-template: "stage header" "stage tray" "stage controls" "stage slip" 1fr / minmax(0, 1fr) clamp(16.5rem, 40vw, 19.5rem) }
   h1 { font-size: .95rem; line-height: 1.1 }
   .wide-only { display: none }
 }

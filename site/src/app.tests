@@ -1,5 +1,5 @@
-import test_tabs { BoundingBox, BrowserTab, css, wait }
-import ./helpers { browse_to, choice, first_route, go_to_desk, open_game, planned, play, remark }
+import test_tabs { BrowserTab, css, wait }
+import ./helpers { are_in_view, browse_to, choice, first_route, go_to_desk, open_game, planned, play, remark }
 import ./rules/nets { Net }
 
 with test_tabs
@@ -238,15 +238,6 @@ test "a narrow window shows all that a wide one does, and none of it runs off th
     expect tab.screen() == wide
     expect not tab.overflows_horizontally(css(if opened == "" { "html" } else { "dialog" }))
   }
-}
-
-fn are_in_view(boxes: [BoundingBox], width: Int, height: Int) -> Bool {
-  boxes.all(box => {
-    box.x >= 0.0
-      and box.y >= 0.0
-      and box.x + box.width <= F64(width)
-      and box.y + box.height <= F64(height)
-  })
 }
 
 fn expect_playable(tab: BrowserTab, width: Int, height: Int) {

@@ -1,4 +1,4 @@
-import test_tabs { BrowserTab, css, open_tab, wait }
+import test_tabs { BoundingBox, BrowserTab, css, open_tab, wait }
 import ./rules/cube { Face }
 
 // Sound needs a real browser, which is slow, so only sound.tests leaves it on.
@@ -131,4 +131,23 @@ pub fn stamps(tab: BrowserTab) -> Text {
 pub fn verdict(tab: BrowserTab) -> Text {
   wait(1s)
   tab.texts(css(".verdict")).join("")
+}
+
+pub fn are_in_view(boxes: [BoundingBox], width: Int, height: Int) -> Bool {
+  boxes.all(box => {
+    box.x >= 0.0
+      and box.y >= 0.0
+      and box.x + box.width <= F64(width)
+      and box.y + box.height <= F64(height)
+  })
+}
+
+pub fn follow_hints(tab: BrowserTab, foldings: Int) {
+  for done in 0..foldings {
+    play(tab, ["Hint"])
+    left = (foldings - done).with_noun("folding", "foldings")
+    kept = choice(tab).cut_last(' ').1 else panic("the choice names its aim")
+    expect remark(tab) == "Try this, and keep {kept}. It's {left} to the envelope."
+    play(tab, ["Unfold", "Fold up"])
+  }
 }

@@ -1,20 +1,10 @@
 import test_tabs { BrowserTab, css, wait }
-import ./helpers { browse_to, choice, go_to_desk, open_game, planned, play, remark }
+import ./helpers { browse_to, choice, follow_hints, go_to_desk, open_game, planned, play, remark }
 import ./rules/diary
 import ./rules/model { fewest_foldings, random_desk }
 import ./rules/route { Route, route_on }
 
 with test_tabs
-
-fn follow_hints(tab: BrowserTab, foldings: Int) {
-  for done in 0..foldings {
-    play(tab, ["Hint"])
-    left = (foldings - done).with_noun("folding", "foldings")
-    kept = choice(tab).cut_last(' ').1 else panic("the choice names its aim")
-    expect remark(tab) == "Try this, and keep {kept}. It's {left} to the envelope."
-    play(tab, ["Unfold", "Fold up"])
-  }
-}
 
 test "following the hints delivers each desk in par" {
   set_time_limit(240s)

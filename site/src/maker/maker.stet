@@ -30,36 +30,6 @@ pub view Maker() {
 
   verdict = wording.about_par(@appraisal)
 
-  <section class="label note" aria-label="Your desk">
-    <h2>if draft.current.id is none { "Make a desk" } else { "Edit my desk" }</h2>
-    <label>
-      <span>"Title"</span>
-      <input
-        value={draft.current.title}
-        aria-invalid={draft.title is none}
-        on.input={draft.retitle(value)}
-        on.change={draft.stop_typing()}
-      />
-    </label>
-    if draft.title is none { <p role="alert" class="fault trouble">{wording.title_rule}</p> }
-    if not draft.is_kept {
-      <p role="alert" class="fault trouble">"This browser couldn't save the draft, so a reload may lose it."</p>
-    }
-    <div class="sizes">
-      <Stepper
-        size="{draft.design.width} wide"
-        less="Narrower"
-        more="Wider"
-        on.step={tools.resize(value, 0)}
-      />
-      <Stepper
-        size="{draft.design.height} high"
-        less="Shorter"
-        more="Taller"
-        on.step={tools.resize(0, value)}
-      />
-    </div>
-  </section>
   <Mat/>
   <Toolbox/>
   <section class="bench note" aria-label="Your change">
@@ -78,6 +48,43 @@ pub view Maker() {
       >
         "Save"
       </button>
+    </div>
+  </section>
+  <section class="label note" aria-label="Your desk">
+    <h2>
+      if draft.current.id is none { "Make a desk" } else { "Edit my desk" }
+    </h2>
+    <label>
+      <span>"Title"</span>
+      <input
+        value={draft.current.title}
+        aria-invalid={draft.title is none}
+        on.input={draft.retitle(value)}
+        on.change={draft.stop_typing()}
+      />
+    </label>
+    if draft.title is none {
+      <p role="alert" class="fault trouble">{wording.title_rule}</p>
+    }
+    if not draft.is_kept {
+      <p role="alert" class="fault trouble">
+        "This browser couldn't save the draft, so a reload may lose it."
+      </p>
+    }
+    if tools.size_fault is some(fault) { <p role="alert" class="fault trouble">{fault}</p> }
+    <div class="sizes">
+      <Stepper
+        size="{draft.design.width} wide"
+        less="Narrower"
+        more="Wider"
+        on.step={tools.resize(value, 0)}
+      />
+      <Stepper
+        size="{draft.design.height} high"
+        less="Shorter"
+        more="Taller"
+        on.step={tools.resize(0, value)}
+      />
     </div>
   </section>
 }

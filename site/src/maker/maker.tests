@@ -1,5 +1,5 @@
 import test_tabs { BrowserTab, css }
-import ../helpers { click_all, copy_desk, make_blank, picture, remark, stamps, verdict }
+import ../helpers { click_all, copy_desk, follow_hints, make_blank, picture, play, stamps, verdict }
 
 with test_tabs
 
@@ -43,7 +43,8 @@ test "a change that breaks a rule is refused, with the reason" {
   expect tab.count(css(".trouble")) == 0
   before = (picture(tab), stamps(tab), size(tab))
   click_all(tab, refused)
-  expect remark(tab) == reason and (picture(tab), stamps(tab), size(tab)) == before
+  expect tab.texts(css(".trouble:not(.verdict)")) == [reason]
+  expect (picture(tab), stamps(tab), size(tab)) == before
 }
 
 test "the mat grows and shrinks at its right and bottom edges" {
@@ -115,6 +116,18 @@ test "a stamp that can never go on is named, with the ways of pointing it that w
   expect verdict(tab) == "The par is 3."
   click_all(tab, "violet Pin C2 B3 D3 C4")
   expect verdict(tab) == never_on
+}
+
+test "the largest mat with six stamps has a par of 6, which its hints deliver" {
+  set_time_limit(240s)
+  tab = make_blank()
+  tab.set_frame_rate(4)
+  click_all(tab, "Wider Wider Taller Taller Cube A1 Envelope J7")
+  click_all(tab, "Stamp red C2 orange H1 yellow E4 green B6 blue J3 violet G6")
+  expect verdict(tab) == "The par is 6."
+  play(tab, ["Save"])
+  follow_hints(tab, 6)
+  expect tab.texts(css(".outcome")) == ["6 foldings. It can't be done in fewer."]
 }
 
 expect wording.about_par(Appraisal.at_least(5)).text

@@ -22,3 +22,11 @@ b { font: 600 clamp(.7rem, 1.2vw, .95rem) var(--font-heading) }
 .postage svg { width: 1.8rem; height: 1.8rem }
 .arrow { fill: none; stroke: var(--pencil); stroke-width: 2.5; stroke-linecap: round; stroke-linejoin: round }
 label { grid-column: span 2; display: flex; align-items: center; justify-content: center; gap: .3rem; margin: 0 }
+
+@media (max-width: 640px), (orientation: landscape) and (max-height: 540px), (orientation: landscape) and (max-height: 640px) and (max-width: 960px) {
+  .toolbox { gap: .15rem }
+  .toolbox button { flex: 1 1 auto; padding: .2rem 0 }
+  .toolbox :global(svg) { width: 1.8rem; height: 1.8rem }
+  b { font-size: .68rem }
+  label { font-size: .85rem }
+}

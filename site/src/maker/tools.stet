@@ -1,5 +1,5 @@
 // What's in the maker's hand, and what it does to a square.
-import ../rules/design { Change, Postage, Thing }
+import ../rules/design { Breach, Change, Postage, Thing }
 import ../rules/grid { Cell, origin }
 import ../wording { Remark }
 import ./draft
@@ -18,7 +18,7 @@ pub var tool = Tool.select
 pub var selected: Cell? = none
 var pointed_at = origin
 var next_postage = Postage { face: :red }
-var refusal: Text? = none
+var refusal: Breach? = none
 
 // The keyboard's square, which stays on the mat as that shrinks.
 pub live cursor = nearest_on_mat(@pointed_at)
@@ -34,8 +34,15 @@ pub live postage: Postage? = if @selected_thing is some(:stamp(chosen)) {
   none
 }
 
-pub live remark: Remark = if @refusal is some(reason) {
-  wording.warning(reason)
+// This is shown beside the buttons that resize, since on a phone the remark may be a scroll away.
+pub live size_fault: Text? = if @refusal is some(breach) and breach is :bad_width | :bad_height | :off_mat(_) {
+  wording.about_breach(breach)
+} else {
+  none
+}
+
+pub live remark: Remark = if @refusal is some(breach) and @size_fault is none {
+  wording.warning(wording.about_breach(breach))
 } else if @selected is some(cell) and @selected_thing is some(thing) {
   Remark { text: wording.about_selection(thing, cell) }
 } else {
@@ -104,5 +111,5 @@ pub fn take_back() {
 
 fn attempt(change: Change) {
   @refusal = none
-  draft.change(change) catch breach { @refusal = wording.about_breach(breach) }
+  draft.change(change) catch breach { @refusal = breach }
 }
