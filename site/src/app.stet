@@ -25,10 +25,16 @@ type Popup = desks | help
 var popup: Popup? = none
 
 view Page() {
-  <main class="light" class.making={draft.is_open} on.keydown={if draft.is_open { maker_keys.press(event) } else { keys.press(event) }}>
+  <main
+    class="light"
+    class.making={draft.is_open}
+    on.keydown={if draft.is_open { maker_keys.press(event) } else { keys.press(event) }}
+  >
     <Masthead/>
     if draft.is_open { <Maker/> } else { <Play/> }
-    if @popup == :desks { <DeskList on.play={show_game()} on.close={@popup = none}/> }
+    if @popup == :desks {
+      <DeskList on.play={show_game()} on.close={@popup = none}/>
+    }
     if @popup == :help { <Help on.close={@popup = none}/> }
     if router.fragment() != "" {
       <Arrival key={router.fragment()} fragment={router.fragment()} on.open={show_game()}/>

@@ -1,5 +1,7 @@
 import test_tabs { BrowserTab, css, wait }
-import ./helpers { are_in_view, browse_to, choice, first_route, go_to_desk, open_game, planned, play, remark }
+import ./helpers {
+  are_in_view, browse_to, choice, first_route, go_to_desk, open_game, planned, play, remark,
+}
 import ./rules/nets { Net }
 
 with test_tabs

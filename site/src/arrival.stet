@@ -13,7 +13,7 @@ pub const link_prefix = "desk="
 type State = checking(title: Text) | refused(reason: Text)
 
 // This is drawn for as long as the address has a fragment.
-pub view Arrival(fragment: Str, on.open) {
+pub lazy view Arrival(fragment: Str, on.open) {
   var state: State? = none
 
   task receive {

@@ -14,7 +14,7 @@ import ./rules/levels { Level, levels }
 import ./share { ShareButton }
 import ./shelf
 
-pub view DeskList(on.play, on.close) {
+pub lazy view DeskList(on.play, on.close) {
   var mine = shelf.desks()
   var under_way = (levels + @mine).filter(level => journeys.is_under_way(level))
   live other_journeys = storage.watch(journeys.key_prefix, on.outside_change: look_again())
@@ -30,7 +30,12 @@ pub view DeskList(on.play, on.close) {
 
     if draft.current.is_changed {
       detail = "The changes to “{draft.current.title}” haven't been saved."
-      if not await dialog.confirm("Discard your draft?", detail, accept: "Discard", is_destructive: true) {
+      if not await dialog.confirm(
+        "Discard your draft?",
+        detail,
+        accept: "Discard",
+        is_destructive: true,
+      ) {
         return
       }
     }
@@ -47,7 +52,12 @@ pub view DeskList(on.play, on.close) {
 
   fn delete(level: Level) {
     detail = "Its journey and its best result go with it. Any link to it will still work."
-    if await dialog.confirm("Delete “{level.title}”?", detail, accept: "Delete", is_destructive: true) {
+    if await dialog.confirm(
+      "Delete “{level.title}”?",
+      detail,
+      accept: "Delete",
+      is_destructive: true,
+    ) {
       game.delete(level)
       look_again()
     }
@@ -76,18 +86,28 @@ pub view DeskList(on.play, on.close) {
       }
     </ul>
     <h3>"My desks"</h3>
-    if @mine.is_empty() { <p class="empty-shelf">"Desks that you make, or open from a link, are kept here."</p> }
+    if @mine.is_empty() {
+      <p class="empty-shelf">"Desks that you make, or open from a link, are kept here."</p>
+    }
     <ul class="cards mine" aria-label="My desks" tabindex="-1">
       for level in @mine key level.key() {
         <li>
           <Card level={level} is_under_way={@under_way.has(level)} on.choose={on.play()}/>
           <div class="actions">
-            <button class="ghost small" aria-label="Edit {level.title}" on.click={make(draft.edit_of(level))}>
+            <button
+              class="ghost small"
+              aria-label="Edit {level.title}"
+              on.click={make(draft.edit_of(level))}
+            >
               <Icon name={icons.pencil}/>"Edit"
             </button>
             <CopyButton level={level} on.make={make(value)}/>
             <ShareButton level={level}/>
-            <button class="ghost small" aria-label="Delete {level.title}" on.click={await delete(level)}>
+            <button
+              class="ghost small"
+              aria-label="Delete {level.title}"
+              on.click={await delete(level)}
+            >
               <Icon name={icons.trash_2}/>"Delete"
             </button>
           </div>
@@ -111,7 +131,9 @@ view Card(level: Level, is_under_way: Bool, on.choose) {
     }
   >
     <DeskMap desk={level.desk()}/>
-    <b>if number is some(place) { "{place}. {level.title}" } else { {level.title} }</b>
+    <b>
+      if number is some(place) { "{place}. {level.title}" } else { {level.title} }
+    </b>
     <Stars count={records.stars_on(level)}/>
     <small>
       if records.best_on(level) is some(best) { "best {best}, " }

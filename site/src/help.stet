@@ -20,7 +20,7 @@ const sample_stamp = Stamp {
   must_be_upright: true,
 }
 
-pub view Help(on.close) {
+pub lazy view Help(on.close) {
   <dialog.Dialog class="help" aria-label="How to play" on.close={on.close()}>
     <header class="dialog-title">
       <h2>"How to play"</h2>

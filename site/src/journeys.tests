@@ -1,5 +1,7 @@
 import test_tabs { BrowserTab, css }
-import ./helpers { choice, count, fold_over, go_to_desk, open_game, picture, planned, play, unfold_over }
+import ./helpers {
+  choice, count, fold_over, go_to_desk, open_game, picture, planned, play, unfold_over,
+}
 
 with test_tabs
 

@@ -16,7 +16,7 @@ pub view ShareButton(level: Level) {
   if @is_open { <Share level={level} on.close={@is_open = false}/> }
 }
 
-view Share(level: Level, on.close) {
+lazy view Share(level: Level, on.close) {
   var origin = window.origin
   live address = "{@origin}{link_to(level)}"
   var notice = ""

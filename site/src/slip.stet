@@ -10,7 +10,13 @@ import ./wording
 pub view Slip() {
   <section class="slip note" aria-label="This desk">
     <hgroup>
-      <p>if game.level.number() is some(number) { "Desk {number} of {levels.size}" } else { "My desks" }</p>
+      <p>
+        if game.level.number() is some(number) {
+          "Desk {number} of {levels.size}"
+        } else {
+          "My desks"
+        }
+      </p>
       <h2>{game.level.title}</h2>
     </hgroup>
     <p class="postmark">

@@ -74,9 +74,9 @@ pub fn state_of(stamp: Stamp) -> Text {
 
 pub table direction_of(heading: Heading) -> Str {
   :north => "up"
-  :east => "right"
+  :east  => "right"
   :south => "down"
-  :west => "left"
+  :west  => "left"
 }
 
 fn noun_for(thing: Thing) -> Text {
@@ -114,7 +114,8 @@ pub fn about_par(appraisal: Appraisal?) -> Remark {
   match appraisal {
     none => Remark { text: "Working out the par…" }
     some(:par(par)) => Remark { text: "The par is {par}." }
-    some(:hopeless(misfits)) => warning((["It can't be delivered."] + misfits.map(about_misfit)).join(" "))
+    some(:hopeless(misfits)) =>
+      warning((["It can't be delivered."] + misfits.map(about_misfit)).join(" "))
     some(:at_least(least)) => warning(
       "The search for a par gave up. It would take at least {least.with_noun("folding", "foldings")}. Try fewer erasers."
     )

@@ -12,7 +12,7 @@ import ./tools
 // An answer is only shown for as long as its design is the draft's.
 data Answer { design: Design, appraisal: Appraisal }
 
-pub view Maker() {
+pub lazy view Maker() {
   var answer: Answer? = none
   live appraisal: Appraisal? = if @answer is some(answer) and answer.design == draft.design {
     answer.appraisal

@@ -19,7 +19,9 @@ pub view Toolbox() {
           :select => <Icon name={icons.pointer}/>
           :pin => <Figure><Pin cell={origin}/></Figure>
           :eraser => <Figure><Eraser at={Point {}} twist={0.0}/></Figure>
-          :stamp => <Figure><StampPrint stamp={Stamp { cell: origin, heading: :north, requested: :red }}/></Figure>
+          :stamp => <Figure>
+            <StampPrint stamp={Stamp { cell: origin, heading: :north, requested: :red }}/>
+          </Figure>
           :cube => <CubeFigure/>
           :envelope => <Figure><Envelope cell={origin}/></Figure>
           :remove => <Icon name={icons.trash_2}/>

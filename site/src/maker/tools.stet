@@ -5,13 +5,13 @@ import ../wording { Remark }
 import ./draft
 
 pub table Tool | title: Str | advice: Str {
-  select   | "Select"   | "Click a thing to move it, or a stamp to change it."
-  pin      | "Pin"      | "Click a square to put a pin on it."
-  eraser   | "Eraser"   | "Click a square to put an eraser on it."
-  stamp    | "Stamp"    | "Choose a stamp, and click a square to put it on."
-  cube     | "Cube"     | "Click a square to move the cube there."
-  envelope | "Envelope" | "Click a square to move the envelope there."
-  remove   | "Remove"   | "Click a pin, an eraser or a stamp to remove it."
+  select       | "Select"   | "Click a thing to move it, or a stamp to change it."
+  pin          | "Pin"      | "Click a square to put a pin on it."
+  eraser       | "Eraser"   | "Click a square to put an eraser on it."
+  stamp        | "Stamp"    | "Choose a stamp, and click a square to put it on."
+  cube         | "Cube"     | "Click a square to move the cube there."
+  envelope     | "Envelope" | "Click a square to move the envelope there."
+  remove       | "Remove"   | "Click a pin, an eraser or a stamp to remove it."
 }
 
 pub var tool = Tool.select
@@ -23,7 +23,11 @@ var refusal: Breach? = none
 // The keyboard's square, which stays on the mat as that shrinks.
 pub live cursor = nearest_on_mat(@pointed_at)
 
-live selected_thing: Thing? = if @selected is some(cell) { draft.design.thing_on(cell) } else { none }
+live selected_thing: Thing? = if @selected is some(cell) {
+  draft.design.thing_on(cell)
+} else {
+  none
+}
 
 // The stamp that's selected, or else the one that's about to be placed.
 pub live postage: Postage? = if @selected_thing is some(:stamp(chosen)) {
@@ -35,7 +39,8 @@ pub live postage: Postage? = if @selected_thing is some(:stamp(chosen)) {
 }
 
 // This is shown beside the buttons that resize, since on a phone the remark may be a scroll away.
-pub live size_fault: Text? = if @refusal is some(breach) and breach is :bad_width | :bad_height | :off_mat(_) {
+pub live size_fault: Text? = if @refusal is some(breach)
+    and breach is :bad_width | :bad_height | :off_mat(_) {
   wording.about_breach(breach)
 } else {
   none
@@ -77,7 +82,8 @@ pub fn use_on(cell: Cell) {
 // A click on one stamp after another is to change each of them, and not to move the first.
 fn select(cell: Cell) {
   thing = draft.design.thing_on(cell)
-  is_next_stamp = thing is some(:stamp(_)) and @selected_thing is some(:stamp(_)) and @selected != cell
+  is_next_stamp =
+    thing is some(:stamp(_)) and @selected_thing is some(:stamp(_)) and @selected != cell
   if @selected is some(from) and not is_next_stamp { return move(from, cell) }
   @selected = if thing is none { none } else { cell }
   @refusal = none
