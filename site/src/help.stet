@@ -3,6 +3,7 @@ import icons { Icon }
 import widgets/dialog
 import widgets/shortcuts
 import ./keys
+import ./maker/keys as maker_keys
 import ./picture/clutter { Envelope, Eraser, Pin }
 import ./picture/folding { tumbling }
 import ./picture/pieces { Paper }
@@ -32,6 +33,12 @@ pub lazy view Help(on.close) {
     <details>
       <summary>"Keyboard"</summary>
       <shortcuts.Sheet commands={keys.commands}/>
+    </details>
+    <Making/>
+    <details>
+      <summary>"Keyboard, while making a desk"</summary>
+      <p>"Enter or Space uses the tool on the marked square."</p>
+      <shortcuts.Sheet commands={maker_keys.commands}/>
     </details>
   </dialog.Dialog>
 }
@@ -74,6 +81,47 @@ view Rules() {
       <p>
         <b>"Deliver "</b>
         "by closing on the envelope with every stamp in place. Par earns three stars."
+      </p>
+    </li>
+  </ul>
+}
+
+view Making() {
+  <h3>"Making your own"</h3>
+  <ul class="making">
+    <li>
+      <Icon name={icons.pencil}/>
+      <p>
+        <b>"Make "</b>
+        "a desk under Desks, from a blank mat or a copy. Pick a tool and click a square. Select "
+        "moves a thing, or changes a stamp. A mat is 4 to 10 squares wide and 4 to 7 high, and a "
+        "square holds one thing. There's room for eight erasers, and a stamp of each color. Undo "
+        "takes back any change, and your draft survives a reload."
+      </p>
+    </li>
+    <li>
+      <Icon name={icons.star}/>
+      <p>
+        <b>"Par "</b>
+        "is worked out as you go, and a desk needs one to be saved. With erasers, the search may "
+        "give up. An upright stamp can never go on in two of its four directions, and you're told "
+        "when to turn it."
+      </p>
+    </li>
+    <li>
+      <Icon name={icons.layout_grid}/>
+      <p>
+        <b>"My desks "</b>
+        "are kept in this browser, where you can edit or delete them. They play like the twelve, "
+        "but their stars don't count toward the 36. Saving a different layout drops a desk's "
+        "journey and best result."
+      </p>
+    </li>
+    <li>
+      <Icon name={icons.send}/>
+      <p>
+        <b>"Share "</b>
+        "gives a link that holds the whole desk. Opening it starts that desk, and adds it to My desks."
       </p>
     </li>
   </ul>

@@ -30,3 +30,10 @@ test "the cursor stays on the mat as that shrinks, and the game's keys do nothin
   tab.click("Leave")
   expect count(tab) == 0
 }
+
+test "How to play explains making a desk, and lists its keys" {
+  tab = make_blank()
+  tab.click("How to play")
+  tab.click("Keyboard, while making a desk")
+  expect tab.is_visible("Making your own") and tab.is_visible("Envelope tool")
+}
