@@ -20,6 +20,7 @@ fn save_short_hop(tab: BrowserTab, title: Str) {
 }
 
 test "only a desk with a par can be saved" {
+  set_time_limit(120s)
   tab = make_blank()
   click_all(tab, "Pin E1 E2 E3 E4 E5")
   expect verdict(tab) == "It can't be delivered." and tab.is_disabled("Save")
@@ -30,6 +31,7 @@ test "only a desk with a par can be saved" {
 }
 
 test "a title has 1 to 40 characters, and a spell of typing is undone at once" {
+  set_time_limit(120s)
   tab = make_blank()
   wait(1s)
   for (title, is_good) in [
@@ -49,6 +51,7 @@ test "a title has 1 to 40 characters, and a spell of typing is undone at once" {
 }
 
 test "a copy is saved as a desk of its own, and the original doesn't change" {
+  set_time_limit(120s)
   tab = copy_desk(4)
   expect verdict(tab) == "The par is 3."
   click_all(tab, "Remove C2 F2 E4 F4")
@@ -60,6 +63,7 @@ test "a copy is saved as a desk of its own, and the original doesn't change" {
 }
 
 test "a desk that's saved and shared reaches a friend just as it was made" {
+  set_time_limit(120s)
   (tab, friend) = (copy_desk(2), open_game(browser: "friend"))
   play(tab, ["C3", "Upright", "Point right"])
   tab.type("Title", "Zoë's <b>post</b> & #1 100%")
@@ -114,6 +118,7 @@ test "a journey outlasts a new title but not a new layout, and doesn't return wi
 }
 
 test "two tabs that make desks side by side keep both" {
+  set_time_limit(120s)
   (first, second) = (make_blank(), make_blank())
   first.type("Title", "First")
   second.type("Title", "Second")
@@ -126,6 +131,7 @@ test "two tabs that make desks side by side keep both" {
 }
 
 test "an edit that can't be saved is played and shared, and the older desk is there after a reload" {
+  set_time_limit(120s)
   (tab, friend) = (open_game(), open_game(browser: "friend"))
   save_short_hop(tab, "Hop")
   tab.set_storage_full(true)

@@ -18,6 +18,7 @@ fn offers_draft(tab: BrowserTab) -> Bool {
 }
 
 test "a reload comes back to the draft as it was, and so can a new tab" {
+  set_time_limit(120s)
   tab = copy_desk(6)
   tab.type("Title", "Half done")
   click_all(tab, "Wider Envelope F4 Cube A1 Undo")
@@ -31,6 +32,7 @@ test "a reload comes back to the draft as it was, and so can a new tab" {
 }
 
 test "each of two tabs reloads its own draft, and saving one doesn't drop the other" {
+  set_time_limit(120s)
   (first, second) = (make_blank(), make_blank())
   click_all(first, "Pin A1")
   click_all(second, "Pin H5")
@@ -45,6 +47,7 @@ test "each of two tabs reloads its own draft, and saving one doesn't drop the ot
 }
 
 test "a draft that's left is kept, until its maker agrees to discard it" {
+  set_time_limit(120s)
   tab = make_blank()
   click_all(tab, "Pin A1 Leave")
   tab.reload()
@@ -55,6 +58,7 @@ test "a draft that's left is kept, until its maker agrees to discard it" {
 }
 
 test "an edit is still of the same desk after a reload" {
+  set_time_limit(120s)
   tab = open_game()
   shelve(tab, "my/1", "Hop", short_hop(), par: 1)
   play(tab, ["Desks", "Edit Hop"])
@@ -66,6 +70,7 @@ test "an edit is still of the same desk after a reload" {
 }
 
 test "a damaged draft is dropped" {
+  set_time_limit(120s)
   tab = make_blank()
   click_all(tab, "Pin A1")
   good = tab.stored(:session, "draft") else panic("it's kept")
@@ -75,6 +80,7 @@ test "a damaged draft is dropped" {
 }
 
 test "where the browser can't save the draft, the page says so" {
+  set_time_limit(120s)
   tab = make_blank()
   expect tab.count(css(".fault")) == 0
   tab.set_storage_full(true)

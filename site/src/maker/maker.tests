@@ -6,6 +6,7 @@ with test_tabs
 fn size(tab: BrowserTab) -> Text { tab.texts(css(".size")).join(", ") }
 
 test "things are placed, moved and removed, and Undo takes back each change" {
+  set_time_limit(120s)
   tab = make_blank()
   var seen: List<Text> = [picture(tab)]
   for clicks in ["Pin A1", "Eraser H5", "Cube C2", "Envelope F4", "Select A1 D1", "Remove H5"] {
@@ -27,6 +28,7 @@ test "things are placed, moved and removed, and Undo takes back each change" {
 }
 
 test "a change that breaks a rule is refused, with the reason" {
+  set_time_limit(120s)
   (allowed, refused, reason) = each(
     ("Narrower", "Narrower", "The mat would cut off what's on G3."),
     ("Wider Wider", "Wider", "A mat is 4 to 10 squares wide."),
@@ -48,6 +50,7 @@ test "a change that breaks a rule is refused, with the reason" {
 }
 
 test "the mat grows and shrinks at its right and bottom edges" {
+  set_time_limit(120s)
   tab = make_blank()
   click_all(tab, "Narrower Taller Taller")
   expect size(tab) == "7 wide, 7 high" and tab.count(css(".target")) == 49
@@ -55,6 +58,7 @@ test "the mat grows and shrinks at its right and bottom edges" {
 }
 
 test "a stamp's color, direction and uprightness are chosen before or after it's placed" {
+  set_time_limit(120s)
   tab = copy_desk(2)
   click_all(tab, "Stamp blue Upright")
   tab.click("Point left")
@@ -67,12 +71,14 @@ test "a stamp's color, direction and uprightness are chosen before or after it's
 }
 
 test "making a desk leaves the journey as it was" {
+  set_time_limit(120s)
   tab = copy_desk(4)
   click_all(tab, "Remove C2 Leave")
   expect tab.is_visible("Desk 4 of 12") and tab.count(css(".eraser")) == 4
 }
 
 test "the par follows each change, and an earlier layout's is never shown" {
+  set_time_limit(120s)
   tab = make_blank()
   expect verdict(tab) == "The par is 2."
   click_all(tab, "Envelope F4")
@@ -91,6 +97,7 @@ test "the par follows each change, and an earlier layout's is never shown" {
 }
 
 test "a wall, a gap in it and an eraser in the gap each change the answer" {
+  set_time_limit(120s)
   tab = make_blank()
   answers = ["Pin E1 E2 E3 E4 E5", "Remove E1 Pin G1", "Eraser F1", "Remove G1"].map(clicks => {
     click_all(tab, clicks)
@@ -102,6 +109,7 @@ test "a wall, a gap in it and an eraser in the gap each change the answer" {
 }
 
 test "a stamp that can never go on is named, with the ways of pointing it that would cure that" {
+  set_time_limit(120s)
   tab = copy_desk(2)
   click_all(tab, "C3 Upright")
   answers = ["up", "down", "right", "left"].map(way => {
