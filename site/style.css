@@ -26,6 +26,7 @@ body {
 h2 { font-family: var(--font-heading) }
 
 dialog { max-width: calc(100vw - 1rem); background: var(--paper) }
+dialog.confirm { overflow-wrap: anywhere }
 .dialog-title { display: flex; align-items: center; gap: .75rem }
 .dialog-title h2 { margin: 0 auto 0 0; font-size: 1.5rem }
 
