@@ -103,6 +103,11 @@ pub fn Design.blank() -> Design {
 }
 
 pub fn Design.desk(self) -> Desk {
+  claim result.width == @width and result.height == @height
+  claim @thing_on(result.start) == :cube and @thing_on(result.envelope) == :envelope
+  claim every cell: Cell { result.pins.has(cell) == (@thing_on(cell) == :pin) }
+  claim every cell: Cell { result.erasers.has(cell) == (@thing_on(cell) == :eraser) }
+
   var stamps = List<Stamp>()
   for index, square in @squares {
     some(:stamp(postage)) = square else continue
@@ -147,7 +152,31 @@ pub type Change =
   | restamp(cell: Cell, postage: Postage)
   | resize(width: Int, height: Int)
 
+spec fn thing_after(before: Design, change: Change, cell: Cell) -> Thing? {
+  was = before.thing_on(cell)
+  match change {
+    :place(at, thing) if cell == at => thing
+    :move(from, to) if cell == to => before.thing_on(from)
+    :move(from, _) if cell == from => none
+    :remove(at) if cell == at => none
+    :restamp(at, postage) if cell == at and was is some(:stamp(_)) => :stamp(postage)
+    else => was
+  }
+}
+
 pub fn Design.changed(self, change: Change) -> Design fails Breach {
+  // A change does just what it says, and nothing is ever covered up or cut off.
+  claim if succeeds {
+    every cell: Cell { result.thing_on(cell) == thing_after(self, change, cell) }
+  }
+
+  claim if succeeds and change is :place(cell, _) { @thing_on(cell) is none }
+  claim if succeeds and change is :move(from, to) { from == to or @thing_on(to) is none }
+  claim if succeeds {
+    (result.width, result.height)
+      == if change is :resize(width, height) { (width, height) } else { (@width, @height) }
+  }
+
   var squares = @squares
   match change {
     :place(cell, thing) => squares[@vacant(cell)] = thing

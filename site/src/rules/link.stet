@@ -91,11 +91,7 @@ pub fn written(parcel: Parcel) -> Text { sealed(packed(parcel)) }
 pub fn read(text: Str) -> Parcel fails Unreadable { unpacked(unsealed(text)) }
 
 // A par can take seconds to work out, so the browser keeps it, under the same checksum as its desk.
-pub fn written_with_par(parcel: Parcel, par: u32) -> Text {
-  var bytes = List<u8>()
-  bytes.put_be32(par)
-  sealed(bytes + packed(parcel))
-}
+pub fn written_with_par(parcel: Parcel, par: u32) -> Text { sealed(packed_with_par(parcel, par)) }
 
 pub fn read_with_par(text: Str) -> (Parcel, u32) fails Unreadable {
   bytes = unsealed(text)
@@ -105,9 +101,66 @@ pub fn read_with_par(text: Str) -> (Parcel, u32) fails Unreadable {
 
 fn packed(parcel: Parcel) -> List<u8> { bytes_of(parcel.design) + parcel.title.bytes }
 
+fn packed_with_par(parcel: Parcel, par: u32) -> List<u8> {
+  var bytes = List<u8>()
+  bytes.put_be32(par)
+  bytes + packed(parcel)
+}
+
 fn unpacked(bytes: [u8]) -> Parcel fails Unreadable {
   if bytes.size < layout_size { fail Unreadable.damaged }
   design = design_of(bytes[..layout_size])
   words = bytes[layout_size..].utf8() else fail Unreadable.damaged
   Parcel { title: Title.of(words) else fail Unreadable.bad_title, design }
+}
+
+pub proof fn a_link_opens_as_just_its_desk(parcel: Parcel) {
+  claim read(written(parcel)) == parcel
+
+  a_parcel_unpacks(parcel)
+  a_seal_opens(packed(parcel))
+}
+
+pub proof fn a_kept_desk_comes_back(parcel: Parcel, par: u32) {
+  claim read_with_par(written_with_par(parcel, par)) == (parcel, par)
+
+  a_parcel_unpacks(parcel)
+  a_seal_opens(packed_with_par(parcel, par))
+  prove packed_with_par(parcel, par)[4..] == packed(parcel)
+}
+
+pub proof fn a_design_comes_back(design: Design) {
+  claim read_design(written_design(design)) == design
+
+  a_design_unpacks(design)
+  a_seal_opens(bytes_of(design))
+}
+
+pub proof fn a_link_that_is_cut_short_is_refused(parcel: Parcel, part: Str) {
+  require part.size < written(parcel).size and written(parcel).starts_with(part)
+  claim read(part) fails :damaged
+}
+
+proof fn a_seal_opens(bytes: [u8]) {
+  claim unsealed(sealed(bytes)) == bytes
+
+  codec.base64_round_trip(bytes, codec.base64_url_safe)
+}
+
+proof fn a_parcel_unpacks(parcel: Parcel) {
+  claim unpacked(packed(parcel)) == parcel
+
+  a_design_unpacks(parcel.design)
+  prove packed(parcel)[..layout_size] == bytes_of(parcel.design)
+  prove packed(parcel)[layout_size..] == parcel.title.bytes
+}
+
+proof fn a_design_unpacks(design: Design) {
+  claim design_of(bytes_of(design)) == design
+
+  prove every square: Thing? {
+    is_square(byte_of(square)) and square_of(byte_of(square)) == square
+  }
+
+  prove bytes_of(design)[2..].map(square_of) == design.squares
 }

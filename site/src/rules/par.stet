@@ -4,6 +4,7 @@ import ./cube { Pose }
 import ./desk { Desk }
 import ./grid { Heading }
 import ./journey { Journey }
+import ./route { Route, played }
 import ./solver { Search, most_work }
 import ./stamps { Stamp, Stuck }
 
@@ -14,8 +15,23 @@ pub type Appraisal = par(Int) | hopeless(List<Misfit>) | at_least(Int)
 pub data Misfit { stamp: Stamp, cures: List<Heading> }
 
 pub fn appraise(desk: Desk, work_limit: Int = most_work) -> Appraisal {
+  claim if result is :par(par) {
+    any route: Route {
+      played(Journey(desk), route.steps) is some(end)
+        and end.is_delivered()
+        and end.foldings.size == par
+    }
+  }
+
+  claim if desk.erasers.is_empty() { result is not :at_least(_) }
+
   var search = Search(Journey(desk), work_limit)
-  while not search.is_over() { search.advance() }
+  while not search.is_over() {
+    invariant search.start == Journey(desk)
+
+    search.advance()
+  }
+
   match search.verdict {
     some(:route(route)) => :par(route.foldings())
     some(:hopeless) => :hopeless(misfits_on(desk))
