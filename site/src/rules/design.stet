@@ -79,6 +79,10 @@ pub fn Design.new(width: Int, height: Int, take squares: List<Thing?>) -> Design
   Design { width, height, squares }
 }
 
+fn postage_of(stamp: Stamp) -> Postage {
+  Postage { face: stamp.requested, heading: stamp.heading, must_be_upright: stamp.must_be_upright }
+}
+
 // The desk has to be one that a maker could have laid out.
 pub fn Design.of(desk: Desk) -> Design {
   var squares = List<Thing?>.filled(square_count, none)
@@ -86,13 +90,7 @@ pub fn Design.of(desk: Desk) -> Design {
   squares[index_of(desk.envelope)] = :envelope
   for pin in desk.pins { squares[index_of(pin)] = :pin }
   for eraser in desk.erasers { squares[index_of(eraser)] = :eraser }
-  for stamp in desk.stamps {
-    squares[index_of(stamp.cell)] = :stamp(Postage {
-      face: stamp.requested,
-      heading: stamp.heading,
-      must_be_upright: stamp.must_be_upright,
-    })
-  }
+  for stamp in desk.stamps { squares[index_of(stamp.cell)] = :stamp(postage_of(stamp)) }
 
   Design(desk.width, desk.height, squares) catch _ { panic("the desk follows the rules") }
 }
@@ -107,6 +105,10 @@ pub fn Design.desk(self) -> Desk {
   claim @thing_on(result.start) == :cube and @thing_on(result.envelope) == :envelope
   claim every cell: Cell { result.pins.has(cell) == (@thing_on(cell) == :pin) }
   claim every cell: Cell { result.erasers.has(cell) == (@thing_on(cell) == :eraser) }
+  claim every stamp in result.stamps { @thing_on(stamp.cell) == :stamp(postage_of(stamp)) }
+  claim every cell: Cell {
+    if @thing_on(cell) is some(:stamp(_)) { result.stamps.any(stamp => stamp.cell == cell) }
+  }
 
   var stamps = List<Stamp>()
   for index, square in @squares {

@@ -26,3 +26,7 @@ test "each desk has just what its drawing shows" {
       List.filled_by(desk.width, x => word_for(desk, Cell { x, y })).join(" ")
     })
 }
+
+// The key of a desk that a player has made always has a slash.
+expect levels.all(level => not level.key().has('/'))
+  and Set.of(levels.map(level => level.key())).size == 12
