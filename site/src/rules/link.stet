@@ -141,17 +141,12 @@ pub proof fn a_link_that_is_cut_short_is_refused(parcel: Parcel, part: Str) {
   claim read(part) fails :damaged
 }
 
-proof fn a_seal_opens(bytes: [u8]) {
-  claim unsealed(sealed(bytes)) == bytes
-
-  codec.base64_round_trip(bytes, codec.base64_url_safe)
-}
+proof fn a_seal_opens(bytes: [u8]) { claim unsealed(sealed(bytes)) == bytes }
 
 proof fn a_parcel_unpacks(parcel: Parcel) {
   claim unpacked(packed(parcel)) == parcel
 
   a_design_unpacks(parcel.design)
-  prove packed(parcel)[..layout_size] == bytes_of(parcel.design)
   prove packed(parcel)[layout_size..] == parcel.title.bytes
 }
 

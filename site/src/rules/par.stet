@@ -26,11 +26,7 @@ pub fn appraise(desk: Desk, work_limit: Int = most_work) -> Appraisal {
   claim if desk.erasers.is_empty() { result is not :at_least(_) }
 
   var search = Search(Journey(desk), work_limit)
-  while not search.is_over() {
-    invariant search.start == Journey(desk)
-
-    search.advance()
-  }
+  while not search.is_over() { search.advance() }
 
   match search.verdict {
     some(:route(route)) => :par(route.foldings())
