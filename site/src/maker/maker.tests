@@ -140,3 +140,8 @@ test "the largest mat with six stamps has a par of 6, which its hints deliver" {
 
 expect wording.about_par(Appraisal.at_least(5)).text
   == "The search for a par gave up. It would take at least 5 foldings. Try fewer erasers."
+
+test "random clicks and reloads never break the maker" {
+  set_time_limit(240s)
+  copy_desk(2).run_random_steps(80)
+}
