@@ -1,8 +1,8 @@
 # The Unfolding Traveler
 
-A puzzle in twelve desks. A paper cube can't roll, so it travels by opening into one of its eleven
-nets and closing around a different face. Get it to the envelope in few foldings, with each stamp
-on the face of its own color.
+A puzzle in twelve desks, and any more that you make or are sent. A paper cube can't roll, so it
+travels by opening into one of its eleven nets and closing around a different face. Get it to the
+envelope in few foldings, with each stamp on the face of its own color.
 
     stet run --watch    # serves it at http://127.0.0.1:8080
     stet prove          # proves the claims
@@ -42,7 +42,8 @@ while the shapes and the stamps scroll. Short is up to 540 px, or 640 if it's at
 
 A hint shows the next move of a shortest way, and how many foldings are still to come, whether the
 paper is open or closed. That should take three seconds at most. As a last resort it gives up, and
-then says how many foldings any way would take at least. No position is known to make it do so.
+then says how many foldings any way would take at least. No position on the twelve is known to make
+it do so. On one of My desks, a position that's hard to settle can take as long as a par does.
 
 These times are from the built page, in Chromium on four cores. A slower device takes longer.
 
@@ -52,21 +53,32 @@ These times are from the built page, in Chromium on four cores. A slower device 
 | 395 drawn from all twelve desks that can be delivered, over half of them open | 0.7 s |
 | Hopeless ones, on desks 10 and 12 | 1.6 s |
 | The hardest that's known, on desk 12 (`hardest_known` in hint.tests) | 2.2 s |
+| The start of an open 10 by 7 desk with six stamps | 1.3 s |
 
-The last was picked by a throwaway copy of the search, which counted its work from each of the 15
+The hardest was picked by a throwaway copy of the search, which counted its work from each of the 15
 million closed positions that can be reached and delivered.
 
 ## Making a desk
 
 **Desks** offers a blank mat, or a copy of any desk. The twelve never change.
 
+1. Pick a tool, and click or tap a square. **Select** takes a thing, to move it with a second click
+   or to change a stamp. A mouse can also drag a thing. The arrow keys and Enter work too.
+2. For a stamp, choose its color, which way it points, and whether it must go on upright.
+3. Give it a title, and press **Save** once it has a par. That starts it.
+
+On a phone held either way, the mat stays in view while the rest scrolls.
+
 - A mat is 4 to 10 squares wide and 4 to 7 high. It's resized at its right and bottom edges, but
   never so as to cut something off.
 - A square holds one thing. There's one cube, standing as it always starts, one envelope, at most
   eight erasers, and at most one stamp for each face.
-- A title has 1 to 40 characters, and needn't be unique.
-- A change that breaks these rules is refused, with the reason. Every change can be undone, and the
-  draft survives a reload.
+- A title has 1 to 40 characters, and needn't be unique. Spaces at its ends are dropped, and a
+  character is a Unicode code point. Any title can be typed, but only a good one can be saved.
+- A change that breaks these rules is refused, with the reason. Every change can be undone, until a
+  reload. A spell of typing is one change.
+- The draft survives a reload, and **Leave** keeps it too. Desks then offers to go on with it, and
+  asks before another takes its place. Each tab has its own, and a new tab has the one last changed.
 
 ### Par
 
@@ -78,6 +90,11 @@ gives up on a desk without erasers.
 If a stamp could never go on as requested, even without the erasers and the other stamps, the page
 names it, and says which ways of pointing it would cure that.
 
+The search gives up after a fixed amount of work, and not by the clock, so every device gets the
+same answer. In Chromium on four cores, a copy of desk 12 takes 0.3 s, and an open 10 by 7 mat with
+six stamps 1.6 s. Of about 300 large desks with erasers, random or made to be hard, the slowest gave
+up after 7 s, and took about 300 MB. A slower device takes longer.
+
 ### My desks
 
 - Only a desk with a par can be saved, played or shared.
@@ -86,14 +103,21 @@ names it, and says which ways of pointing it would cure that.
   alone keeps both. Deleting a desk asks first.
 - Two tabs don't wipe each other's desks, and a damaged desk doesn't harm the others. Where the
   browser can't save, the page says so, and the desk can still be played and shared.
+- A damaged desk is left out of the list. One that couldn't be saved lasts until a reload, and then
+  any older version of it is back.
+- Of two tabs that edit one desk, the last to save is kept. A tab that's playing a desk goes on with
+  the layout that it has, and what it does there never counts for another layout.
 
 ### Links
 
-- A saved desk's link holds its layout and title, and needs no server.
+- A saved desk's link holds its layout and title, and needs no server. It's the page's address and
+  113 to 325 more characters. It has no par in it, so that's worked out again when it's opened.
 - Opening it starts that desk and adds it to My desks, even in a tab that already shows the game. If
   one there has the same title and layout, that one opens instead, where it was left.
 - If a link is cut short, breaks the rules above, or holds a desk with no par, the page says so and
-  changes nothing.
+  changes nothing. Either way the link then leaves the address, so a reload doesn't open it again.
+- A later version has to go on reading rules/link.stet's format, and its search mustn't give up on a
+  desk that this one's settles.
 
 ## The rules
 
@@ -153,12 +177,25 @@ Decided here:
 - **Kept journeys.** The text that's written for an undelivered journey reads back as that very
   journey, with all its steps. Any text at all reads as a journey that the rules lead to from the
   start, with all of the text's steps or none. Putting that text in the browser is only tested.
+- **Making.** Every draft, and every desk that's read from a link or from storage, keeps to the rules
+  for a mat's size and what's on it, and a layout is refused just when it breaks one. A change that's
+  made does just what it says, and covers up or cuts off nothing. The desk that's played has just the
+  layout's things, on their squares. That no good change is refused is only tested.
+- **Par.** If a desk is given a par, some way delivers it in that many foldings. The search never
+  gives up on a desk without erasers. That a par can't be beaten is only tested.
+- **Links.** The text that's written for a desk reads back as just that layout and title, and in
+  storage with its par too. A link's text that's cut short anywhere is refused as damaged. Putting it
+  in the address and taking it out are only tested.
+- **Whose journey it is.** Two desks that players have made have the same key only if they have the
+  same id and layout. That journeys and best results are kept under it, that each desk gets a new
+  id, and that none of the twelve has such a key, are only tested.
 
 These are about calls that return. Opening and rehanging the paper are also proved not to panic,
-short of overflowing a coordinate. Four things are checked as the page runs: that a new journey's
+short of overflowing a coordinate. Five things are checked as the page runs: that a new journey's
 desk is tidy, that only a closed cube is unfolded, that paper is hung from one of its own squares,
-and that a hint's chart is finished before it's read. No claim covers what the page draws or says,
-or which move it hands to the rules.
+that a hint's chart is finished before it's read, and that a copy of one of the twelve keeps to the
+rules for making a desk. No claim covers what the page draws or says, or which move it hands to the
+rules.
 
 ## What's only tested
 
@@ -180,6 +217,11 @@ or which move it hands to the rules.
   another is under way. What one says when it gives up is tested on a search that's stopped by hand.
 - That a saved or hinted step is the move that it names, and that none follows a delivery.
 - Keeping journeys on the page: reloads, Undo and Restart, two tabs, damage and full storage.
+- A made desk's par, which stamps can never go on, and which turns would cure them. These are compared
+  with the plain game on small random desks. Giving up is tested with a small limit on the work, and
+  not on the page. The times above were measured by hand.
+- Making, keeping and sharing on the page: the tools, Undo, the draft, edits, links that are good or
+  bad, several tabs, damage, full storage and phones.
 - The rest of the page: where the paper and its stamps are drawn, the preview, the messages, the
   counts and stars, the keys, the pointer, narrow and short windows, reduced motion and best results.
 
@@ -191,11 +233,16 @@ The tests play the sound, but nobody has listened to it.
 |-|-|
 | rules/ | The game, with no vars or views. Start at journey.stet. The desks are in levels.stet, and the plain version in model.tests |
 | rules/solver.stet | The search for a hint. scout.stet looks for walls first, and chart.stet guides it |
+| rules/design.stet | A layout that's being made. par.stet works out its par, and link.stet writes it down |
 | picture/ | Where the paper is in space, and how each thing is drawn |
 | game.stet | The state of play, which the other files show and act on |
 | journeys.stet | What the browser keeps of it, written as rules/diary.stet says |
+| shelf.stet | My desks. share.stet gives a link to one, and arrival.stet opens a link |
+| maker/ | The screen on which a desk is made. Start at draft.stet |
+
+The dialogs and the maker are downloaded after the first screen, and a par is worked out in a worker.
 
 It uses Stet's look, icons, dialog, shortcuts and extra/undo. It leaves out toasts and tooltips,
 because one status line says what a move would do before it's made, and works by touch too. It
 leaves out extra/zoomable, because that takes the drags, double clicks and arrow keys that aim a
-shape.
+shape, and extra/sortable, because that orders lists and doesn't put things on squares.
