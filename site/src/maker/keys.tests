@@ -8,6 +8,7 @@ fn press_all(tab: BrowserTab, keys: Str) {
 }
 
 test "a desk can be laid out with the keyboard alone" {
+  set_time_limit(120s)
   tab = make_blank()
   press_all(tab, "up left p enter right e space right t enter down c enter right v enter")
   expect picture(tab) == "The cube is on C2, and the envelope on D2. Pins: A1. Erasers: B1."

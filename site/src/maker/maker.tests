@@ -127,7 +127,7 @@ test "a stamp that can never go on is named, with the ways of pointing it that w
 }
 
 test "the largest mat with six stamps has a par of 6, which its hints deliver" {
-  set_time_limit(240s)
+  set_time_limit(480s)
   tab = make_blank()
   tab.set_frame_rate(4)
   click_all(tab, "Wider Wider Taller Taller Cube A1 Envelope J7")

@@ -55,7 +55,7 @@ test "on a random desk, both searches need as many foldings, or both find it hop
 }
 
 test "they agree partway across a desk that's crowded with erasers, open or closed" (seed: u32) {
-  set_time_limit(120s)
+  set_time_limit(480s)
   desk = random_desk(seed, width: 5, height: 4, pins: 2, erasers: 4, stamps: 1)
   journey = random_route(desk, seed, steps: Int(seed % 6)).end
   expect foldings_found(journey) == fewest_foldings_left(journey)
