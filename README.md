@@ -65,7 +65,8 @@ million closed positions that can be reached and delivered.
 1. Pick a tool, and click or tap a square. **Select** takes a thing, to move it with a second click
    or to change a stamp. A mouse can also drag a thing. The arrow keys and Enter work too.
 2. For a stamp, choose its color, which way it points, and whether it must go on upright.
-3. Give it a title, and press **Save** once it has a par. That starts it.
+3. Once it has a par, **Try it** plays it without saving it.
+4. Give it a title, and press **Save**. That starts it.
 
 On a phone held either way, the mat stays in view while the rest scrolls.
 
@@ -94,6 +95,23 @@ The search gives up after a fixed amount of work, and not by the clock, so every
 same answer. In Chromium on four cores, a copy of desk 12 takes 0.3 s, and an open 10 by 7 mat with
 six stamps 1.6 s. Of about 300 large desks with erasers, random or made to be hard, the slowest gave
 up after 7 s, and took about 300 MB. A slower device takes longer.
+
+### Trials
+
+- **Try it** plays the draft from the start, as any desk is played. It needs a par, but no good
+  title. A trial is marked as one, has no link, and adds nothing to My desks.
+- **Back to my draft** returns to making at any point, and so does a reload. Choosing a desk, or
+  opening a good link, also ends the trial, and keeps the draft as Leave does.
+- An unfinished trial isn't kept, and each starts afresh. The desk that was being played waits just
+  as it was, even if it's the one that's being edited.
+- The fewest foldings of a delivered trial are shown beside the par, and are kept with the draft.
+  They belong to the layout that was tried. So a change to the layout hides them, and coming back to
+  it, by Undo or by hand, shows them again. A new title keeps them, and Undo never takes them back.
+- A new draft has no best trial, even if it's a copy or an edit of a desk that has a best result.
+- A draft that's had a trial delivered counts as changed, so Desks offers to go on with it, and asks
+  before discarding it.
+- Saving makes that layout's best trial the desk's best result, with its stars. If the desk keeps a
+  best result that it already had, the lower of the two stands.
 
 ### My desks
 
@@ -136,6 +154,8 @@ From the owner since:
 - A desk's par can be reached and can't be beaten, whatever a link says.
 - A link that the page gave opens as just that desk, with the same par, however slow the device is.
 - A journey or a best result belongs to its own desk and layout, and never turns up on another.
+- After a trial, the draft is just as it was left. So is its Undo history, unless there was a reload.
+- A trial is played by the same rules as any other desk.
 
 Decided here:
 
