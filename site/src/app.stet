@@ -24,14 +24,17 @@ type Popup = desks | help
 
 var popup: Popup? = none
 
+// The draft stays open behind its trial, so that a reload comes back to it.
+live is_making = draft.is_open and not game.level.is_trial()
+
 view Page() {
   <main
     class="light"
-    class.making={draft.is_open}
-    on.keydown={if draft.is_open { maker_keys.press(event) } else { keys.press(event) }}
+    class.making={@is_making}
+    on.keydown={if @is_making { maker_keys.press(event) } else { keys.press(event) }}
   >
     <Masthead/>
-    if draft.is_open { <Maker/> } else { <Play/> }
+    if @is_making { <Maker/> } else { <Play/> }
     if @popup == :desks {
       <DeskList on.play={show_game()} on.close={@popup = none}/>
     }

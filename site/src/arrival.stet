@@ -59,7 +59,7 @@ pub lazy view Arrival(fragment: Str, on.open) {
 fn kept(parcel: Parcel) -> Level? {
   alike =
     shelf.desks().filter(level => level.title == parcel.title and level.design() == parcel.design)
-  if alike.has(game.level) { game.level } else { alike.first() }
+  if alike.has(game.chosen) { game.chosen } else { alike.first() }
 }
 
 // The link leaves the address, or a reload would bring back a desk that has since been deleted.

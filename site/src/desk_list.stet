@@ -123,8 +123,8 @@ view Card(level: Level, is_under_way: Bool, on.choose) {
   <button
     class="plain desk"
     data-desk={number}
-    aria-current={level == game.level}
-    autofocus={level == game.level}
+    aria-current={level == game.chosen}
+    autofocus={level == game.chosen}
     on.click={
       game.choose(level)
       on.choose()

@@ -39,6 +39,15 @@ fn turn_before(route: Route) -> Turn {
   before
 }
 
+// A desk, and all that has been done on it since it was chosen.
+data Sitting { level: Level, turn: Turn, history: undo.History<Turn> }
+
+// A trial starts afresh. Any other desk opens where it was left.
+fn sitting_at(next: Level) -> Sitting {
+  route = if next.is_trial() { Route(Journey(next.desk())) } else { journeys.left_on(next) }
+  Sitting { level: next, turn: turn_for(route), history: undo.History<Turn>.new() }
+}
+
 pub type Phase = planning | open | delivered
 
 // What Unfold would do.
@@ -48,6 +57,10 @@ pub var level = journeys.desk_being_played() else records.first_undelivered() el
 var turn = turn_for(journeys.left_on(@level))
 var history = undo.History<Turn>.new()
 
+// The desk that was being played waits here during a trial.
+var set_aside: Sitting? = none
+
+pub live chosen = @set_aside?.level else @level
 pub live journey = @turn.route.end
 pub live plan = @turn.plan
 pub live choices = Choices(@journey)
@@ -69,15 +82,30 @@ fn try_plan() -> Forecast {
 }
 
 pub fn start(next: Level) {
-  @level = next
-  @turn = turn_for(journeys.left_on(@level))
-  @history.clear()
-  journeys.note_desk(journeys.name_of(@level))
+  if not next.is_trial() {
+    @set_aside = none
+    journeys.note_desk(journeys.name_of(next))
+  } else if @set_aside is none {
+    @set_aside = Sitting { level: @level, turn: @turn, history: @history }
+  }
+
+  take_up(sitting_at(next))
+}
+
+pub fn end_trial() {
+  if @set_aside.take() is some(sitting) { take_up(sitting) }
+}
+
+fn take_up(sitting: Sitting) {
+  @level = sitting.level
+  @turn = sitting.turn
+  @history = sitting.history
   animation.stop()
 }
 
 // Choosing the desk that's being played goes back to it just as it is, whatever another tab saved.
 pub fn choose(next: Level) {
+  end_trial()
   if next != @level or @phase == :delivered { start(next) }
 }
 
@@ -99,7 +127,11 @@ pub fn delete(doomed: Level) {
   id = doomed.id() else return
   shelf.remove(id)
   forget(doomed)
-  if @level.id() == id { start(records.first_undelivered() else levels[0]) }
+  if @chosen.id() != id { return }
+  next = records.first_undelivered() else levels[0]
+  if not @level.is_trial() { return start(next) }
+  @set_aside = sitting_at(next)
+  journeys.note_desk(journeys.name_of(next))
 }
 
 fn forget(gone: Level) {
@@ -117,14 +149,18 @@ pub fn restart() {
 pub fn take_back() {
   if not @can_undo { return }
   if not @history.undo(edit @turn) { @turn = turn_before(@turn.route) }
-  journeys.keep(@level, @turn.route)
+  keep_journey()
   animation.stop()
 }
 
 fn move_on(next: Turn) {
   @history.record(@turn)
   @turn = next
-  journeys.keep(@level, next.route)
+  keep_journey()
+}
+
+fn keep_journey() {
+  if not @level.is_trial() { journeys.keep(@level, @turn.route) }
 }
 
 pub fn propose(next: Plan) {
@@ -169,7 +205,7 @@ pub fn close_around(cell: Cell) {
   var motions: List<Motion> = [:closing(sheet.hung_from(closed.end.cube))]
   if closed.end.is_delivered() {
     motions.push(:posting)
-    records.note_delivery(@level, closed.end.foldings.size)
+    if not @level.is_trial() { records.note_delivery(@level, closed.end.foldings.size) }
   }
 
   animation.play(motions)

@@ -33,7 +33,9 @@ pub view Receipt(on.finish) {
     </ol>
     <footer>
       <button on.click={game.start(game.level)}>"Play again"</button>
-      if next < levels.size {
+      if game.level.is_trial() {
+        <button class="primary" autofocus on.click={game.end_trial()}>"Back to my draft"</button>
+      } else if next < levels.size {
         <button class="primary" autofocus on.click={game.start(levels[next])}>"Next desk"</button>
       } else {
         <button class="primary" autofocus on.click={on.finish()}>"See all desks"</button>

@@ -5,6 +5,7 @@ import ./rules/levels { levels }
 import ./rules/stamps { Stamp }
 import ./share { ShareButton }
 import ./shelf
+import ./trial { TrialTag }
 import ./wording
 
 pub view Slip() {
@@ -13,6 +14,8 @@ pub view Slip() {
       <p>
         if game.level.number() is some(number) {
           "Desk {number} of {levels.size}"
+        } else if game.level.is_trial() {
+          "Trial"
         } else {
           "My desks"
         }
@@ -24,7 +27,9 @@ pub view Slip() {
       <b class="count">{game.journey.foldings.size}</b>
       <small class="par">"par {game.level.par}"</small>
     </p>
-    if game.level.id() is none {
+    if game.level.is_trial() {
+      <TrialTag/>
+    } else if game.level.id() is none {
       <p class="brief">{game.level.note}</p>
     } else {
       <div class="brief"><ShareButton key={game.level.key()} level={game.level}/></div>

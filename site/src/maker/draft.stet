@@ -44,6 +44,7 @@ pub fn open() {
 pub fn close() { set_open(false) }
 
 fn set_open(is_wanted: Bool) {
+  game.end_trial()
   @is_open = is_wanted
   kept_draft.note_open(is_wanted)
 }
@@ -67,6 +68,12 @@ pub fn stop_typing() { @is_typing = false }
 pub fn take_back() {
   var earlier = copy @current
   if @history.undo(edit earlier) { set(earlier) }
+}
+
+// `par` has to be that of the draft as it is now.
+pub fn try_out(par: Int) {
+  stop_typing()
+  game.start(Level { title: @title else "My draft", note: "", par, source: :trial(@design) })
 }
 
 // `par` has to be that of the draft as it is now.

@@ -12,8 +12,10 @@ import ./tools
 // An answer is only shown for as long as its design is the draft's.
 data Answer { design: Design, appraisal: Appraisal }
 
+// It outlasts the view, so that there's no wait for the par after a trial.
+var answer: Answer? = none
+
 pub lazy view Maker() {
-  var answer: Answer? = none
   live appraisal: Appraisal? = if @answer is some(answer) and answer.design == draft.design {
     answer.appraisal
   } else {
@@ -23,6 +25,7 @@ pub lazy view Maker() {
   task work_out_par {
     restart on draft.design
 
+    if @appraisal is not none { return }
     design = copy draft.design
     found = await appraisal_of(design)
     @answer = Answer { design, appraisal: found }
@@ -41,6 +44,12 @@ pub lazy view Maker() {
         <Icon name={icons.undo_2}/>"Undo"
       </button>
       <button on.click={draft.close()}>"Leave"</button>
+      <button
+        disabled={@appraisal is not some(:par(_))}
+        on.click={if @appraisal is some(:par(par)) { draft.try_out(par) }}
+      >
+        "Try it"
+      </button>
       <button
         class="primary"
         disabled={@appraisal is not some(:par(_)) or draft.title is none}

@@ -3,8 +3,8 @@ import ./design { Design }
 import ./desk { Desk }
 import ./link
 
-// A desk that a player has made keeps its id through every edit.
-pub type Source = drawn(Text) | made(id: Text, design: Design)
+// A desk that a player has made keeps its id through every edit. A trial is of a draft.
+pub type Source = drawn(Text) | made(id: Text, design: Design) | trial(Design)
 
 // `par` is the fewest foldings that deliver the cube.
 pub data Level { title: Text, note: Text, par: Int, source: Source }
@@ -12,12 +12,12 @@ pub data Level { title: Text, note: Text, par: Int, source: Source }
 pub fn Level.desk(self) -> Desk {
   match @source {
     :drawn(drawing) => Desk.read(drawing)
-    :made(_, design) => design.desk()
+    :made(_, design) | :trial(design) => design.desk()
   }
 }
 
 pub fn Level.design(self) -> Design {
-  if @source is :made(_, design) { design } else { Design.of(@desk()) }
+  if @source is :made(_, design) | :trial(design) { design } else { Design.of(@desk()) }
 }
 
 // Its place among the twelve, from 1.
@@ -27,12 +27,15 @@ pub fn Level.id(self) -> Text? {
   if @source is :made(id, _) { id } else { none }
 }
 
+pub fn Level.is_trial(self) -> Bool { @source is :trial(_) }
+
 // What its journey and its best result are kept under. A tab may still be playing a layout that
 // another has replaced, so the key has the layout in it.
 pub fn Level.key(self) -> Text {
   match @source {
     :drawn(_) => @title
     :made(id, design) => "{id}/{link.written_design(design)}"
+    :trial(_) => panic("a trial isn't kept as a desk is")
   }
 }
 

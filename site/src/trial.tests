@@ -1,0 +1,177 @@
+import test_tabs { BrowserTab, css, wait }
+import ./helpers {
+  click_all, copy_desk, copy_link, count, first_route, fold_over, follow_hints, go_to_desk,
+  make_blank, my_desks, open_game, open_mine, picture, play, remark, stamps, unfold_over, verdict,
+}
+import ./shelf { shelve, short_hop }
+
+with test_tabs
+
+pub fn try_it(tab: BrowserTab) {
+  wait(1s)
+  play(tab, ["Try it"])
+}
+
+pub fn go_back(tab: BrowserTab) { play(tab, [css(".trial button")]) }
+
+pub fn make_short_desk() -> BrowserTab {
+  tab = make_blank()
+  click_all(tab, "Envelope F4")
+  tab
+}
+
+pub fn go_the_short_way(tab: BrowserTab) { fold_over(tab, "C3 D3 D4 E4 F4", "F4") }
+
+pub fn go_the_long_way(tab: BrowserTab) {
+  fold_over(tab, "C3 D3 D4 E4 F4", "E4")
+  fold_over(tab, "D4 E3 E5 F4 G4", "F4")
+}
+
+fn slip(tab: BrowserTab) -> List<Text> { tab.texts(css(".slip hgroup > *, .count, .par")) }
+
+test "a trial is marked as one, earns stars, and has no link and no place among My desks" {
+  set_time_limit(120s)
+  tab = make_short_desk()
+  try_it(tab)
+  expect slip(tab) == ["Trial", "My desk", "0", "par 1"] and tab.is_visible("This is a trial.")
+  expect tab.count(css("[aria-label^=Share]")) == 0
+  go_the_long_way(tab)
+  expect tab.count(css(".earned")) == 2
+  play(tab, ["Play again"])
+  expect slip(tab) == ["Trial", "My desk", "0", "par 1"] and tab.is_disabled("Undo")
+  go_the_short_way(tab)
+  expect tab.count(css(".earned")) == 3 and my_desks(tab).is_empty()
+  play(tab, [css(".receipt .primary"), "Leave"])
+  expect tab.is_visible("Desk 1 of 12")
+}
+
+test "an unfinished trial isn't kept, and the draft comes back with its Undo history" {
+  set_time_limit(120s)
+  tab = make_blank()
+  click_all(tab, "Pin A1")
+  try_it(tab)
+  fold_over(tab, "C3 D3 D4 E4 F4", "E4")
+  tab.click(css(".trial button"))
+  expect tab.texts(css(".verdict")) == ["The par is 2."]  // There's no wait for it.
+  expect picture(tab) == "The cube is on B3, and the envelope on G3. Pins: A1."
+  try_it(tab)
+  expect count(tab) == 0 and tab.is_disabled("Undo")
+  go_back(tab)
+  tab.click("Undo")
+  expect picture(tab) == "The cube is on B3, and the envelope on G3." and tab.is_disabled("Undo")
+}
+
+test "a trial needs a par but no title, and its hints deliver it" {
+  set_time_limit(120s)
+  tab = make_blank()
+  click_all(tab, "Pin E1 E2 E3 E4 E5")
+  expect verdict(tab) == "It can't be delivered." and tab.is_disabled("Try it")
+  click_all(tab, "Remove E1 E2 E3 E4 E5")
+  expect tab.is_disabled("Try it")  // The par isn't known yet.
+  tab.type("Title", "")
+  expect verdict(tab) == "The par is 2." and tab.is_enabled("Try it") and tab.is_disabled("Save")
+  try_it(tab)
+  expect slip(tab) == ["Trial", "My draft", "0", "par 2"]
+  follow_hints(tab, 2)
+  expect tab.texts(css(".outcome")) == ["2 foldings. It can't be done in fewer."]
+  go_back(tab)
+  expect tab.value("Title") == ""
+}
+
+test "a trial of a copy goes just as the desk itself does" {
+  set_time_limit(240s)
+  (tab, original) = (copy_desk(8), open_game(browser: "original"))
+  go_to_desk(original, 8)
+  try_it(tab)
+  for step in "Turn move Hint move Undo Undo D5 Stairs move D5 Restart Undo Hint".words() {
+    for player in [tab, original] {
+      play(player, [if step == "move" { css(".move") } else { step }])
+    }
+
+    expect (picture(tab), stamps(tab), remark(tab), count(tab))
+      == (picture(original), stamps(original), remark(original), count(original))
+  }
+}
+
+test "a trial is played by keyboard, and its keys leave the draft alone" {
+  set_time_limit(120s)
+  tab = make_short_desk()
+  wait(1s)
+  tab.press_in("Try it", "enter")
+  for key in "u z z delete h u u".words() {
+    tab.press(key)
+    wait(3s)
+  }
+
+  expect tab.is_focused(css(".receipt .primary"))
+  tab.press("enter")
+  expect picture(tab) == "The cube is on B3, and the envelope on F4."
+  tab.press("z")
+  expect picture(tab) == "The cube is on B3, and the envelope on G3."
+}
+
+test "each way out of a trial keeps the draft" {
+  set_time_limit(120s)
+  tab = make_short_desk()
+  try_it(tab)
+  unfold_over(tab, "C3 D3 D4 E4 F4")
+  match each("reload", "list", "same desk", "other desk", "link") {
+    "reload" => tab.reload()
+    "list" => play(tab, ["Desks", "Go on with my draft"])
+    "link" => {
+      friend = open_game(browser: "friend")
+      shelve(friend, "my/1", "Hop", short_hop(), par: 1)
+      open_mine(friend, 1)
+      tab.visit(copy_link(friend))
+      wait(1s)
+      expect slip(tab) == ["My desks", "Hop", "0", "par 1"]
+      play(tab, ["Desks", "Go on with my draft"])
+    }
+    way => {
+      number = if way == "same desk" { 1 } else { 2 }
+      go_to_desk(tab, number)
+      expect tab.is_visible("Desk {number} of 12") and count(tab) == 0
+      play(tab, ["Desks", "Go on with my draft"])
+    }
+  }
+
+  expect picture(tab) == "The cube is on B3, and the envelope on F4."
+  expect verdict(tab) == "The par is 1." and not tab.is_visible("This is a trial.")
+}
+
+test "the desk that was being played waits just as it was, even if it's the one that's tried" {
+  set_time_limit(120s)
+  tab = open_game()
+  shelve(tab, "my/1", "Hop", short_hop(), par: 1)
+  open_mine(tab, 1)
+  fold_over(tab, "C3 D3 D4 E4 F4", "E4")
+  play(tab, ["Restart", "Desks", "Edit Hop"])
+  try_it(tab)
+  play(tab, ["Unfold"])
+  expect my_desks(tab) == ["Hop: par 1"]
+  play(tab, ["Restart"])
+  go_the_short_way(tab)
+  go_back(tab)
+  expect tab.stored(:session, "desk") == "my/1"
+  play(tab, ["Leave", "Undo"])
+  expect picture(tab) == "The cube is on E4, and the envelope on F4."
+  expect my_desks(tab) == ["Hop: par 1, Under way"]
+  play(tab, ["Desks", "Edit Hop"])
+  try_it(tab)
+  expect count(tab) == 0
+}
+
+test "deleting the desk that waits doesn't disturb the trial" {
+  set_time_limit(120s)
+  tab = open_game()
+  play(tab, first_route)
+  shelve(tab, "my/1", "Hop", short_hop(), par: 1)
+  open_mine(tab, 1)
+  play(tab, ["Desks", "Copy Hop"])
+  try_it(tab)
+  play(tab, ["Unfold", "Desks", "Delete Hop", css(".confirm .danger"), "Close"])
+  expect slip(tab) == ["Trial", "Hop", "1", "par 1"]
+  go_back(tab)
+  play(tab, ["Leave"])
+  expect tab.is_visible("Desk 2 of 12")
+}
