@@ -6,4 +6,7 @@
 
 @media (orientation: landscape) and (max-height: 540px), (orientation: landscape) and (max-height: 640px) and (max-width: 960px) {
   .stage { position: sticky; top: .5rem; height: calc(100dvh - 1rem); max-height: none }
+
+  /* A tall mat would reach under a trial's tag. */
+  :global(main:has(.trial)) .stage { padding-top: 1.75rem }
 }

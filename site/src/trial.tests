@@ -1,7 +1,8 @@
 import test_tabs { BrowserTab, css, wait }
 import ./helpers {
-  click_all, copy_desk, copy_link, count, first_route, fold_over, follow_hints, go_to_desk,
-  make_blank, my_desks, open_game, open_mine, picture, play, remark, stamps, unfold_over, verdict,
+  are_in_view, click_all, copy_desk, copy_link, count, first_route, fold_over, follow_hints,
+  go_to_desk, make_blank, my_desks, open_game, open_mine, picture, play, remark, square, stamps,
+  unfold_over, verdict,
 }
 import ./shelf { shelve, short_hop }
 
@@ -174,4 +175,59 @@ test "deleting the desk that waits doesn't disturb the trial" {
   go_back(tab)
   play(tab, ["Leave"])
   expect tab.is_visible("Desk 2 of 12")
+}
+
+fn tap_all(tab: BrowserTab, targets: [Str]) {
+  for target in targets {
+    tab.tap(if target.size == 2 { css(square(target)) } else { target })
+    wait(3s)
+  }
+}
+
+fn expect_trial_in_view(tab: BrowserTab, width: Int, height: Int) {
+  (squares, tag) = (tab.bounding_boxes(css(".target")), tab.bounding_box(css(".trial")))
+  expect are_in_view(squares + [tag], width, height)
+  expect not (squares + tab.bounding_boxes(css("main > header"))).any(box => box.overlaps(tag))
+}
+
+test "on a phone held either way, the mat and the way back are in view, and a reload returns" {
+  set_time_limit(240s)
+  (width, height) = each((390, 844), (844, 390))
+  tab = make_blank()
+  tab.resize(width, height)
+  tap_all(tab, ["Envelope", "F4", "Try it"])
+  unfold_over(tab, "C3 D3 D4 E4 F4")
+  expect_trial_in_view(tab, width, height)
+  tab.reload()
+  expect verdict(tab) == "The par is 1."
+  expect picture(tab) == "The cube is on B3, and the envelope on F4."
+}
+
+test "on a phone, a trial of the largest mat starts in view and is delivered by touch" {
+  set_time_limit(240s)
+  (width, height) = each((390, 844), (844, 390), (320, 568), (568, 320))
+  tab = make_short_desk()
+  tab.resize(width, height)
+  tap_all(tab, ["Wider", "Wider", "Taller", "Taller"])  // These scroll to the foot of the page.
+  expect not tab.overflows_horizontally(css(".bench"))
+  tap_all(tab, ["Try it"])
+  expect_trial_in_view(tab, width, height)
+  tap_all(tab, ["Hint", "Unfold", "F4"])
+  expect tab.is_visible("Delivered!") and not tab.overflows_horizontally(css(".receipt"))
+  tap_all(tab, [css(".trial button")])
+  expect tab.is_enabled("Try it")
+}
+
+test "on a phone held sideways, the tag covers no square of a narrow mat" {
+  set_time_limit(240s)
+  tab = make_blank()
+  click_all(
+    tab,
+    "Envelope D2 Narrower Narrower Narrower Narrower {each("Shorter", "Taller Taller")}",
+  )
+  try_it(tab)
+  for (width, height) in [(844, 390), (667, 375), (568, 320), (750, 300), (1024, 450)] {
+    tab.resize(width, height)
+    expect_trial_in_view(tab, width, height)
+  }
 }

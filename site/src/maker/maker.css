@@ -13,7 +13,7 @@ label { margin: 0 }
 .verdict.trouble { font: 600 .85rem/1.3 var(--font-sans) }
 .trouble { color: #a8231c; font-weight: 600 }
 .buttons { display: flex; gap: .4rem }
-.buttons button { flex: 1 }
+.buttons button { flex: auto; padding-inline: .35rem; white-space: nowrap }
 
 @media (min-width: 961px) and (min-height: 541px) { .bench { align-self: end } }
 
