@@ -28,8 +28,13 @@ pub lazy view DeskList(on.play, on.close) {
   action make(fresh: Draft) {
     skip if running
 
-    if draft.current.is_changed {
-      detail = "The changes to “{draft.current.title}” haven't been saved."
+    if draft.current.is_worth_keeping() {
+      detail = if draft.current.is_changed {
+        "The changes to “{draft.current.title}” haven't been saved."
+      } else {
+        "Your best trial of “{draft.current.title}” hasn't been saved."
+      }
+
       if not await dialog.confirm(
         "Discard your draft?",
         detail,
@@ -73,7 +78,7 @@ pub lazy view DeskList(on.play, on.close) {
     </header>
     <div class="making">
       <button on.click={make(draft.blank())}><Icon name={icons.plus}/>"Make a desk"</button>
-      if draft.current.is_changed {
+      if draft.current.is_worth_keeping() {
         <button on.click={open_draft()}><Icon name={icons.pencil}/>"Go on with my draft"</button>
       }
     </div>

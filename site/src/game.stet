@@ -2,6 +2,7 @@
 import extra/undo
 import ./animation
 import ./journeys
+import ./maker/draft
 import ./picture/frame { Motion }
 import ./records
 import ./rules/grid { Cell }
@@ -205,9 +206,14 @@ pub fn close_around(cell: Cell) {
   var motions: List<Motion> = [:closing(sheet.hung_from(closed.end.cube))]
   if closed.end.is_delivered() {
     motions.push(:posting)
-    if not @level.is_trial() { records.note_delivery(@level, closed.end.foldings.size) }
+    note_delivery(closed.end.foldings.size)
   }
 
   animation.play(motions)
   move_on(turn_for(closed))
+}
+
+fn note_delivery(foldings: Int) {
+  if @level.source is :trial(design) { return draft.note_delivery(design, foldings) }
+  records.note_delivery(@level, foldings)
 }

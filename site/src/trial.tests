@@ -42,7 +42,9 @@ test "a trial is marked as one, earns stars, and has no link and no place among 
   expect slip(tab) == ["Trial", "My desk", "0", "par 1"] and tab.is_disabled("Undo")
   go_the_short_way(tab)
   expect tab.count(css(".earned")) == 3 and my_desks(tab).is_empty()
-  play(tab, [css(".receipt .primary"), "Leave"])
+  play(tab, [css(".receipt .primary")])
+  expect verdict(tab) == "The par is 1. Your best is 1."
+  play(tab, ["Leave"])
   expect tab.is_visible("Desk 1 of 12")
 }
 
@@ -157,7 +159,7 @@ test "the desk that was being played waits just as it was, even if it's the one 
   play(tab, ["Leave", "Undo"])
   expect picture(tab) == "The cube is on E4, and the envelope on F4."
   expect my_desks(tab) == ["Hop: par 1, Under way"]
-  play(tab, ["Desks", "Edit Hop"])
+  play(tab, ["Desks", "Edit Hop", "Discard"])
   try_it(tab)
   expect count(tab) == 0
 }

@@ -23,6 +23,7 @@ var is_typing = false
 
 pub live design = @current.design
 pub live title: Title? = Title.of(unicode.trim(@current.title))
+pub live best = @current.trials.best_on(@design)
 pub live can_undo = @history.can_undo()
 
 fn set(next: Draft) {
@@ -65,15 +66,21 @@ pub fn retitle(typed: Str) {
 
 pub fn stop_typing() { @is_typing = false }
 
+// A trial isn't a change, so Undo leaves the best ones as they are.
 pub fn take_back() {
   var earlier = copy @current
-  if @history.undo(edit earlier) { set(earlier) }
+  if @history.undo(edit earlier) { set(Draft { ..earlier, trials: @current.trials }) }
 }
 
 // `par` has to be that of the draft as it is now.
 pub fn try_out(par: Int) {
   stop_typing()
   game.start(Level { title: @title else "My draft", note: "", par, source: :trial(@design) })
+}
+
+pub fn note_delivery(tried: Design, foldings: Int) {
+  @current.trials.note_delivery(tried, foldings)
+  @is_kept = kept_draft.keep_after_trial(@current)
 }
 
 // `par` has to be that of the draft as it is now.

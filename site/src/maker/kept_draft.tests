@@ -1,8 +1,10 @@
 import test_tabs { BrowserTab, css, wait }
 import ../helpers {
-  click_all, copy_desk, make_blank, my_desks, open_game, picture, play, stamps, verdict,
+  click_all, copy_desk, follow_hints, make_blank, my_desks, open_game, picture, play, stamps,
+  verdict,
 }
 import ../shelf { shelve, short_hop }
+import ../trial { go_back, go_the_long_way, go_the_short_way, make_short_desk, try_it }
 
 with test_tabs
 
@@ -87,4 +89,117 @@ test "where the browser can't save the draft, the page says so" {
   click_all(tab, "Pin A1")
   expect tab.texts(css(".fault"))
     == ["This browser couldn't save the draft, so a reload may lose it."]
+}
+
+test "the best trial is shown beside the par, and outlasts a reload and a worse one" {
+  set_time_limit(120s)
+  tab = make_short_desk()
+  try_it(tab)
+  go_the_long_way(tab)
+  expect tab.count(css(".earned")) == 2
+  go_back(tab)
+  tab.reload()
+  expect verdict(tab) == "The par is 1. Your best is 2."
+  for is_short in [true, false] {
+    try_it(tab)
+    if is_short { go_the_short_way(tab) } else { go_the_long_way(tab) }
+    go_back(tab)
+    expect verdict(tab) == "The par is 1. Your best is 1."
+  }
+}
+
+test "a delivery counts even if the page is reloaded before its receipt" {
+  set_time_limit(120s)
+  tab = make_short_desk()
+  try_it(tab)
+  play(tab, ["Hint", "Unfold"])
+  tab.click("Fold up")
+  tab.reload()
+  expect verdict(tab) == "The par is 1. Your best is 1."
+}
+
+test "a best trial belongs to its layout, and Undo doesn't take it back" {
+  set_time_limit(120s)
+  tab = make_short_desk()
+  tab.type("Title", "Hop")
+  try_it(tab)
+  go_the_long_way(tab)
+  go_back(tab)
+  click_all(tab, "Undo")
+  expect tab.value("Title") == "My desk" and verdict(tab) == "The par is 1. Your best is 2."
+  click_all(tab, "Pin A1")
+  expect verdict(tab) == "The par is 1."
+  try_it(tab)
+  go_the_short_way(tab)
+  go_back(tab)
+  answers = ["Undo", "Undo", "Envelope F4 Pin A1"].map(clicks => {
+    click_all(tab, clicks)
+    verdict(tab)
+  })
+
+  expect answers
+    == ["The par is 1. Your best is 2.", "The par is 2.", "The par is 1. Your best is 1."]
+}
+
+test "a best trial is kept through Leave even if nothing was changed, until it's discarded" {
+  set_time_limit(120s)
+  tab = make_blank()
+  try_it(tab)
+  follow_hints(tab, 2)
+  go_back(tab)
+  click_all(tab, "Pin A1 Undo Leave")
+  expect offers_draft(tab)
+  tab.close()
+  later = open_game()
+  play(later, ["Desks", "Go on with my draft"])
+  expect verdict(later) == "The par is 2. Your best is 2."
+  try_it(later)
+  play(later, ["Desks", "Make a desk"])
+  expect later.has_text(css(".confirm"), "Your best trial of “My desk” hasn't been saved.")
+  play(later, ["Discard"])
+  expect verdict(later) == "The par is 2." and not offers_draft(open_game())
+}
+
+test "two tabs that try their drafts side by side each keep their own best" {
+  set_time_limit(120s)
+  (first, second) = (make_blank(), make_blank())
+  for tab in [first, second] { click_all(tab, "Envelope F4") }
+  for tab in [first, second] { try_it(tab) }
+  go_the_short_way(first)
+  go_the_long_way(second)
+  for tab in [first, second] { tab.reload() }
+  expect verdict(first) == "The par is 1. Your best is 1."
+  expect verdict(second) == "The par is 1. Your best is 2."
+}
+
+test "a draft that was kept before there were trials opens, and is gone once it's discarded" {
+  set_time_limit(120s)
+  tab = open_game()
+  layout = link.written_design(short_hop())
+  for area in [test_tabs.TabStorageArea.local, :session] {
+    tab.store(
+      area,
+      "draft",
+      `{"title":"Old","layout":"` + layout + `","id":null,"is_changed":true}`,
+    )
+  }
+
+  tab.store(:session, "making", "yes")
+  tab.reload()
+  expect verdict(tab) == "The par is 1." and tab.value("Title") == "Old"
+  play(tab, ["Desks", "Make a desk", "Discard"])
+  expect not offers_draft(open_game())
+}
+
+test "where the browser can't save a best trial, the page says so, and the draft isn't lost" {
+  set_time_limit(120s)
+  tab = make_short_desk()
+  try_it(tab)
+  tab.set_storage_full(true)
+  go_the_short_way(tab)
+  go_back(tab)
+  expect verdict(tab) == "The par is 1. Your best is 1." and tab.count(css(".fault")) == 1
+  tab.reload()
+  expect verdict(tab) == "The par is 1."
+  expect picture(tab) == "The cube is on B3, and the envelope on F4."
 }

@@ -10,6 +10,7 @@ label { margin: 0 }
 .remark { min-height: 2lh; margin: 0; align-content: center; font-size: .92rem; line-height: 1.3; text-align: center; text-wrap: balance }
 /* It has room for three lines, so that the buttons stay put as answers come and go. */
 .verdict { min-height: 4.5rem; align-content: center; margin: 0; padding: .3rem .5rem; border: 4px double; border-radius: 6px; color: #38589a; font: 600 1.15rem/1.25 var(--font-heading); text-align: center }
+.best { white-space: nowrap }
 .verdict.trouble { font: 600 .85rem/1.3 var(--font-sans) }
 .trouble { color: #a8231c; font-weight: 600 }
 .buttons { display: flex; gap: .4rem }

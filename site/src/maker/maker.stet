@@ -38,7 +38,10 @@ pub lazy view Maker() {
   <section class="bench note" aria-label="Your change">
     <p role="status" class="remark" class.trouble={tools.remark.is_warning}>{tools.remark.text}</p>
     if tools.postage is some(postage) { <PostagePicker postage={postage}/> }
-    <p role="status" class="verdict" class.trouble={verdict.is_warning}>{verdict.text}</p>
+    <p role="status" class="verdict" class.trouble={verdict.is_warning}>
+      {verdict.text}
+      if draft.best is some(best) { " " <span class="best">"Your best is {best}."</span> }
+    </p>
     <div class="buttons">
       <button disabled={not draft.can_undo} on.click={tools.take_back()}>
         <Icon name={icons.undo_2}/>"Undo"
