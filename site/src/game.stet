@@ -111,7 +111,7 @@ pub fn choose(next: Level) {
 }
 
 // Saves one of My desks and starts it. Its journey and best result last only if its layout does.
-pub fn save(id: Str, parcel: Parcel, par: Int) {
+pub fn save(id: Str, parcel: Parcel, par: Int, best_trial: Int?) {
   before = shelf.find(id)
   saved = shelf.save(id, parcel, par)
   if before?.key() != saved.key() {
@@ -121,6 +121,7 @@ pub fn save(id: Str, parcel: Parcel, par: Int) {
     forget(saved)
   }
 
+  if best_trial is some(foldings) { records.note_delivery(saved, foldings) }
   start(saved)
 }
 

@@ -101,7 +101,7 @@ pub action save(par: Int) {
     }
   }
 
-  game.save(id, parcel, par)
+  game.save(id, parcel, par, @current.trials.best_on(parcel.design))
   start_over(blank())
   close()
 }
