@@ -109,6 +109,15 @@ view Making() {
       </p>
     </li>
     <li>
+      <Icon name={icons.play}/>
+      <p>
+        <b>"Try it "</b>
+        "plays your draft as a trial, once it has a par. Back to my draft returns at any point, and "
+        "an unfinished trial isn't kept. Your best trial of a layout is shown beside its par. Saving "
+        "makes it the desk's best result, unless the desk keeps a better one."
+      </p>
+    </li>
+    <li>
       <Icon name={icons.layout_grid}/>
       <p>
         <b>"My desks "</b>

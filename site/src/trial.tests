@@ -233,3 +233,13 @@ test "on a phone held sideways, the tag covers no square of a narrow mat" {
     expect_trial_in_view(tab, width, height)
   }
 }
+
+test "How to play explains trials, and doesn't end one" {
+  set_time_limit(120s)
+  tab = make_blank()
+  try_it(tab)
+  tab.click("How to play")
+  expect tab.has_text(css(".help"), "Try it plays your draft as a trial")
+  tab.click("Close")
+  expect tab.is_visible("This is a trial.")
+}
