@@ -26,6 +26,8 @@ pub fn left_on(level: Level) -> Route {
 pub fn is_under_way(level: Level) -> Bool { not left_on(level).steps.is_empty() }
 
 pub fn keep(level: Level, route: Route) {
+  proved require not level.is_trial()
+
   text = diary.written(route)
   if store(:local, key_of(level), text) {
     _ = @unsaved.swap_remove(key_of(level))

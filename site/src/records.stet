@@ -18,6 +18,8 @@ pub fn stars_on(level: Level) -> Int { best_on(level).map(best => level.stars_fo
 pub fn first_undelivered() -> Level? { levels.first_where(level => best_on(level) is none) }
 
 pub fn note_delivery(level: Level, foldings: Int) {
+  proved require not level.is_trial()
+
   key = level.key()
   @saved.change(
     it => it.fewest_foldings[key] = min(foldings, it.fewest_foldings.get(key) else foldings)

@@ -74,3 +74,10 @@ pub fn was_open() -> Bool {
 pub fn note_open(is_open: Bool) {
   _ = Storage.set(:session, open_key, if is_open { "yes" } else { none })
 }
+
+pub proof fn a_draft_comes_back_with_its_trials(draft: Draft) {
+  require draft.id?.starts_with(shelf.id_prefix) else true
+  claim read(written(draft)) == draft
+
+  link.a_design_comes_back(draft.design)
+}

@@ -35,7 +35,7 @@ pub fn Level.key(self) -> Text {
   match @source {
     :drawn(_) => @title
     :made(id, design) => "{id}/{link.written_design(design)}"
-    :trial(_) => panic("a trial isn't kept as a desk is")
+    :trial(_) => "trial"  // Nothing is ever kept under this.
   }
 }
 
