@@ -243,3 +243,22 @@ test "How to play explains trials, and doesn't end one" {
   tab.click("Close")
   expect tab.is_visible("This is a trial.")
 }
+
+test "a double click on the way back presses nothing in the maker, though Save appears in its place" {
+  set_time_limit(120s)
+  tab = make_short_desk()
+  tab.resize(1280, 800)
+  try_it(tab)
+  play(tab, ["Hint", "Unfold", "Fold up"])
+  way_back = tab.bounding_box(css(".receipt .primary"))
+  tab.double_click(css(".receipt .primary"))
+  expect verdict(tab) == "The par is 1. Your best is 1." and my_desks(tab).is_empty()
+  expect tab.bounding_box("Save").overlaps(way_back)
+}
+
+test "random clicks and reloads never break a trial" {
+  set_time_limit(240s)
+  tab = make_short_desk()
+  try_it(tab)
+  tab.run_random_steps(60)
+}
