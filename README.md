@@ -99,7 +99,8 @@ up after 7 s, and took about 300 MB. A slower device takes longer.
 ### Trials
 
 - **Try it** plays the draft from the start, as any desk is played. It needs a par, but no good
-  title. A trial is marked as one, has no link, and adds nothing to My desks.
+  title, and is called "My draft" without one. A trial is marked as one, has no link, and adds
+  nothing to My desks. On a phone held sideways, the mark and the way back stay above the mat.
 - **Back to my draft** returns to making at any point, and so does a reload. Choosing a desk, or
   opening a good link, also ends the trial, and keeps the draft as Leave does.
 - An unfinished trial isn't kept, and each starts afresh. The desk that was being played waits just
@@ -110,6 +111,7 @@ up after 7 s, and took about 300 MB. A slower device takes longer.
 - A new draft has no best trial, even if it's a copy or an edit of a desk that has a best result.
 - A draft that's had a trial delivered counts as changed, so Desks offers to go on with it, and asks
   before discarding it.
+- If the browser can't save a best trial, the page says so, and the draft that it has kept stays.
 - Saving makes that layout's best trial the desk's best result, with its stars. If the desk keeps a
   best result that it already had, the lower of the two stands.
 
@@ -203,6 +205,10 @@ Decided here:
   layout's things, on their squares. That no good change is refused is only tested.
 - **Par.** If a desk is given a par, some way delivers it in that many foldings. The search never
   gives up on a desk without erasers. That a par can't be beaten is only tested.
+- **Trials.** Noting a delivery leaves that layout with the lower of it and its earlier best, and
+  changes no other layout's. The text that's written for a draft reads back as just that draft, with
+  its best trials. The code that keeps a desk's journey or best result is never handed a trial in
+  place of a desk. Which delivery is noted, and what Save does with the best, are only tested.
 - **Links.** The text that's written for a desk reads back as just that layout and title, and in
   storage with its par too. A link's text that's cut short anywhere is refused as damaged. Putting it
   in the address and taking it out are only tested.
@@ -242,6 +248,8 @@ rules.
   not on the page. The times above were measured by hand.
 - Making, keeping and sharing on the page: the tools, Undo, the draft, edits, links that are good or
   bad, several tabs, damage, full storage and phones.
+- Trials on the page: that one plays as its desk would, each way out of one, that the draft, its Undo
+  history and the waiting desk come back untouched, the best that's shown and saved, and phones.
 - The rest of the page: where the paper and its stamps are drawn, the preview, the messages, the
   counts and stars, the keys, the pointer, narrow and short windows, reduced motion and best results.
 
@@ -255,10 +263,10 @@ The tests play the sound, but nobody has listened to it.
 | rules/solver.stet | The search for a hint. scout.stet looks for walls first, and chart.stet guides it |
 | rules/design.stet | A layout that's being made. par.stet works out its par, and link.stet writes it down |
 | picture/ | Where the paper is in space, and how each thing is drawn |
-| game.stet | The state of play, which the other files show and act on |
+| game.stet | The state of play, which the other files show and act on. A trial sets it aside |
 | journeys.stet | What the browser keeps of it, written as rules/diary.stet says |
 | shelf.stet | My desks. share.stet gives a link to one, and arrival.stet opens a link |
-| maker/ | The screen on which a desk is made. Start at draft.stet |
+| maker/ | The screen on which a desk is made. Start at draft.stet. Its best trials are in rules/trials.stet |
 
 The dialogs and the maker are downloaded after the first screen, and a par is worked out in a worker.
 
