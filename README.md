@@ -172,56 +172,58 @@ Decided here:
 
 ## What's proved
 
+The proofs are about the game's rules. None covers what the page draws or says, which move a click
+makes, or what goes into the browser's storage and address and comes back out. So **that your work
+is kept is only tested**, in one tab or several.
+
 - **Shapes.** Open paper is always six hinged squares that fold to six different faces. Every
-  layout opens, however it's turned, flipped or slid, on any square and in any of the 24 ways that
-  the cube can stand. The build folds all 384 at one square, and a proof carries that to the rest.
-  Hung from any of its squares, the paper has the same faces in the same places. The cube is never
-  turned inside out.
-- **Stamps.** A stamp sticks to the face that covers it, pointing as it did on the desk, and no
-  later unfolding or closing changes its face or the edge that it points to.
+  offered shape opens, however it's turned, flipped or slid, and wherever and however the cube
+  stands. Whichever square stays put, the faces are in the same places, and the cube is never turned
+  inside out.
+- **Stamps.** A stamp sticks to the face that covers it, pointing as it did on the desk. No later
+  move changes its face, or the edge that it points to.
 - **Refusals.** An unfolding is refused exactly when a flap would cover a pin or hang off the mat,
   or an eraser would be pushed into a pin, and the reason that's given is true. So neither the paper
   nor an eraser is ever on a pin, and the paper is never off the mat.
-- **Erasers.** Each flap in turn moves just the unbroken row in its way, by one square. No eraser is
-  ever lost, stacked on another, or left under the cube or the paper, and none leaves its square
-  unless the paper or another eraser takes its place.
+- **Erasers.** Each flap in turn pushes just the unbroken row in its way, by one square. An eraser
+  can be pushed off the mat, but it never vanishes, lands on another, or ends up under the cube or
+  the paper.
 - **Closing and delivery.** The cube can close around any flap, and nowhere else. It's delivered
   exactly when it's closed on the envelope with every stamp as requested.
 - **The score and the desk.** A journey starts as its desk is laid out, with no foldings. Each
   unfolding adds one, closing adds none, and neither changes the desk. The envelope and the stamps
-  are never on a pin or off the mat. The build works out that all twelve desks are tidy.
-- **What the search skips.** Two journeys that it takes for one position allow the same moves, and
-  are delivered by the same ones. A journey with a wrongly stuck stamp is never delivered. Any move
-  that's allowed would be allowed without the erasers, and do the same to the cube and the stamps.
-- **A hint's way.** If the search finds a way, playing it delivers the cube, in the number of
-  foldings that the search gives. That none is shorter, and that it finds one whenever there is one,
-  is only tested.
-- **Kept journeys.** The text that's written for an undelivered journey reads back as that very
-  journey, with all its steps. Any text at all reads as a journey that the rules lead to from the
-  start, with all of the text's steps or none. Putting that text in the browser is only tested.
+  are never on a pin or off the mat, and all twelve desks start tidy.
+- **Hints and par.** A way that the search finds really delivers the cube, in the number of foldings
+  that it gives. So a par that it works out can be reached. It never gives up on a desk without
+  erasers. That no way is shorter, and that "can't be delivered" is right, are only tested. So are
+  the pars of the twelve, which are written by hand, and that a par stays with its own layout.
+- **Three of the search's shortcuts.** A wrongly stuck stamp rules out a delivery. Two journeys that
+  have spoiled no stamp play out alike once the closed cube, the erasers on the mat and the stamps
+  picked up are the same. Taking the erasers away never forbids a move, or changes what it does to
+  the cube and the stamps. That the search uses these rightly is only tested.
 - **Making.** Every draft, and every desk that's read from a link or from storage, keeps to the rules
-  for a mat's size and what's on it, and a layout is refused just when it breaks one. A change that's
-  made does just what it says, and covers up or cuts off nothing. The desk that's played has just the
-  layout's things, on their squares. That no good change is refused is only tested.
-- **Par.** If a desk is given a par, some way delivers it in that many foldings. The search never
-  gives up on a desk without erasers. That a par can't be beaten is only tested.
-- **Trials.** Noting a delivery leaves that layout with the lower of it and its earlier best, and
-  changes no other layout's. The text that's written for a draft reads back as just that draft, with
-  its best trials. The code that keeps a desk's journey or best result is never handed a trial in
-  place of a desk. Which delivery is noted, and what Save does with the best, are only tested.
-- **Links.** The text that's written for a desk reads back as just that layout and title, and in
-  storage with its par too. A link's text that's cut short anywhere is refused as damaged. Putting it
-  in the address and taking it out are only tested.
-- **Whose journey it is.** Two desks that players have made have the same key only if they have the
-  same id and layout. That journeys and best results are kept under it, that each desk gets a new
-  id, and that none of the twelve has such a key, are only tested.
+  for a mat's size and what's on it. A layout is refused only if it breaks one. A change does just
+  what it says, and covers up or cuts off nothing. The desk that's played has just the layout's
+  things, on their squares. That no good change is refused, and that a copy of one of the twelve
+  matches it, are only tested.
+- **Trials.** When a trial's result is recorded, that layout's best becomes the lower of the new and
+  the old, and no other layout's changes. A trial never gets a kept journey or a best result of its
+  own, as a desk does. The rest is only tested, including that the right result is recorded and
+  saved, that the draft comes back untouched, and that a trial plays like any other desk.
+- **Writing down and reading back.** Each of these reads back just as it was written: a journey
+  that's under way, a draft with its best trials, a saved desk with its par, and a link's layout and
+  title. A link's text that's cut short anywhere is refused. A kept journey, however it's damaged,
+  never reads as a position that the rules couldn't reach, and has all of its text's moves or none.
+- **Whose journey it is.** The name under which one of My desks keeps its journey and best result
+  differs for each id and layout. That each desk gets a new id, that the name is always used, and
+  that it can't clash with one of the twelve's, are only tested.
 
-These are about calls that return. Opening and rehanging the paper are also proved not to panic,
-short of overflowing a coordinate. Five things are checked as the page runs: that a new journey's
-desk is tidy, that only a closed cube is unfolded, that paper is hung from one of its own squares,
-that a hint's chart is finished before it's read, and that a copy of one of the twelve keeps to the
-rules for making a desk. No claim covers what the page draws or says, or which move it hands to the
-rules.
+The proofs take some definitions on trust, such as which face a crease leads to, which way is
+upright, and which move a saved or hinted step stands for. Those are tested, as listed below.
+
+It isn't proved that a search always ends, or that the page never stops with an error. Some things
+are checked as it runs instead, such as that a new journey's desk is tidy, and that only a closed
+cube is unfolded.
 
 ## What's only tested
 
