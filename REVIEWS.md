@@ -53,3 +53,49 @@ README.md allows each of these, but each loses something.
   subfolder. Making and trying a desk while offline, and with storage blocked.
 
 No other browser was tried, nor a real phone, nor the sound.
+
+## 2027-01-08, a second look, at d3f40a1
+
+One more bug was found, which needs an odd address. The code hasn't changed since the review above,
+so its bug and its questions stand. Everything here was seen on the built page, in Chromium.
+
+### Bug: where the address has a doubled slash, a link opens a dialog that can't be closed
+
+Serve site/dist at the top of a site, from a server that takes `//` for `/`, as Python's does.
+
+1. Open the game with one slash too many after the site's name, so that its path is `//`. It plays
+   as usual.
+2. Press Desks, Make a desk, Save and Share. The link that's given has `//#desk=` in it.
+3. Open that link in a fresh browser.
+
+**Right answer.** "My desk" starts and can be played, and the link leaves the address. README.md says
+that a link the page gave opens as its desk, and that a reload doesn't open it again.
+
+**What it did.** The desk is added, but behind "Working out the par of “My desk”…", which was still
+there after 15 s. Cancel, Escape and a click outside do nothing, so the game can't be reached.
+
+- A reload gets past it, but the link stays in the address. Delete the desk and reload, and the desk
+  is back, and so is the dialog.
+- If that link is cut short, "This link is damaged" can't be closed, even after a reload.
+- A good link sticks in the same way after a query with a backslash in it, as in `/?a=b\c|d#desk=…`.
+
+### What was tried, and held
+
+- 1,108 hints partway through random journeys on 144 random desks, open and closed, against a search
+  written for this review. Every count agreed, as did the 8 that said it can't be delivered.
+- What the maker says of 63 random desks that can't be delivered, against the same model. It named
+  just the right 81 stamps, and the right turns for the 50 that can be cured.
+- 547 large, crowded desks with eight erasers, by link. The search gave up on 20, and none took over
+  about 6 s. On the 13 slowest that had a par, following the hints delivered in par.
+- Links by way of index.html, with a query, with `=` escaped, in a folder with a space and an accent
+  in its name, and on a slow network. One with a full stop or `?utm=1` after it is called damaged.
+- A link that arrives during each question, Share or How to play. The browser's Back and Forward,
+  including back to a page that slept while another tab earned stars.
+- A desk that's edited, and one that's deleted, while another tab plays it. Undo of a Restart after
+  a trial. A new title on a desk that's under way. Undo of each change to a stamp.
+- Double clicks on Leave and Delete, and Enter held down on Delete.
+- Titles typed in the middle, through an input method, and with half an emoji. Dark mode.
+- 300 saved desks, listed in 1 s. A journey of 80 foldings, reloaded, partly undone and delivered.
+- 4,400 random clicks, taps, drags, keys, links and reloads, many during a fold. None raised an error.
+
+No other browser was tried, nor a real phone, nor the sound.
