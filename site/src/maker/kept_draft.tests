@@ -12,11 +12,17 @@ fn shown(tab: BrowserTab) -> List<Text> {
   [tab.value("Title"), picture(tab), stamps(tab), verdict(tab)] + tab.texts(css(".size"))
 }
 
-fn offers_draft(tab: BrowserTab) -> Bool {
+pub fn offers_draft(tab: BrowserTab) -> Bool {
   tab.click("Desks")
   is_offered = tab.is_visible("Go on with my draft")
   tab.click("Close")
   is_offered
+}
+
+pub fn go_on(tab: BrowserTab) { play(tab, ["Desks", "Go on with my draft"]) }
+
+pub fn title_and_pins(tab: BrowserTab) -> (Text, Text) {
+  (tab.value("Title"), picture(tab).cut_text("Pins: ").1 else "")
 }
 
 test "a reload comes back to the draft as it was, and so can a new tab" {
@@ -202,4 +208,54 @@ test "where the browser can't save a best trial, the page says so, and the draft
   tab.reload()
   expect verdict(tab) == "The par is 1."
   expect picture(tab) == "The cube is on B3, and the envelope on F4."
+}
+
+test "an older tab goes on with the later work, and so do a reload and a new tab" {
+  set_time_limit(120s)
+  first = make_blank()
+  click_all(first, "Pin A1")
+  older = open_game()
+  click_all(first, "A2 A3")
+  first.type("Title", "Keep me")
+  click_all(first, "Leave")
+  first.close()
+  go_on(older)
+  expect title_and_pins(older) == ("Keep me", "A1, A2 and A3.")
+  older.reload()
+  expect title_and_pins(older) == ("Keep me", "A1, A2 and A3.")
+  later = open_game()
+  go_on(later)
+  expect title_and_pins(later) == ("Keep me", "A1, A2 and A3.")
+}
+
+test "the tab that began a draft goes on with another's later work, and its best trial" {
+  set_time_limit(120s)
+  first = make_short_desk()
+  click_all(first, "Leave")
+  second = open_game()
+  go_on(second)
+  click_all(second, "Pin A1")
+  try_it(second)
+  go_the_short_way(second)
+  go_back(second)
+  click_all(second, "Leave")
+  second.close()
+  go_on(first)
+  expect title_and_pins(first) == ("My desk", "A1.") and first.is_disabled("Undo")
+  expect verdict(first) == "The par is 1. Your best is 1."
+}
+
+test "a tab with no work of its own offers the kept draft, and asks before replacing it" {
+  set_time_limit(120s)
+  (first, second) = (open_game(), open_game())
+  play(first, ["Desks", "Make a desk"])
+  click_all(first, "Pin A1 A2 A3")
+  first.type("Title", "Keep me")
+  click_all(first, "Leave")
+  first.close()
+  expect offers_draft(second)
+  play(second, ["Desks", "Make a desk"])
+  expect second.has_text(css(".confirm"), "The changes to “Keep me” haven't been saved.")
+  play(second, ["Cancel", "Go on with my draft"])
+  expect title_and_pins(second) == ("Keep me", "A1, A2 and A3.")
 }
