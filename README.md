@@ -79,7 +79,21 @@ On a phone held either way, the mat stays in view while the rest scrolls.
 - A change that breaks these rules is refused, with the reason. Every change can be undone, until a
   reload. A spell of typing is one change.
 - The draft survives a reload, and **Leave** keeps it too. Desks then offers to go on with it, and
-  asks before another takes its place. Each tab has its own, and a new tab has the one last changed.
+  asks before another takes its place.
+
+### Drafts in several tabs
+
+- The browser keeps the draft that was last changed. Opening a draft or reloading never replaces it,
+  and nor does a trial that betters nothing.
+- A tab with no unsaved work of its own offers that draft, and asks before another takes its place,
+  as a new tab does. Only looking at a draft doesn't make it a tab's own.
+- If a tab's draft has been carried further in another, **Go on with my draft** and a reload open
+  the later work, with its best trials and nothing to undo. If it's been saved there, it's no longer
+  offered. A draft that's on the screen doesn't change by itself.
+- Where two tabs each hold changes that the other lacks, each goes on with its own, and only the
+  last changed outlasts its tab. Desks then asks only about the tab's own, and a change in a maker
+  that's already open never asks.
+- A tab that has worked on a draft still holds it after it's discarded in another.
 
 ### Par
 

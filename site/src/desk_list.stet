@@ -17,10 +17,13 @@ import ./shelf
 pub lazy view DeskList(on.play, on.close) {
   var mine = shelf.desks()
   var under_way = (levels + @mine).filter(level => journeys.is_under_way(level))
+  var has_draft = draft.offered() is not none
+  live other_drafts = storage.watch(kept_draft.draft_key, on.outside_change: look_again())
   live other_journeys = storage.watch(journeys.key_prefix, on.outside_change: look_again())
   live other_desks = storage.watch(shelf.id_prefix, on.outside_change: look_again())
 
   fn look_again() {
+    @has_draft = draft.offered() is not none
     @mine = shelf.desks()
     @under_way = (levels + @mine).filter(level => journeys.is_under_way(level))
   }
@@ -28,24 +31,23 @@ pub lazy view DeskList(on.play, on.close) {
   action make(fresh: Draft) {
     skip if running
 
-    if draft.current.is_worth_keeping() {
-      detail = if draft.current.is_changed {
-        "The changes to “{draft.current.title}” haven't been saved."
-      } else {
-        "Your best trial of “{draft.current.title}” hasn't been saved."
-      }
+    while draft.offered() is some(doomed) {
+      if not await may_discard(doomed) { return }
 
-      if not await dialog.confirm(
-        "Discard your draft?",
-        detail,
-        accept: "Discard",
-        is_destructive: true,
-      ) {
-        return
+      // If another tab has changed it meanwhile, the answer wasn't about that work.
+      if draft.offered() == doomed {
+        kept_draft.discard(doomed)
+        break
       }
     }
 
     draft.start_over(fresh)
+    open_draft()
+  }
+
+  fn go_on() {
+    offered = draft.offered() else return look_again()
+    if offered != draft.current { draft.start_over(offered) }
     open_draft()
   }
 
@@ -78,8 +80,8 @@ pub lazy view DeskList(on.play, on.close) {
     </header>
     <div class="making">
       <button on.click={make(draft.blank())}><Icon name={icons.plus}/>"Make a desk"</button>
-      if draft.current.is_worth_keeping() {
-        <button on.click={open_draft()}><Icon name={icons.pencil}/>"Go on with my draft"</button>
+      if @has_draft {
+        <button on.click={go_on()}><Icon name={icons.pencil}/>"Go on with my draft"</button>
       }
     </div>
     <ul class="cards" aria-label="The twelve">
@@ -120,6 +122,16 @@ pub lazy view DeskList(on.play, on.close) {
       }
     </ul>
   </dialog.Dialog>
+}
+
+fn may_discard(doomed: Draft) -> Bool {
+  detail = if doomed.is_changed {
+    "The changes to “{doomed.title}” haven't been saved."
+  } else {
+    "Your best trial of “{doomed.title}” hasn't been saved."
+  }
+
+  await dialog.confirm("Discard your draft?", detail, accept: "Discard", is_destructive: true)
 }
 
 view Card(level: Level, is_under_way: Bool, on.choose) {

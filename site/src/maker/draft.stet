@@ -1,4 +1,5 @@
 // The desk that's being made, and every change to it.
+import page
 import unicode
 import extra/undo
 import widgets/dialog
@@ -15,11 +16,12 @@ pub fn copy_of(level: Level) -> Draft { Draft { title: level.title, design: leve
 
 pub fn edit_of(level: Level) -> Draft { Draft { ..copy_of(level), id: level.id() } }
 
-pub var current = kept_draft.find() else blank()
+pub var current = kept_draft.resume() else blank()
 pub var is_open = kept_draft.was_open()
 pub var is_kept = true
 var history = undo.History<Draft>.new(max_steps: Size.largest())
 var is_typing = false
+var run = page.uuid()
 
 pub live design = @current.design
 pub live title: Title? = Title.of(unicode.trim(@current.title))
@@ -27,18 +29,28 @@ pub live best = @current.trials.best_on(@design)
 pub live can_undo = @history.can_undo()
 
 fn set(next: Draft) {
-  @is_kept = kept_draft.keep(next, @current)
-  @current = next
+  @current = changed_to(next)
+  @is_kept = kept_draft.keep(@current)
   @is_typing = false
 }
 
-pub fn start_over(fresh: Draft) {
-  set(fresh)
+fn changed_to(next: Draft) -> Draft {
+  Draft { ..next, lineage: @current.lineage.after_change(@run), is_borrowed: false }
+}
+
+// The draft that Desks offers. Another tab can change this at any time.
+pub fn offered() -> Draft? { kept_draft.offered(@current) }
+
+// Taking up a draft isn't a change, so the one that the browser keeps stays as it is.
+pub fn start_over(next: Draft) {
+  @current = next
+  @is_kept = kept_draft.hold(next)
   @history.clear()
+  @run = page.uuid()
 }
 
 pub fn open() {
-  set(copy @current)
+  stop_typing()
   set_open(true)
 }
 
@@ -79,7 +91,10 @@ pub fn try_out(par: Int) {
 }
 
 pub fn note_delivery(tried: Design, foldings: Int) {
-  @current.trials.note_delivery(tried, foldings)
+  var trials = copy @current.trials
+  trials.note_delivery(tried, foldings)
+  if trials == @current.trials { return }
+  @current = changed_to(Draft { ..@current, trials })
   @is_kept = kept_draft.keep_after_trial(@current)
 }
 
@@ -102,6 +117,7 @@ pub action save(par: Int) {
   }
 
   game.save(id, parcel, par, @current.trials.best_on(parcel.design))
+  kept_draft.finish(@current)
   start_over(blank())
   close()
 }

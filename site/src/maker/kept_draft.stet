@@ -1,27 +1,47 @@
-// The draft as the browser keeps it. A tab has its own for a reload, and the browser has the one
-// that was last changed, for a new tab.
+// The draft as the browser keeps it. A tab holds its own for a reload, and the browser has the one
+// that was last changed, for every tab.
+import crc { crc32 }
 import json { Json }
+import page
 import ../journeys { store }
 import ../rules/design { Design }
+import ../rules/lineage { Lineage }
 import ../rules/link
 import ../rules/trials { Trials }
 import ../shelf
 
-// The title is whatever has been typed. A draft has an id if it's to replace one of My desks.
+// The title is whatever has been typed. A draft has an id if it's to replace one of My desks. It's
+// borrowed if other tabs made all of its changes.
 pub data Draft {
   title: Text,
   design: Design,
   id: Text? = none,
   is_changed: Bool = false,
   trials: Trials = Trials {},
+  lineage: Lineage = Lineage {},
+  is_borrowed: Bool = false,
 }
 
 pub fn Draft.is_worth_keeping(self) -> Bool { @is_changed or not @trials.is_empty() }
 
-data Kept { title: Text, layout: Text, id: Text?, is_changed: Bool, bests: Map<Text, Int> = Map() }
+data Kept {
+  title: Text,
+  layout: Text,
+  id: Text?,
+  is_changed: Bool,
+  bests: Map<Text, Int> = Map(),
+  changes: Map<Text, Int>? = none,
+  is_borrowed: Bool = false,
+}
+
 Kept is Json { is_saved = true }
 
-const draft_key = "draft"
+// The changes that have gone into My desks, which another tab may still hold as a draft.
+data Finished { changes: Map<Text, Int> }
+Finished is Json { is_saved = true }
+
+pub const draft_key = "draft"
+const finished_key = "draft/finished"
 const open_key = "making"
 
 fn written(draft: Draft) -> Text {
@@ -32,6 +52,8 @@ fn written(draft: Draft) -> Text {
     id: draft.id,
     is_changed: draft.is_changed,
     bests: draft.trials.fewest_foldings,
+    changes: draft.lineage.changes_by_run,
+    is_borrowed: draft.is_borrowed,
   })
 }
 
@@ -39,25 +61,63 @@ fn read(text: Str) -> Draft? {
   kept = try json.try_decode<Kept>(text)
   design = link.read_design(kept.layout) catch _ { return none }
   if kept.id is some(id) and not id.starts_with(shelf.id_prefix) { return none }
-  trials = Trials { fewest_foldings: kept.bests }
-  Draft { title: kept.title, design, id: kept.id, is_changed: kept.is_changed, trials }
+
+  // An earlier version counted no changes, so its draft is a run that's named after its text.
+  changes_by_run = kept.changes else Map.of([text], it => ("{crc32(0, it)}", 1))
+  Draft {
+    title: kept.title,
+    design,
+    id: kept.id,
+    is_changed: kept.is_changed,
+    trials: Trials { fewest_foldings: kept.bests },
+    lineage: Lineage { changes_by_run },
+    is_borrowed: kept.is_borrowed,
+  }
 }
 
 // This is none if there's no draft, or it's damaged.
-pub fn find() -> Draft? {
-  read(try (Storage.get(:session, draft_key) else Storage.get(:local, draft_key)))
+fn find(area: page.StorageArea) -> Draft? { read(try Storage.get(area, draft_key)) }
+
+fn finished() -> Lineage {
+  record = json.try_decode<Finished>(Storage.get(:local, finished_key) else "")
+  Lineage { changes_by_run: record?.changes else Map() }
 }
 
-// Returns false if the browser wouldn't take it.
-pub fn keep(draft: Draft, in_place_of: Draft) -> Bool {
-  is_kept = store(:session, draft_key, written(draft))
-  if draft.is_worth_keeping() { return store(:local, draft_key, written(draft)) and is_kept }
+// The browser's draft, if that's this tab's own, carried further.
+fn carried_on(held: Draft, latest: Draft?) -> Draft? {
+  later = try latest
+  if later.lineage == held.lineage or not later.lineage.follows(held.lineage) { return none }
+  Draft { ..later, is_borrowed: held.is_borrowed }
+}
 
-  // The texts can't be compared, since an earlier version wrote the same draft differently.
-  if Storage.get(:local, draft_key) is some(text) and read(text) == in_place_of {
-    _ = Storage.set(:local, draft_key, none)
+fn chosen(held: Draft, latest: Draft?, saved: Lineage) -> Draft? {
+  if carried_on(held, latest) is some(later) { return later }
+  if held.is_worth_keeping() and not held.is_borrowed and not saved.follows(held.lineage) {
+    return held
   }
 
+  Draft { ..(try latest), is_borrowed: true }
+}
+
+// The draft that a tab which holds this one should go on with.
+pub fn offered(held: Draft) -> Draft? { chosen(held, find(:local), finished()) }
+
+// What this tab held before a reload, with any later work on it.
+pub fn resume() -> Draft? {
+  held = try find(:session)
+  later = carried_on(held, find(:local)) else return held
+  _ = Storage.set(:session, draft_key, written(later))
+  later
+}
+
+// Makes it this tab's draft, and leaves the browser's alone. Returns false if it wouldn't go in.
+pub fn hold(draft: Draft) -> Bool { store(:session, draft_key, written(draft)) }
+
+// Keeps a draft that has just been changed. Returns false if the browser wouldn't take it.
+pub fn keep(draft: Draft) -> Bool {
+  is_kept = store(:session, draft_key, written(draft))
+  if draft.is_worth_keeping() { return store(:local, draft_key, written(draft)) and is_kept }
+  discard(draft)
   is_kept
 }
 
@@ -67,8 +127,22 @@ pub fn keep_after_trial(draft: Draft) -> Bool {
   Storage.set(:local, draft_key, written(draft)) and is_kept
 }
 
+// The browser's draft goes only if it has no change that this one lacks.
+pub fn discard(draft: Draft) {
+  if find(:local) is some(latest) and draft.lineage.follows(latest.lineage) {
+    _ = Storage.set(:local, draft_key, none)
+  }
+}
+
+// It has become one of My desks, so no tab need offer it, or an earlier version of it.
+pub fn finish(draft: Draft) {
+  discard(draft)
+  changes = finished().joined(draft.lineage).changes_by_run
+  _ = Storage.set(:local, finished_key, json.encode(Finished { changes }))
+}
+
 pub fn was_open() -> Bool {
-  Storage.get(:session, open_key) is not none and find() is not none
+  Storage.get(:session, open_key) is not none and find(:session) is not none
 }
 
 pub fn note_open(is_open: Bool) {

@@ -48,10 +48,11 @@ test "each of two tabs reloads its own draft, and saving one doesn't drop the ot
   expect picture(first).ends_with("Pins: A1.") and picture(second).ends_with("Pins: H5.")
   wait(1s)
   first.click("Save")
-  expect not offers_draft(first) and offers_draft(open_game())
+  go_on(first)
+  expect picture(first).ends_with("Pins: H5.") and offers_draft(open_game())
   second.click("Save")
   second.reload()
-  expect second.is_visible("Unfold") and not offers_draft(open_game())
+  expect second.is_visible("Unfold") and not offers_draft(open_game()) and not offers_draft(first)
 }
 
 test "a draft that's left is kept, until its maker agrees to discard it" {
@@ -82,7 +83,11 @@ test "a damaged draft is dropped" {
   tab = make_blank()
   click_all(tab, "Pin A1")
   good = tab.stored(:session, "draft") else panic("it's kept")
-  tab.store(:session, "draft", each("nonsense", good.replace("AAAA", "AAAB")))
+  damaged = each("nonsense", good.replace("AAAA", "AAAB"))
+  tab.store(:session, "draft", damaged)
+  tab.reload()
+  expect tab.is_visible("Desk 1 of 12") and offers_draft(tab)  // The browser's copy is still good.
+  tab.store(:local, "draft", damaged)
   tab.reload()
   expect tab.is_visible("Desk 1 of 12") and not offers_draft(tab)
 }
@@ -258,4 +263,49 @@ test "a tab with no work of its own offers the kept draft, and asks before repla
   expect second.has_text(css(".confirm"), "The changes to “Keep me” haven't been saved.")
   play(second, ["Cancel", "Go on with my draft"])
   expect title_and_pins(second) == ("Keep me", "A1, A2 and A3.")
+}
+
+test "a draft from before changes were counted is carried further like any other" {
+  set_time_limit(120s)
+  older = open_game()
+  text = `{"title":"Old","layout":"`
+    + link.written_design(short_hop())
+    + `","id":null,"is_changed":true}`
+  for area in [test_tabs.TabStorageArea.local, :session] { older.store(area, "draft", text) }
+  older.reload()
+  newer = open_game()
+  go_on(newer)
+  click_all(newer, "Pin A1")
+  go_on(older)
+  expect title_and_pins(older) == ("Old", "A1.")
+}
+
+test "a trial that betters nothing is only a look, and leaves another tab's later work" {
+  set_time_limit(120s)
+  first = make_short_desk()
+  try_it(first)
+  go_the_short_way(first)
+  second = open_game()
+  go_on(second)
+  click_all(second, "Pin A1")
+  second.close()
+  play(first, ["Play again"])
+  go_the_short_way(first)
+  go_on(first)
+  expect title_and_pins(first) == ("My desk", "A1.")
+}
+
+test "an open list follows another tab's draft, and asks again if it changes during the question" {
+  set_time_limit(120s)
+  (watcher, maker) = (open_game(), make_blank())
+  watcher.click("Desks")
+  expect not watcher.is_visible("Go on with my draft")
+  click_all(maker, "Pin A1")
+  expect watcher.is_visible("Go on with my draft")
+  play(watcher, ["Make a desk"])
+  maker.type("Title", "Keep me")
+  play(watcher, ["Discard"])
+  expect watcher.has_text(css(".confirm"), "The changes to “Keep me” haven't been saved.")
+  play(watcher, ["Cancel", "Go on with my draft"])
+  expect title_and_pins(watcher) == ("Keep me", "A1.")
 }
