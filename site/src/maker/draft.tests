@@ -1,8 +1,9 @@
 import test_tabs { BrowserTab, css, wait }
 import ../helpers {
   click_all, copy_desk, copy_link, count, fold_over, go_to_desk, make_blank, my_desks, open_game,
-  picture, play, stamps, unfold_over, verdict,
+  open_mine, picture, play, stamps, unfold_over, verdict,
 }
+import ./kept_draft { go_on, offers_draft, title_and_pins }
 import ../trial { go_back, go_the_long_way, go_the_short_way, make_short_desk, try_it }
 
 with test_tabs
@@ -213,4 +214,50 @@ test "a better result from another tab outlasts the saving of a trial" {
   go_the_short_way(other)
   press_save(tab)
   expect my_desks(tab) == ["Hop: best 1, par 1"]
+}
+
+fn says_unsaved(tab: BrowserTab) -> Bool {
+  tab.has_text(css(".slip"), "This browser couldn't save this desk")
+}
+
+test "a Save that fails leaves the draft with its best trial, and saving again makes one desk" {
+  set_time_limit(120s)
+  tab = make_short_desk()
+  tab.type("Title", "Keep me")
+  deliver_trial(tab, go_the_short_way)
+  tab.set_storage_full(true)
+  press_save(tab)
+  expect says_unsaved(tab) and my_desks(tab) == ["Keep me: best 1, par 1, Couldn't be saved"]
+  tab.reload()
+  expect my_desks(tab).is_empty()
+  go_on(tab)
+  expect tab.value("Title") == "Keep me" and verdict(tab) == "The par is 1. Your best is 1."
+  press_save(tab)
+  expect says_unsaved(tab)
+  tab.set_storage_full(false)
+  go_on(tab)
+  press_save(tab)
+  for _ in 0..2 {
+    expect my_desks(tab) == ["Keep me: best 1, par 1"] and not offers_draft(tab)
+    tab.reload()
+  }
+}
+
+test "an edit that can't be saved leaves the older desk's journey and best result, and the draft" {
+  set_time_limit(120s)
+  tab = open_game()
+  save_short_hop(tab, "Hop")
+  go_the_short_way(tab)
+  play(tab, ["Play again"])
+  fold_over(tab, "C3 D3 D4 E4 F4", "E4")
+  play(tab, ["Desks", "Edit Hop", "Pin", "A1"])
+  tab.type("Title", "Hop, with a much longer title")
+  tab.set_storage_full(true)
+  play(tab, ["Save", "Save anyway"])
+  tab.reload()
+  expect my_desks(tab) == ["Hop: best 1, par 1, Under way"]
+  open_mine(tab, 1)
+  expect picture(tab) == "The cube is on E4, and the envelope on F4." and count(tab) == 1
+  go_on(tab)
+  expect title_and_pins(tab) == ("Hop, with a much longer title", "A1.")
 }
