@@ -261,3 +261,27 @@ test "an edit that can't be saved leaves the older desk's journey and best resul
   go_on(tab)
   expect title_and_pins(tab) == ("Hop, with a much longer title", "A1.")
 }
+
+// All but which desk is being played, which any Save changes.
+fn kept_work(tab: BrowserTab) -> List<(Text, Text?)> {
+  tab.stored_keys(:local).filter(key => key != "desk").map(key => (key, tab.stored(:local, key)))
+}
+
+test "with storage full, nothing that's done to a draft harms what was kept" {
+  set_time_limit(240s)
+  tab = open_game()
+  save_short_hop(tab, "Hop")
+  go_the_long_way(tab)
+  play(tab, ["Play again", "Unfold", "Desks", each("Edit Hop", "Copy Hop")])
+  deliver_trial(tab, go_the_short_way)
+  before = kept_work(tab)
+  tab.set_storage_full(true)
+  for changes in ["", "Pin A1", "Pin A2", "Undo Undo", "Wider"] {
+    click_all(tab, changes)
+    expect kept_work(tab) == before
+    press_save(tab)
+    if tab.is_visible("Save anyway") { play(tab, ["Save anyway"]) }
+    expect says_unsaved(tab) and kept_work(tab) == before
+    go_on(tab)
+  }
+}
