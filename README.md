@@ -80,6 +80,7 @@ On a phone held either way, the mat stays in view while the rest scrolls.
   reload. A spell of typing is one change.
 - The draft survives a reload, and **Leave** keeps it too. Desks then offers to go on with it, and
   asks before another takes its place.
+- If the browser can't save a change or a best trial, the page says so, and what it has kept stays.
 
 ### Drafts in several tabs
 
@@ -125,7 +126,6 @@ up after 7 s, and took about 300 MB. A slower device takes longer.
 - A new draft has no best trial, even if it's a copy or an edit of a desk that has a best result.
 - A draft that's had a trial delivered counts as changed, so Desks offers to go on with it, and asks
   before discarding it.
-- If the browser can't save a best trial, the page says so, and the draft that it has kept stays.
 - Saving makes that layout's best trial the desk's best result, with its stars. If the desk keeps a
   best result that it already had, the lower of the two stands.
 
@@ -138,7 +138,9 @@ up after 7 s, and took about 300 MB. A slower device takes longer.
 - Two tabs don't wipe each other's desks, and a damaged desk doesn't harm the others. Where the
   browser can't save, the page says so, and the desk can still be played and shared.
 - A damaged desk is left out of the list. One that couldn't be saved lasts until a reload, and then
-  any older version of it is back.
+  any older version of it is back, with its journey and best result.
+- A Save fails unless there's room for both the desk and its best trial. Desks then goes on offering
+  the draft, even an untouched copy, and saving it again makes no second desk.
 - Of two tabs that edit one desk, the last to save is kept. A tab that's playing a desk goes on with
   the layout that it has, and what it does there never counts for another layout.
 

@@ -85,7 +85,7 @@ async function sweep(tab, kind, { prepare, presses, saved }) {
   const stored = await tab.run(() => [{ ...localStorage }, { ...sessionStorage }])
   const before = await kept(tab)
   const outcomes = new Set()
-  for (const room of [0, 40, 180, 240, 400]) {
+  for (const room of [0, 40, 180, 400, 800]) {
     await tab.run(restoreAndFill, stored, room)
     await tab.reload()
     await tab.press(...presses)

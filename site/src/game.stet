@@ -111,24 +111,36 @@ pub fn choose(next: Level) {
 }
 
 // Saves one of My desks and starts it. Its journey and best result last only if its layout does.
-pub fn save(id: Str, parcel: Parcel, par: Int, best_trial: Int?) {
-  before = shelf.find(id)
-  saved = shelf.save(id, parcel, par)
-  if before?.key() != saved.key() {
-    if before is some(replaced) { forget(replaced) }
+// Returns false if the browser wouldn't take it, and then any stored version is just as it was.
+pub fn save(id: Str, parcel: Parcel, par: Int, best_trial: Int?) -> Bool {
+  desk = shelf.level_of(id, parcel, par)
+  before = shelf.versions(id)
 
-    // It may have had this layout once before, and another tab may have played on since.
-    forget(saved)
+  // It may have had this layout once before, and another tab may have played on since.
+  if not has_layout_of(before, desk) { forget(desk) }
+
+  // There may be room for only one of the two. The best goes in first, as that can be taken back.
+  earlier_best = records.best_on(desk)
+  has_room = (best_trial else earlier_best).map(best => records.note_delivery(desk, best)) else true
+  if has_room { _ = shelf.save(id, parcel, par) } else { shelf.hold(id, desk) }
+  is_saved = not shelf.is_unsaved(desk)
+  if not is_saved and shelf.stored(id)?.key() == desk.key() { records.put_back(desk, earlier_best) }
+  for replaced in before {
+    if not has_layout_of(shelf.versions(id), replaced) { forget(replaced) }
   }
 
-  if best_trial is some(foldings) { records.note_delivery(saved, foldings) }
-  start(saved)
+  start(desk)
+  is_saved
+}
+
+fn has_layout_of(versions: [Level], desk: Level) -> Bool {
+  versions.any(version => version.key() == desk.key())
 }
 
 pub fn delete(doomed: Level) {
   id = doomed.id() else return
+  for version in shelf.versions(id) + [doomed] { forget(version) }
   shelf.remove(id)
-  forget(doomed)
   if @chosen.id() != id { return }
   next = records.first_undelivered() else levels[0]
   if not @level.is_trial() { return start(next) }

@@ -17,13 +17,21 @@ pub fn stars_on(level: Level) -> Int { best_on(level).map(best => level.stars_fo
 
 pub fn first_undelivered() -> Level? { levels.first_where(level => best_on(level) is none) }
 
-pub fn note_delivery(level: Level, foldings: Int) {
+// Returns false if the browser wouldn't take it.
+pub fn note_delivery(level: Level, foldings: Int) -> ignorable Bool {
   proved require not level.is_trial()
 
   key = level.key()
   @saved.change(
     it => it.fewest_foldings[key] = min(foldings, it.fewest_foldings.get(key) else foldings)
   )
+  not @saved.has_failed
+}
+
+pub fn put_back(level: Level, earlier: Int?) {
+  best = earlier else return forget(level)
+  key = level.key()
+  if best_on(level) != best { @saved.change(it => it.fewest_foldings[key] = best) }
 }
 
 pub fn forget(level: Level) {

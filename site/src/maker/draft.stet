@@ -23,19 +23,18 @@ var history = undo.History<Draft>.new(max_steps: Size.largest())
 var is_typing = false
 var run = page.uuid()
 
+// A desk that couldn't be saved is listed until a reload, and the next Save takes its place.
+var failed_id: Text? = none
+
 pub live design = @current.design
 pub live title: Title? = Title.of(unicode.trim(@current.title))
 pub live best = @current.trials.best_on(@design)
 pub live can_undo = @history.can_undo()
 
 fn set(next: Draft) {
-  @current = changed_to(next)
+  @current = Draft { ..next, lineage: @current.lineage.after_change(@run), is_borrowed: false }
   @is_kept = kept_draft.keep(@current)
   @is_typing = false
-}
-
-fn changed_to(next: Draft) -> Draft {
-  Draft { ..next, lineage: @current.lineage.after_change(@run), is_borrowed: false }
 }
 
 // The draft that Desks offers. Another tab can change this at any time.
@@ -43,6 +42,7 @@ pub fn offered() -> Draft? { kept_draft.offered(@current) }
 
 // Taking up a draft isn't a change, so the one that the browser keeps stays as it is.
 pub fn start_over(next: Draft) {
+  if not next.lineage.follows(@current.lineage) { @failed_id = none }
   @current = next
   @is_kept = kept_draft.hold(next)
   @history.clear()
@@ -93,9 +93,7 @@ pub fn try_out(par: Int) {
 pub fn note_delivery(tried: Design, foldings: Int) {
   var trials = copy @current.trials
   trials.note_delivery(tried, foldings)
-  if trials == @current.trials { return }
-  @current = changed_to(Draft { ..@current, trials })
-  @is_kept = kept_draft.keep_after_trial(@current)
+  if trials != @current.trials { set(Draft { ..@current, trials }) }
 }
 
 // `par` has to be that of the draft as it is now.
@@ -103,8 +101,8 @@ pub action save(par: Int) {
   skip if running
 
   parcel = Parcel { title: @title else return, design: @design }
-  id = @current.id else shelf.new_id()
-  if shelf.find(id) is some(saved) and saved.design() != parcel.design {
+  id = @current.id else @failed_id else shelf.new_id()
+  if shelf.versions(id).first() is some(saved) and saved.design() != parcel.design {
     warning = "“{saved.title}” will lose its journey and its best result."
     if not await dialog.confirm(
       "Save a different layout?",
@@ -116,8 +114,15 @@ pub action save(par: Int) {
     }
   }
 
-  game.save(id, parcel, par, @current.trials.best_on(parcel.design))
-  kept_draft.finish(@current)
-  start_over(blank())
+  if game.save(id, parcel, par, @current.trials.best_on(parcel.design)) {
+    kept_draft.finish(@current)
+    start_over(blank())
+  } else {
+    // It's now this tab's unsaved work, even if it's an untouched copy or came from another tab.
+    @failed_id = id
+    @current.is_borrowed = false
+    if not @current.is_worth_keeping() { @current.is_changed = true }
+  }
+
   close()
 }

@@ -1,7 +1,7 @@
 import test_tabs { BrowserTab, css, wait }
 import ../helpers {
-  click_all, copy_desk, copy_link, count, fold_over, go_to_desk, make_blank, my_desks, open_game,
-  open_mine, picture, play, stamps, unfold_over, verdict,
+  click_all, copy_desk, copy_link, count, first_route, fold_over, go_to_desk, make_blank, my_desks,
+  open_game, open_mine, picture, play, stamps, unfold_over, verdict,
 }
 import ./kept_draft { go_on, offers_draft, title_and_pins }
 import ../trial { go_back, go_the_long_way, go_the_short_way, make_short_desk, try_it }
@@ -283,5 +283,42 @@ test "with storage full, nothing that's done to a draft harms what was kept" {
     if tab.is_visible("Save anyway") { play(tab, ["Save anyway"]) }
     expect says_unsaved(tab) and kept_work(tab) == before
     go_on(tab)
+  }
+}
+
+test "after a failed edit, the older desk's journey and best result go only when its layout does" {
+  set_time_limit(120s)
+  tab = open_game()
+  save_short_hop(tab, "Hop")
+  go_the_short_way(tab)
+  play(tab, ["Play again", "Unfold", "Desks", "Edit Hop", "Pin", "A1"])
+  tab.set_storage_full(true)
+  play(tab, ["Save", "Save anyway"])
+  tab.set_storage_full(false)
+  (presses, listed, journeys): (List<Str>, List<Text>, Int) = each(
+    (["Go on with my draft", "Undo", "Save"], ["Hop: best 1, par 1, Under way"], 1),
+    (["Go on with my draft", "Save", "Save anyway"], ["Hop: par 1"], 0),
+    (["Delete Hop", css(".confirm .danger")], [], 0),
+  )
+  play(tab, ["Desks"])
+  play(tab, presses)
+  tab.reload()
+  expect my_desks(tab) == listed
+  expect tab.stored_keys(:local).count(key => key.starts_with("journey/my/")) == journeys
+  expect (tab.stored(:local, "records") == `{"fewest_foldings":{}}`) == (journeys == 0)
+}
+
+test "an untouched copy that can't be saved is offered, and a later Save keeps what it earned" {
+  set_time_limit(120s)
+  tab = copy_desk(1)
+  tab.set_storage_full(true)
+  press_save(tab)
+  play(tab, first_route)
+  tab.set_storage_full(false)
+  go_on(tab)
+  press_save(tab)
+  for _ in 0..2 {
+    expect my_desks(tab) == ["First Post: best 2, par 2"] and not offers_draft(tab)
+    tab.reload()
   }
 }

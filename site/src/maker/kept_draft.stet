@@ -113,18 +113,16 @@ pub fn resume() -> Draft? {
 // Makes it this tab's draft, and leaves the browser's alone. Returns false if it wouldn't go in.
 pub fn hold(draft: Draft) -> Bool { store(:session, draft_key, written(draft)) }
 
-// Keeps a draft that has just been changed. Returns false if the browser wouldn't take it.
+// Keeps a draft that has just been changed. If the browser won't take it, this returns false, and
+// what's there stays.
 pub fn keep(draft: Draft) -> Bool {
-  is_kept = store(:session, draft_key, written(draft))
-  if draft.is_worth_keeping() { return store(:local, draft_key, written(draft)) and is_kept }
-  discard(draft)
-  is_kept
-}
+  is_held = Storage.set(:session, draft_key, written(draft))
+  if draft.is_worth_keeping() {
+    return Storage.set(:local, draft_key, written(draft)) and is_held
+  }
 
-// If the browser won't take it, what's there stays, since a trial mustn't cost its maker the draft.
-pub fn keep_after_trial(draft: Draft) -> Bool {
-  is_kept = Storage.set(:session, draft_key, written(draft))
-  Storage.set(:local, draft_key, written(draft)) and is_kept
+  discard(draft)
+  is_held
 }
 
 // The browser's draft goes only if it has no change that this one lacks.
