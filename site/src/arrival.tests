@@ -1,5 +1,5 @@
 import test_tabs { BrowserTab, css, open_blank_tab, wait }
-import ./helpers { count, fold_over, go_to_desk, my_desks, open_game, picture, unfold_over }
+import ./helpers { count, fold_over, go_to_desk, my_desks, open_game, picture, play, unfold_over }
 import ./rules/design { Design, drawn }
 import ./rules/link { forged }
 import ./shelf { short_hop }
@@ -115,4 +115,26 @@ test "where the browser can't save, the page says so, and the desk can still be 
   fold_over(tab, "C3 D3 D4 E4 F4", "F4")
   expect tab.is_visible("Delivered!")
   expect my_desks(tab) == ["Hop: best 1, par 1, Couldn't be saved"]
+}
+
+test "after a query with a backslash, a link still opens or is refused, and leaves the address" {
+  page = `/?a=b\c|d`
+  address = address_of("Hop", short_hop()).replace("/#", "{page}#")
+  open_game().close()
+  tab = open_blank_tab()
+  follow(tab, address)
+  expect tab.count(css("dialog")) == 0 and tab.address() == page
+  fold_over(tab, "C3 D3 D4 E4 F4", "F4")
+  expect tab.is_visible("Delivered!")
+  play(tab, ["Desks", "Delete Hop", css(".confirm .danger")])
+  tab.reload()
+  wait(1s)
+  expect my_desks(tab).is_empty()
+  follow(tab, address.first_bytes(address.size - 5))
+  expect tab.has_text(css("dialog"), "This link is damaged.")
+  tab.click("Close")
+  expect tab.count(css("dialog")) == 0 and tab.address() == page
+  tab.reload()
+  wait(1s)
+  expect tab.count(css("dialog")) == 0
 }
