@@ -152,6 +152,7 @@ up after 7 s, and took about 300 MB. A slower device takes longer.
   one there has the same title and layout, that one opens instead, where it was left.
 - If a link is cut short, breaks the rules above, or holds a desk with no par, the page says so and
   changes nothing. Either way the link then leaves the address, so a reload doesn't open it again.
+- That holds at any address where the game runs, and the rest of the address stays as it was.
 - A later version has to go on reading rules/link.stet's format, and its search mustn't give up on a
   desk that this one's settles.
 

@@ -21,6 +21,11 @@ async function tryLinks(tab, page, fragment) {
   await tab.shows("My desk")
   await tab.until(isClearAt, page)
   await tab.deliver()
+
+  // The desk is now one of My desks, so this time it starts as the page loads.
+  await tab.open("/?elsewhere")
+  await tab.open(page + fragment)
+  await tab.until(isClearAt, page)
   await tab.press("Desks", "Delete My desk", "Delete")
   await tab.shows("Desks that you make")
   await tab.reload()

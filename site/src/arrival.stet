@@ -1,4 +1,5 @@
 // Opens the desk that's in the address. Nothing is changed until it's known to have a par.
+import browser
 import router
 import widgets/dialog
 import ./appraiser { appraisal_of }
@@ -64,5 +65,7 @@ fn kept(parcel: Parcel) -> Level? {
 
 // The link leaves the address, or a reload would bring back a desk that has since been deleted.
 fn dismiss() {
-  if Href.on_this_site(router.url.cut('#').0) is some(address) { router.replace(address) }
+  // A bare # is the one address that the router takes at any path and query. Then that goes too.
+  router.replace("#")
+  window.history.replace_state(window.history.state, "", window.location.href.cut('#').0)
 }
