@@ -1,5 +1,5 @@
 import test_tabs { css }
-import ./helpers { first_route, go_to_desk, open_game, play }
+import ./helpers { first_route, follow_hints, go_to_desk, open_game, play }
 
 with test_tabs
 
@@ -49,4 +49,19 @@ test "changing desks in the middle of a motion starts the new one clean" {
   expect tab.texts(css(".count")) == ["0"] and tab.is_disabled("Undo")
   expect tab.texts(css(".request"))
     == ["orange face", "green face", "yellow face", "violet face", "blue, upright", "red, upright"]
+}
+
+test "a kept best that's below the par counts as none, and gives way to the next delivery" {
+  tab = open_game()
+  tab.store(:local, "records", `{"fewest_foldings":{"First Post":1,"Postage Due":1}}`)
+  tab.reload()
+  tab.click("Desks")
+  expect tab.texts(css(".cards small"))[..2] == ["par 2", "best 1, par 1"]
+  expect tab.texts(css(".total")) == ["3 of 36 stars"]
+  tab.click("Close")
+  expect tab.is_visible("Desk 1 of 12")
+  follow_hints(tab, 2)
+  tab.click("Desks")
+  expect tab.texts(css(".cards small"))[..2] == ["best 2, par 2", "best 1, par 1"]
+  expect tab.texts(css(".total")) == ["6 of 36 stars"]
 }

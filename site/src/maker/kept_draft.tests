@@ -309,3 +309,27 @@ test "an open list follows another tab's draft, and asks again if it changes dur
   play(watcher, ["Cancel", "Go on with my draft"])
   expect title_and_pins(watcher) == ("Keep me", "A1.")
 }
+
+// Changes the one best trial that's kept, and reloads.
+fn alter_best(tab: BrowserTab, from: Int, to: Int) {
+  for area in [test_tabs.TabStorageArea.local, :session] {
+    text = tab.stored(area, "draft") else panic("it's kept")
+    expect text.contains(":{from}\},\"changes\"")
+    tab.store(area, "draft", text.replace(":{from}\},\"changes\"", ":{to}\},\"changes\""))
+  }
+
+  tab.reload()
+}
+
+test "a best trial that's below the par isn't shown or saved" {
+  set_time_limit(120s)
+  tab = make_short_desk()
+  try_it(tab)
+  go_the_short_way(tab)
+  go_back(tab)
+  alter_best(tab, from: 1, to: -4)
+  expect verdict(tab) == "The par is 1."
+  expect picture(tab) == "The cube is on B3, and the envelope on F4."
+  play(tab, ["Save"])
+  expect my_desks(tab) == ["My desk: par 1"]
+}
