@@ -11,7 +11,11 @@ live saved = storage.slot("records", Records {})
 
 pub live total_stars = levels.sum(level => stars_on(level))
 
-pub fn best_on(level: Level) -> Int? { @saved.value.fewest_foldings.get(level.key()) }
+pub fn best_on(level: Level) -> Int? {
+  claim if result is some(best) { best >= level.par }
+
+  @saved.value.fewest_foldings.get(level.key())
+}
 
 pub fn stars_on(level: Level) -> Int { best_on(level).map(best => level.stars_for(best)) else 0 }
 

@@ -1,5 +1,8 @@
 import test_tabs { css }
 import ./helpers { first_route, follow_hints, go_to_desk, open_game, play }
+import ./rules/design { Design }
+import ./rules/link { Parcel }
+import ./shelf { shelve }
 
 with test_tabs
 
@@ -64,4 +67,20 @@ test "a kept best that's below the par counts as none, and gives way to the next
   tab.click("Desks")
   expect tab.texts(css(".cards small"))[..2] == ["best 2, par 2", "best 1, par 1"]
   expect tab.texts(css(".total")) == ["6 of 36 stars"]
+}
+
+test "on every desk, a kept best is shown and earns stars just if it's at least the par" {
+  set_time_limit(120s)
+  over_par = each(-100, -2, -1, 0, 1)
+  tab = open_game()
+  shelve(tab, "my/1", "Blank", Design.blank(), par: 2)
+  desks = levels + [shelf.level_of("my/1", Parcel { title: "Blank", design: Design.blank() }, 2)]
+  fewest_foldings = Map.of(desks, desk => (desk.key(), desk.par + over_par))
+  tab.store(:local, "records", json.encode(Records { fewest_foldings }))
+  tab.click("Desks")
+  expect tab.texts(css(".cards small")) == desks.map(desk => {
+    if over_par < 0 { "par {desk.par}" } else { "best {desk.par + over_par}, par {desk.par}" }
+  })
+
+  expect tab.count(css(".earned")) == desks.size * if over_par < 0 { 0 } else { 3 - over_par }
 }

@@ -333,3 +333,23 @@ test "a best trial that's below the par isn't shown or saved" {
   play(tab, ["Save"])
   expect my_desks(tab) == ["My desk: par 1"]
 }
+
+test "a kept best trial is shown only beside a par that allows it, and otherwise gives way" {
+  set_time_limit(120s)
+  kept = each(0, 1, 2, 3)
+  tab = make_blank()
+  try_it(tab)
+  follow_hints(tab, 2)
+  go_back(tab)
+  alter_best(tab, from: 2, to: kept)
+  expect verdict(tab)
+    == if kept < 2 { "The par is 2." } else { "The par is 2. Your best is {kept}." }
+  click_all(tab, "Pin A1")
+  wait(1s)
+  tab.click("Undo")
+  expect tab.texts(css(".verdict")) == ["Working out the par…"]
+  try_it(tab)
+  follow_hints(tab, 2)
+  go_back(tab)
+  expect verdict(tab) == "The par is 2. Your best is 2."
+}
