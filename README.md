@@ -34,6 +34,8 @@ while the shapes and the stamps scroll. Short is up to 540 px, or 640 if it's at
 - Undo takes back a Restart, until a reload or a change of desk. A Restart at the start does nothing.
 - Only the moves are kept, and they're played again by the rules. If they're damaged, or one is
   refused, that desk starts afresh and nothing else is touched.
+- A kept best result or best trial that's below its layout's par counts as none. It isn't shown,
+  earns no stars, and gives way to the next delivery.
 - Tabs on different desks don't disturb each other. Of two on one desk, the last to move is kept.
 - Where the browser can't save, journeys last until the page is reloaded. That desk then starts
   afresh, and not from an older move.
@@ -120,9 +122,10 @@ up after 7 s, and took about 300 MB. A slower device takes longer.
   opening a good link, also ends the trial, and keeps the draft as Leave does.
 - An unfinished trial isn't kept, and each starts afresh. The desk that was being played waits just
   as it was, even if it's the one that's being edited.
-- The fewest foldings of a delivered trial are shown beside the par, and are kept with the draft.
-  They belong to the layout that was tried. So a change to the layout hides them, and coming back to
-  it, by Undo or by hand, shows them again. A new title keeps them, and Undo never takes them back.
+- The fewest foldings of a delivered trial are shown beside the par, once that's known, and are kept
+  with the draft. They belong to the layout that was tried. So a change to the layout hides them, and
+  coming back to it, by Undo or by hand, shows them again. A new title keeps them, and Undo never
+  takes them back.
 - A new draft has no best trial, even if it's a copy or an edit of a desk that has a best result.
 - A draft that's had a trial delivered counts as changed, so Desks offers to go on with it, and asks
   before discarding it.
@@ -175,6 +178,9 @@ From the owner since:
 - A journey or a best result belongs to its own desk and layout, and never turns up on another.
 - After a trial, the draft is just as it was left. So is its Undo history, unless there was a reload.
 - A trial is played by the same rules as any other desk.
+- Looking at a draft, in any tab, never loses work.
+- A Save that fails loses nothing that was already kept.
+- No best that's shown is below the par.
 
 Decided here:
 

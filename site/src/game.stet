@@ -227,6 +227,6 @@ pub fn close_around(cell: Cell) {
 }
 
 fn note_delivery(foldings: Int) {
-  if @level.source is :trial(design) { return draft.note_delivery(design, foldings) }
+  if @level.source is :trial(design) { return draft.note_delivery(design, foldings, @level.par) }
   records.note_delivery(@level, foldings)
 }

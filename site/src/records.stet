@@ -1,6 +1,7 @@
 // The player's best results, which the browser keeps.
 import json { Json }
 import storage
+import ./rules/best { after_delivery, believed }
 import ./rules/levels { Level, levels }
 
 // These are kept by each desk's key, so that the desks can be put in another order.
@@ -14,7 +15,7 @@ pub live total_stars = levels.sum(level => stars_on(level))
 pub fn best_on(level: Level) -> Int? {
   claim if result is some(best) { best >= level.par }
 
-  @saved.value.fewest_foldings.get(level.key())
+  believed(@saved.value.fewest_foldings.get(level.key()), level.par)
 }
 
 pub fn stars_on(level: Level) -> Int { best_on(level).map(best => level.stars_for(best)) else 0 }
@@ -25,9 +26,9 @@ pub fn first_undelivered() -> Level? { levels.first_where(level => best_on(level
 pub fn note_delivery(level: Level, foldings: Int) -> ignorable Bool {
   proved require not level.is_trial()
 
-  key = level.key()
+  (key, par) = (level.key(), level.par)
   @saved.change(
-    it => it.fewest_foldings[key] = min(foldings, it.fewest_foldings.get(key) else foldings)
+    it => it.fewest_foldings[key] = after_delivery(it.fewest_foldings.get(key), foldings, par)
   )
   not @saved.has_failed
 }
@@ -40,7 +41,7 @@ pub fn put_back(level: Level, earlier: Int?) {
 
 pub fn forget(level: Level) {
   key = level.key()
-  if best_on(level) is not none {
+  if @saved.value.fewest_foldings.has(key) {
     @saved.change(it => { _ = it.fewest_foldings.swap_remove(key) })
   }
 }

@@ -28,7 +28,6 @@ var failed_id: Text? = none
 
 pub live design = @current.design
 pub live title: Title? = Title.of(unicode.trim(@current.title))
-pub live best = @current.trials.best_on(@design)
 pub live can_undo = @history.can_undo()
 
 fn set(next: Draft) {
@@ -85,14 +84,17 @@ pub fn take_back() {
 }
 
 // `par` has to be that of the draft as it is now.
+pub fn best(par: Int) -> Int? { @current.trials.best_on(@design, par) }
+
+// `par` has to be that of the draft as it is now.
 pub fn try_out(par: Int) {
   stop_typing()
   game.start(Level { title: @title else "My draft", note: "", par, source: :trial(@design) })
 }
 
-pub fn note_delivery(tried: Design, foldings: Int) {
+pub fn note_delivery(tried: Design, foldings: Int, par: Int) {
   var trials = copy @current.trials
-  trials.note_delivery(tried, foldings)
+  trials.note_delivery(tried, foldings, par)
   if trials != @current.trials { set(Draft { ..@current, trials }) }
 }
 
@@ -114,7 +116,7 @@ pub action save(par: Int) {
     }
   }
 
-  if game.save(id, parcel, par, @current.trials.best_on(parcel.design)) {
+  if game.save(id, parcel, par, @current.trials.best_on(parcel.design, par)) {
     kept_draft.finish(@current)
     start_over(blank())
   } else {

@@ -40,7 +40,9 @@ pub lazy view Maker() {
     if tools.postage is some(postage) { <PostagePicker postage={postage}/> }
     <p role="status" class="verdict" class.trouble={verdict.is_warning}>
       {verdict.text}
-      if draft.best is some(best) { " " <span class="best">"Your best is {best}."</span> }
+      if @appraisal is some(:par(par)) and draft.best(par) is some(best) {
+        " " <span class="best">"Your best is {best}."</span>
+      }
     </p>
     <div class="buttons">
       <button disabled={not draft.can_undo} on.click={tools.take_back()}>

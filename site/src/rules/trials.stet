@@ -1,4 +1,5 @@
 // The fewest foldings in which a maker has delivered each layout of a draft.
+import ./best { after_delivery, believed }
 import ./design { Design }
 import ./link
 
@@ -7,24 +8,30 @@ pub data Trials { fewest_foldings: Map<Text, Int> = Map() }
 
 pub fn Trials.is_empty(self) -> Bool { @fewest_foldings.is_empty() }
 
-pub fn Trials.best_on(self, design: Design) -> Int? {
+fn Trials.kept_on(self, design: Design) -> Int? {
   @fewest_foldings.get(link.written_design(design))
 }
 
-pub fn Trials.note_delivery(edit self, design: Design, foldings: Int) {
-  claim @best_on(design) == min(foldings, (old self).best_on(design) else foldings)
+pub fn Trials.best_on(self, design: Design, par: Int) -> Int? {
+  claim if result is some(best) { best >= par }
 
-  // No result is lost or made worse, and none turns up on a layout that wasn't delivered.
+  believed(@kept_on(design), par)
+}
+
+pub fn Trials.note_delivery(edit self, design: Design, foldings: Int, par: Int) {
+  claim @kept_on(design) == min(foldings, (old self).best_on(design, par) else foldings)
+
+  // No true result is lost or made worse, and none turns up on a layout that wasn't delivered.
   claim every any_design: Design {
-    if (old self).best_on(any_design) is some(was) {
-      @best_on(any_design) is some(now) and now <= was
+    if (old self).best_on(any_design, par) is some(was) {
+      @kept_on(any_design) is some(now) and now <= was
     }
   }
 
   claim every other: Design {
-    other == design or @best_on(other) == (old self).best_on(other)
+    other == design or @kept_on(other) == (old self).kept_on(other)
   }
 
-  best = min(foldings, @best_on(design) else foldings)
+  best = after_delivery(@kept_on(design), foldings, par)
   @fewest_foldings[link.written_design(design)] = best
 }
