@@ -7,6 +7,7 @@ envelope in few foldings, with each stamp on the face of its own color.
     stet run --watch    # serves it at http://127.0.0.1:8080
     stet prove          # proves the claims
     stet test           # runs the tests, a few of them in Chromium
+    stet test --scripts # also runs those in test/, on the built page
     stet release        # writes the site to site/dist
 
 It's HTML and SVG, written in Stet, and needs Node 22.15 or later to build. Stet's pages are
@@ -230,9 +231,15 @@ is kept is only tested**, in one tab or several.
   things, on their squares. That no good change is refused, and that a copy of one of the twelve
   matches it, are only tested.
 - **Trials.** When a trial's result is recorded, that layout's best becomes the lower of the new and
-  the old, and no other layout's changes. A trial never gets a kept journey or a best result of its
-  own, as a desk does. The rest is only tested, including that the right result is recorded and
-  saved, that the draft comes back untouched, and that a trial plays like any other desk.
+  the old, unless the old is below the par, and no other layout's changes. A trial never gets a kept
+  journey or a best result of its own, as a desk does. The rest is only tested, including that the
+  right result is recorded and saved, that the draft comes back untouched, and that a trial plays
+  like any other desk.
+- **Damaged bests.** A best result that's read is never below its desk's par, nor a best trial below
+  the par that it's read with. That the maker reads it with the right par is only tested.
+- **Which draft is offered.** A tab with unsaved work of its own is offered that, or a later version
+  of it. The browser's draft is offered unless the tab's own is the same, or has changes that it
+  lacks. What counts as a later version, as saved and as a tab's own is only tested.
 - **Writing down and reading back.** Each of these reads back just as it was written: a journey
   that's under way, a draft with its best trials, a saved desk with its par, and a link's layout and
   title. A link's text that's cut short anywhere is refused. A kept journey, however it's damaged,
@@ -273,6 +280,9 @@ cube is unfolded.
   not on the page. The times above were measured by hand.
 - Making, keeping and sharing on the page: the tools, Undo, the draft, edits, links that are good or
   bad, several tabs, damage, full storage and phones.
+- Drafts in several tabs. Three tabs take random steps, beside a plain account of the rules above.
+- That a Save that fails loses nothing, with storage full, and in Chromium with a little room left.
+- Links at odd addresses, such as a doubled slash, in Chromium.
 - Trials on the page: that one plays as its desk would, each way out of one, that the draft, its Undo
   history and the waiting desk come back untouched, the best that's shown and saved, and phones.
 - The rest of the page: where the paper and its stamps are drawn, the preview, the messages, the
@@ -292,6 +302,7 @@ The tests play the sound, but nobody has listened to it.
 | journeys.stet | What the browser keeps of it, written as rules/diary.stet says |
 | shelf.stet | My desks. share.stet gives a link to one, and arrival.stet opens a link |
 | maker/ | The screen on which a desk is made. Start at draft.stet. Its best trials are in rules/trials.stet |
+| maker/kept_draft.stet | What the browser keeps of a draft, and which one a tab goes on with. rules/lineage.stet tells later work from other work |
 
 The dialogs and the maker are downloaded after the first screen, and a par is worked out in a worker.
 

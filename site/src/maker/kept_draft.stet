@@ -91,6 +91,23 @@ fn carried_on(held: Draft, latest: Draft?) -> Draft? {
 }
 
 fn chosen(held: Draft, latest: Draft?, saved: Lineage) -> Draft? {
+  // A tab never loses sight of its own unsaved work.
+  claim if held.is_worth_keeping() and not held.is_borrowed and not saved.follows(held.lineage) {
+    result is some(next)
+      and not next.is_borrowed
+      and (next == held or next.lineage.follows(held.lineage))
+  }
+
+  // The browser's draft is offered unless the tab has work of its own that it lacks.
+  claim if latest is some(kept) {
+    result is some(next)
+      and (Draft { ..next, is_borrowed: kept.is_borrowed } == kept
+        or next == held
+          and not held.is_borrowed
+          and held.is_worth_keeping()
+          and (kept.lineage == held.lineage or not kept.lineage.follows(held.lineage)))
+  }
+
   if carried_on(held, latest) is some(later) { return later }
   if held.is_worth_keeping() and not held.is_borrowed and not saved.follows(held.lineage) {
     return held
@@ -100,10 +117,16 @@ fn chosen(held: Draft, latest: Draft?, saved: Lineage) -> Draft? {
 }
 
 // The draft that a tab which holds this one should go on with.
-pub fn offered(held: Draft) -> Draft? { chosen(held, find(:local), finished()) }
+pub fn offered(held: Draft) -> Draft? {
+  claim Storage.set never called
+
+  chosen(held, find(:local), finished())
+}
 
 // What this tab held before a reload, with any later work on it.
 pub fn resume() -> Draft? {
+  claim before Storage.set(area, _, _) { area == :session }
+
   held = try find(:session)
   later = carried_on(held, find(:local)) else return held
   _ = Storage.set(:session, draft_key, written(later))
@@ -111,7 +134,11 @@ pub fn resume() -> Draft? {
 }
 
 // Makes it this tab's draft, and leaves the browser's alone. Returns false if it wouldn't go in.
-pub fn hold(draft: Draft) -> Bool { store(:session, draft_key, written(draft)) }
+pub fn hold(draft: Draft) -> Bool {
+  claim before Storage.set(area, _, _) { area == :session }
+
+  store(:session, draft_key, written(draft))
+}
 
 // Keeps a draft that has just been changed. If the browser won't take it, this returns false, and
 // what's there stays.
