@@ -74,6 +74,42 @@ test "the preview shows where each face would land, and follows Flip and Turn" {
   expect remark(tab) == "A flap would hang off the mat." and tab.count(css(".refused")) == 1
 }
 
+test "pressing a shape again goes through its ways, with each face where the journey has left it" {
+  set_time_limit(120s)
+  (desk, foldings): (Int, List<(Str, Str, Str)>) = each(
+    (
+      10,
+      [
+        ("Cross", "red D5, orange A5, yellow B6, blue C5, violet B4", "D5"),
+        ("Bolt", "orange E5, yellow F6, green F5, blue G6, violet H6", "H6"),
+        ("Cross", "red F5, orange I5, yellow H4, green H5, blue G5", "H5"),
+      ],
+    ),
+    (
+      12,
+      [
+        ("Key", "red B4, orange A6, yellow B3, blue C5, violet B5", "B3"),
+        ("Glider", "red B4, orange A3, green C2, blue C3, violet D3", "D3"),
+        ("Key", "red B4, orange A3, yellow B3, green A2, blue C3", "B3"),
+        ("Key", "red B4, orange A3, green B6, blue C4, violet B5", "B4"),
+        ("Swan", "orange C1, yellow B3, green C2, blue C3, violet D3", "D3"),
+        ("Hammer", "red G4, orange E3, yellow F3, green G2, blue G3", "G3"),
+        ("Key", "red I4, orange I3, yellow J3, green J2, violet H3", "J3"),
+      ],
+    ),
+  )
+  tab = open_game()
+  tab.set_frame_rate(4)
+  go_to_desk(tab, desk)
+  for (shape, flaps, kept) in foldings {
+    play(tab, [kept])
+    browse_to(tab, flaps, button: shape)
+    play(tab, ["Unfold", kept])
+  }
+
+  expect tab.texts(css(".count")) == ["{foldings.size}"]
+}
+
 test "dots mark just the squares that one folding can cover" {
   tab = open_game()
   for name in ["F3", "E4", "A1"] { expect tab.count(css(".dot[data-cell={name}]")) == 1 }

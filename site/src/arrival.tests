@@ -1,8 +1,10 @@
 import test_tabs { BrowserTab, css, open_blank_tab, wait }
-import ./helpers { count, fold_over, go_to_desk, my_desks, open_game, picture, play, unfold_over }
+import ./helpers {
+  count, everything_stored, fold_over, follow_link, go_to_desk, my_desks, open_game, picture, play,
+  short_hop, unfold_over,
+}
 import ./rules/design { Design, drawn }
 import ./rules/link { forged }
-import ./shelf { short_hop }
 
 with test_tabs
 
@@ -16,29 +18,20 @@ fn postage_due(stamp: Str) -> Design {
   drawn(". . . . . *\n. . . . . .\n. . {stamp} . . .\n. C . . E .\n. * . . . .")
 }
 
-fn follow(tab: BrowserTab, address: Str) {
-  tab.visit(address)
-  wait(1s)
-}
-
-fn everything_stored(tab: BrowserTab) -> List<(Text, Text?)> {
-  tab.stored_keys(:local).map(key => (key, tab.stored(:local, key)))
-}
-
 test "a link starts its desk and adds it once, and one that's cut short changes nothing" {
   address = address_of(odd_title, postage_due("V>"))
   open_game().close()
   tab = open_blank_tab()
-  follow(tab, address)
+  follow_link(tab, address)
   expect tab.texts(css(".slip h2, .par")) == [odd_title, "par 1"] and tab.address() == "/"
   fold_over(tab, "C3 C4 C5 D4 E4", "E4")
   expect tab.count(css(".earned")) == 3
   tab.click("Desks")
   expect tab.texts(css(".total")) == ["0 of 36 stars"]
-  follow(tab, address)
+  follow_link(tab, address)
   expect count(tab) == 0 and tab.count(css("dialog")) == 0
   expect my_desks(tab) == ["{odd_title}: best 1, par 1"]
-  follow(tab, address.first_bytes(address.size - 1))
+  follow_link(tab, address.first_bytes(address.size - 1))
   expect tab.has_text(css("dialog"), "This link is damaged.")
   tab.click("Close")
   expect my_desks(tab) == ["{odd_title}: best 1, par 1"] and tab.address() == "/"
@@ -46,14 +39,14 @@ test "a link starts its desk and adds it once, and one that's cut short changes 
 
 test "a link opens the desk with its title and layout where it was left, and no other" {
   tab = open_game()
-  follow(tab, address_of("Hop", short_hop()))
+  follow_link(tab, address_of("Hop", short_hop()))
   unfold_over(tab, "C3 D3 D4 E4 F4")
   for (title, design) in [("Skip", short_hop()), ("Hop", Design.blank())] {
-    follow(tab, address_of(title, design))
+    follow_link(tab, address_of(title, design))
     expect count(tab) == 0
   }
 
-  follow(tab, address_of("Hop", short_hop()))
+  follow_link(tab, address_of("Hop", short_hop()))
   expect count(tab) == 1 and tab.is_visible("Fold up")
   expect my_desks(tab) == ["Hop: par 1, Under way", "Skip: par 1", "Hop: par 2"]
 }
@@ -78,7 +71,7 @@ test "a link that's refused says why, and changes nothing" {
   go_to_desk(tab, 10)
   fold_over(tab, "A5 B4 B6 C5 D5", "D5")
   before = (picture(tab), everything_stored(tab))
-  follow(tab, address)
+  follow_link(tab, address)
   expect tab.texts(css("dialog p")) == ["{reason} Nothing has been changed."]
   tab.click("Close")
   expect (picture(tab), everything_stored(tab)) == before
@@ -91,7 +84,7 @@ test "a link that's canceled, or overtaken by another, adds nothing" {
   tab.click("Cancel")
   wait(1s)
   tab.visit(address_of("Overtaken", short_hop()))
-  follow(tab, address_of("Latest", Design.blank()))
+  follow_link(tab, address_of("Latest", Design.blank()))
   expect my_desks(tab) == ["Latest: par 2"]
 }
 
@@ -110,7 +103,7 @@ test "tabs that open links at the same time keep every desk, and each just once"
 test "where the browser can't save, the page says so, and the desk can still be played" {
   tab = open_game()
   tab.set_storage_full(true)
-  follow(tab, address_of("Hop", short_hop()))
+  follow_link(tab, address_of("Hop", short_hop()))
   expect tab.has_text(css(".slip"), "This browser couldn't save this desk")
   fold_over(tab, "C3 D3 D4 E4 F4", "F4")
   expect tab.is_visible("Delivered!")
@@ -122,7 +115,7 @@ test "after a query with a backslash, a link still opens or is refused, and leav
   address = address_of("Hop", short_hop()).replace("/#", "{page}#")
   open_game().close()
   tab = open_blank_tab()
-  follow(tab, address)
+  follow_link(tab, address)
   expect tab.count(css("dialog")) == 0 and tab.address() == page
   fold_over(tab, "C3 D3 D4 E4 F4", "F4")
   expect tab.is_visible("Delivered!")
@@ -130,7 +123,7 @@ test "after a query with a backslash, a link still opens or is refused, and leav
   tab.reload()
   wait(1s)
   expect my_desks(tab).is_empty()
-  follow(tab, address.first_bytes(address.size - 5))
+  follow_link(tab, address.first_bytes(address.size - 5))
   expect tab.has_text(css("dialog"), "This link is damaged.")
   tab.click("Close")
   expect tab.count(css("dialog")) == 0 and tab.address() == page

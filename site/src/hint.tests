@@ -1,5 +1,7 @@
 import test_tabs { BrowserTab, css, wait }
-import ./helpers { browse_to, choice, follow_hints, go_to_desk, open_game, planned, play, remark }
+import ./helpers {
+  browse_to, choice, fold_over, follow_hints, go_to_desk, open_game, planned, play, remark,
+}
 import ./rules/diary
 import ./rules/model { fewest_foldings, random_desk }
 import ./rules/route { Route, route_on }
@@ -52,25 +54,14 @@ test "a hint that's still being looked for is dropped when the desk changes" {
   expect choice(tab) == before and not remark(tab).contains("way")
 }
 
-// Makes one folding. `flaps` is its preview, as `planned` words it.
-fn fold(tab: BrowserTab, shape: Str, flaps: Str, kept: Str) {
-  play(tab, [kept])
-  for _ in 0..48 {
-    if planned(tab) == flaps { return play(tab, ["Unfold", kept]) }
-    tab.click(shape)
-  }
-
-  panic("that shape can't lie that way")
-}
-
 test "a hint finds that a stamp has been walled in, and finds a way again after Undo" {
   set_time_limit(240s)
   tab = open_game()
   tab.set_frame_rate(4)
   go_to_desk(tab, 10)
-  fold(tab, "Cross", "red D5, orange A5, yellow B6, blue C5, violet B4", "D5")
-  fold(tab, "Bolt", "orange E5, yellow F6, green F5, blue G6, violet H6", "H6")
-  fold(tab, "Cross", "red F5, orange I5, yellow H4, green H5, blue G5", "H5")
+  fold_over(tab, "A5 B4 B6 C5 D5", "D5")
+  fold_over(tab, "E5 F5 F6 G6 H6", "H6")
+  fold_over(tab, "F5 G5 H4 H5 I5", "H5")
   before = planned(tab)
   play(tab, ["Hint"])
   expect remark(tab) == "It can't be delivered from here. Try Undo."
@@ -84,19 +75,19 @@ fn open_after_a_poor_start() -> BrowserTab {
   tab = open_game()
   tab.set_frame_rate(4)
   go_to_desk(tab, 12)
-  fold(tab, "Key", "red B4, orange A6, yellow B3, blue C5, violet B5", "B3")
-  fold(tab, "Glider", "red B4, orange A3, green C2, blue C3, violet D3", "D3")
+  fold_over(tab, "A6 B3 B4 B5 C5", "B3")
+  fold_over(tab, "A3 B4 C2 C3 D3", "D3")
   tab
 }
 
 test "five foldings deliver the cube after a poor start on the last desk" {
   set_time_limit(120s)
   tab = open_after_a_poor_start()
-  fold(tab, "Key", "red B4, orange A3, yellow B3, green A2, blue C3", "B3")
-  fold(tab, "Key", "red B4, orange A3, green B6, blue C4, violet B5", "B4")
-  fold(tab, "Swan", "orange C1, yellow B3, green C2, blue C3, violet D3", "D3")
-  fold(tab, "Hammer", "red G4, orange E3, yellow F3, green G2, blue G3", "G3")
-  fold(tab, "Key", "red I4, orange I3, yellow J3, green J2, violet H3", "J3")
+  fold_over(tab, "A2 A3 B3 B4 C3", "B3")
+  fold_over(tab, "A3 B4 B5 B6 C4", "B4")
+  fold_over(tab, "B3 C1 C2 C3 D3", "D3")
+  fold_over(tab, "E3 F3 G2 G3 G4", "G3")
+  fold_over(tab, "H3 I3 I4 J2 J3", "J3")
   expect tab.is_visible("Delivered!")
 }
 

@@ -1,24 +1,17 @@
 import test_tabs { BrowserTab, css, wait }
-import ./helpers { choice, open_game, planned, play }
+import ./helpers { choice, open_game, planned, play, press_all }
 
 with test_tabs
 
-fn press_all(tab: BrowserTab, keys: Str) {
-  for key in keys.words() {
-    tab.press(key)
-    wait(2s)
-  }
-}
-
 test "a desk can be delivered with the keyboard alone" {
   tab = open_game()
-  press_all(tab, "right right right right up")
+  press_all(tab, "right right right right up", pause: 2s)
   expect choice(tab) == "Way 1 of 1 to F3"
-  press_all(tab, "u left up")
+  press_all(tab, "u left up", pause: 2s)
   expect choice(tab) == "Keep orange on E3"
-  press_all(tab, "right u right right down u u")
+  press_all(tab, "right u right right down u u", pause: 2s)
   expect tab.is_visible("Delivered!")
-  press_all(tab, "u h t left enter")
+  press_all(tab, "u h t left enter", pause: 2s)
   expect tab.is_visible("Desk 2 of 12")
 }
 
@@ -34,7 +27,7 @@ test "each key does what its button does" {
   (typed, clicked) = (open_game(), open_game())
   play(typed, ["Dog"])
   before = planned(typed)
-  press_all(typed, key)
+  press_all(typed, key, pause: 2s)
   play(clicked, ["Dog", button])
   expect planned(typed) == planned(clicked) and planned(typed) != before
 }
@@ -42,11 +35,11 @@ test "each key does what its button does" {
 test "keys make no moves behind the help" {
   tab = open_game()
   tab.click("How to play")
-  press_all(tab, "u escape")
+  press_all(tab, "u escape", pause: 2s)
   expect tab.count(css("dialog")) == 0 and tab.texts(css(".count")) == ["0"]
-  press_all(tab, "u")
+  press_all(tab, "u", pause: 2s)
   expect tab.texts(css(".count")) == ["1"]
-  press_all(tab, "z")
+  press_all(tab, "z", pause: 2s)
   expect tab.texts(css(".count")) == ["0"]
 }
 

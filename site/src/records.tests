@@ -1,8 +1,8 @@
 import test_tabs { css }
-import ./helpers { first_route, follow_hints, go_to_desk, open_game, play }
+import ./helpers { first_route, follow_hints, go_to_desk, open_game, play, shelve }
 import ./rules/design { Design }
 import ./rules/link { Parcel }
-import ./shelf { shelve }
+import ./shelf
 
 with test_tabs
 

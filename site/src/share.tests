@@ -1,6 +1,7 @@
 import test_tabs { css, wait }
-import ./helpers { copy_link, my_desks, open_game, open_mine, picture, play }
-import ./shelf { shelve, short_hop }
+import ./helpers {
+  copy_link, follow_link, my_desks, open_game, open_mine, picture, play, shelve, short_hop,
+}
 
 with test_tabs
 
@@ -8,8 +9,7 @@ test "a desk's link opens it in another browser, with the same title and par" {
   (tab, friend) = (open_game(), open_game(browser: "friend"))
   shelve(tab, "my/1", "Zoë's <b>post</b> & #1 100%", short_hop(), par: 1)
   open_mine(tab, 1)
-  friend.visit(copy_link(tab))
-  wait(1s)
+  follow_link(friend, copy_link(tab))
   expect friend.texts(css(".slip h2, .par")) == ["Zoë's <b>post</b> & #1 100%", "par 1"]
   expect picture(friend) == "The cube is on B3, and the envelope on F4."
   expect my_desks(friend) == my_desks(tab)

@@ -1,19 +1,11 @@
 import test_tabs { BrowserTab, css }
 import ./helpers {
-  mine, count, fold_over, go_to_desk, my_desks, open_game, open_mine, play, unfold_over,
+  count, fold_over, go_to_desk, mine, my_desks, open_game, open_mine, play, shelve, short_hop,
+  unfold_over,
 }
 import ./rules/design { Design, cell_named }
 
 with test_tabs
-
-// The empty 8 by 5 mat, with the cube on B3 and the envelope on F4. Its par is 1.
-pub fn short_hop() -> Design {
-  Design.blank().changed(:move(cell_named("G3"), cell_named("F4")))
-}
-
-pub fn shelve(tab: BrowserTab, id: Str, title: link.Title, design: Design, par: u32) {
-  tab.store(:local, id, link.written_with_par(Parcel { title, design }, par))
-}
 
 test "one of My desks has its own journey and best result, though it's named like one of the twelve" {
   tab = open_game()

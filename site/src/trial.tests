@@ -1,34 +1,12 @@
 import test_tabs { BrowserTab, css, wait }
 import ./helpers {
   are_in_view, click_all, copy_desk, copy_link, count, first_route, fold_over, follow_hints,
-  go_to_desk, make_blank, my_desks, open_game, open_mine, picture, play, remark, square, stamps,
-  unfold_over, verdict,
+  follow_link, go_back, go_the_long_way, go_the_short_way, go_to_desk, make_blank, make_short_desk,
+  my_desks, open_game, open_mine, picture, play, press_all, remark, shelve, short_hop, slip, stamps,
+  tap_all, try_it, unfold_over, verdict,
 }
-import ./shelf { shelve, short_hop }
 
 with test_tabs
-
-pub fn try_it(tab: BrowserTab) {
-  wait(1s)
-  play(tab, ["Try it"])
-}
-
-pub fn go_back(tab: BrowserTab) { play(tab, [css(".trial button")]) }
-
-pub fn make_short_desk() -> BrowserTab {
-  tab = make_blank()
-  click_all(tab, "Envelope F4")
-  tab
-}
-
-pub fn go_the_short_way(tab: BrowserTab) { fold_over(tab, "C3 D3 D4 E4 F4", "F4") }
-
-pub fn go_the_long_way(tab: BrowserTab) {
-  fold_over(tab, "C3 D3 D4 E4 F4", "E4")
-  fold_over(tab, "D4 E3 E5 F4 G4", "F4")
-}
-
-fn slip(tab: BrowserTab) -> List<Text> { tab.texts(css(".slip hgroup > *, .count, .par")) }
 
 test "a trial is marked as one, earns stars, and has no link and no place among My desks" {
   set_time_limit(120s)
@@ -101,11 +79,7 @@ test "a trial is played by keyboard, and its keys leave the draft alone" {
   tab = make_short_desk()
   wait(1s)
   tab.press_in("Try it", "enter")
-  for key in "u z z delete h u u".words() {
-    tab.press(key)
-    wait(3s)
-  }
-
+  press_all(tab, "u z z delete h u u", pause: 3s)
   expect tab.is_focused(css(".receipt .primary"))
   tab.press("enter")
   expect picture(tab) == "The cube is on B3, and the envelope on F4."
@@ -125,8 +99,7 @@ test "each way out of a trial keeps the draft" {
       friend = open_game(browser: "friend")
       shelve(friend, "my/1", "Hop", short_hop(), par: 1)
       open_mine(friend, 1)
-      tab.visit(copy_link(friend))
-      wait(1s)
+      follow_link(tab, copy_link(friend))
       expect slip(tab) == ["My desks", "Hop", "0", "par 1"]
       play(tab, ["Desks", "Go on with my draft"])
     }
@@ -177,13 +150,6 @@ test "deleting the desk that waits doesn't disturb the trial" {
   go_back(tab)
   play(tab, ["Leave"])
   expect tab.is_visible("Desk 2 of 12")
-}
-
-fn tap_all(tab: BrowserTab, targets: [Str]) {
-  for target in targets {
-    tab.tap(if target.size == 2 { css(square(target)) } else { target })
-    wait(3s)
-  }
 }
 
 fn expect_trial_in_view(tab: BrowserTab, width: Int, height: Int) {

@@ -1,25 +1,12 @@
 import test_tabs { BrowserTab, css, wait }
 import ../helpers {
-  click_all, copy_desk, copy_link, count, first_route, fold_over, go_to_desk, make_blank, my_desks,
-  open_game, open_mine, picture, play, stamps, unfold_over, verdict,
+  click_all, copy_desk, copy_link, count, deliver_trial, everything_stored, first_route, fold_over,
+  follow_link, go_on, go_the_long_way, go_the_short_way, go_to_desk, make_blank, make_short_desk,
+  my_desks, offers_draft, open_game, open_mine, picture, play, press_save, save_short_hop, slip,
+  stamps, title_and_pins, unfold_over, verdict,
 }
-import ./kept_draft { go_on, offers_draft, title_and_pins }
-import ../trial { go_back, go_the_long_way, go_the_short_way, make_short_desk, try_it }
 
 with test_tabs
-
-fn press_save(tab: BrowserTab) {
-  wait(1s)
-  play(tab, ["Save"])
-}
-
-fn slip(tab: BrowserTab) -> List<Text> { tab.texts(css(".slip h2, .count, .par")) }
-
-fn save_short_hop(tab: BrowserTab, title: Str) {
-  play(tab, ["Desks", "Make a desk", "Envelope", "F4"])
-  tab.type("Title", title)
-  press_save(tab)
-}
 
 test "only a desk with a par can be saved" {
   set_time_limit(120s)
@@ -59,9 +46,11 @@ test "a copy is saved as a desk of its own, and the original doesn't change" {
   click_all(tab, "Remove C2 F2 E4 F4")
   expect verdict(tab) == "The par is 2."
   press_save(tab)
-  expect slip(tab) == ["Elbow Room", "0", "par 2"] and my_desks(tab) == ["Elbow Room: par 2"]
+  expect slip(tab) == ["My desks", "Elbow Room", "0", "par 2"]
+    and my_desks(tab) == ["Elbow Room: par 2"]
   go_to_desk(tab, 4)
-  expect slip(tab) == ["Elbow Room", "0", "par 3"] and tab.count(css(".eraser")) == 4
+  expect slip(tab) == ["Desk 4 of 12", "Elbow Room", "0", "par 3"]
+    and tab.count(css(".eraser")) == 4
 }
 
 test "a desk that's saved and shared reaches a friend just as it was made" {
@@ -70,9 +59,8 @@ test "a desk that's saved and shared reaches a friend just as it was made" {
   play(tab, ["C3", "Upright", "Point right"])
   tab.type("Title", "Zoë's <b>post</b> & #1 100%")
   press_save(tab)
-  friend.visit(copy_link(tab))
-  wait(1s)
-  expect slip(friend) == ["Zoë's <b>post</b> & #1 100%", "0", "par 1"]
+  follow_link(friend, copy_link(tab))
+  expect slip(friend) == ["My desks", "Zoë's <b>post</b> & #1 100%", "0", "par 1"]
   expect picture(friend) == picture(tab) and stamps(friend) == "violet C3 rotate(90) upright"
 }
 
@@ -92,8 +80,7 @@ test "a new title keeps the best result, a new layout drops it, and an old link 
   expect my_desks(tab) == ["Short Hop: best 1, par 1"]
   play(tab, ["Save", "Save anyway"])
   expect my_desks(tab) == ["Short Hop: par 2"]
-  tab.visit(address)
-  wait(1s)
+  follow_link(tab, address)
   expect picture(tab) == "The cube is on B3, and the envelope on F4."
   expect my_desks(tab) == ["Short Hop: par 2", "Dead Letter Office: par 1"]
   play(tab, ["Desks", "Delete Short Hop", css(".confirm .danger")])
@@ -109,7 +96,7 @@ test "a journey outlasts a new title but not a new layout, and doesn't return wi
   play(tab, ["Desks", "Edit Hop"])
   tab.type("Title", "Skip")
   press_save(tab)
-  expect slip(tab) == ["Skip", "1", "par 1"]
+  expect slip(tab) == ["My desks", "Skip", "1", "par 1"]
   play(stale, ["Desks", css(".mine .desk")])
   play(tab, ["Desks", "Edit Skip", "Pin", "H1", "Save", "Save anyway"])
   expect count(tab) == 0
@@ -138,18 +125,12 @@ test "an edit that can't be saved is played and shared, and the older desk is th
   save_short_hop(tab, "Hop")
   tab.set_storage_full(true)
   play(tab, ["Desks", "Edit Hop", "Envelope", "G3", "Save", "Save anyway"])
-  expect slip(tab) == ["Hop", "0", "par 2"] and my_desks(tab) == ["Hop: par 2, Couldn't be saved"]
-  friend.visit(copy_link(tab))
-  wait(1s)
-  expect slip(friend) == ["Hop", "0", "par 2"]
+  expect slip(tab) == ["My desks", "Hop", "0", "par 2"]
+    and my_desks(tab) == ["Hop: par 2, Couldn't be saved"]
+  follow_link(friend, copy_link(tab))
+  expect slip(friend) == ["My desks", "Hop", "0", "par 2"]
   tab.reload()
   expect my_desks(tab) == ["Hop: par 1"]
-}
-
-fn deliver_trial(tab: BrowserTab, go: fn(BrowserTab)) {
-  try_it(tab)
-  go(tab)
-  go_back(tab)
 }
 
 test "saving makes the best trial the desk's best result, whose stars aren't among the 36" {
@@ -159,7 +140,7 @@ test "saving makes the best trial the desk's best result, whose stars aren't amo
   expect verdict(tab) == "The par is 1. Your best is 1." and my_desks(tab).is_empty()
   tab.type("Title", "Short Hop")
   press_save(tab)
-  expect slip(tab) == ["Short Hop", "0", "par 1"]
+  expect slip(tab) == ["My desks", "Short Hop", "0", "par 1"]
   tab.reload()
   expect my_desks(tab) == ["Short Hop: best 1, par 1"]
   tab.click("Desks")
@@ -262,11 +243,6 @@ test "an edit that can't be saved leaves the older desk's journey and best resul
   expect title_and_pins(tab) == ("Hop, with a much longer title", "A1.")
 }
 
-// All but which desk is being played, which any Save changes.
-fn kept_work(tab: BrowserTab) -> List<(Text, Text?)> {
-  tab.stored_keys(:local).filter(key => key != "desk").map(key => (key, tab.stored(:local, key)))
-}
-
 test "with storage full, nothing that's done to a draft harms what was kept" {
   set_time_limit(240s)
   tab = open_game()
@@ -274,14 +250,14 @@ test "with storage full, nothing that's done to a draft harms what was kept" {
   go_the_long_way(tab)
   play(tab, ["Play again", "Unfold", "Desks", each("Edit Hop", "Copy Hop")])
   deliver_trial(tab, go_the_short_way)
-  before = kept_work(tab)
+  before = everything_stored(tab, but: "desk")  // Any Save changes which desk is being played.
   tab.set_storage_full(true)
   for changes in ["", "Pin A1", "Pin A2", "Undo Undo", "Wider"] {
     click_all(tab, changes)
-    expect kept_work(tab) == before
+    expect everything_stored(tab, but: "desk") == before
     press_save(tab)
     if tab.is_visible("Save anyway") { play(tab, ["Save anyway"]) }
-    expect says_unsaved(tab) and kept_work(tab) == before
+    expect says_unsaved(tab) and everything_stored(tab, but: "desk") == before
     go_on(tab)
   }
 }

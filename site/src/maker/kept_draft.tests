@@ -1,28 +1,14 @@
 import test_tabs { BrowserTab, css, wait }
 import ../helpers {
-  click_all, copy_desk, follow_hints, make_blank, my_desks, open_game, picture, play, stamps,
-  verdict,
+  click_all, copy_desk, follow_hints, go_back, go_on, go_the_long_way, go_the_short_way, make_blank,
+  make_short_desk, my_desks, offers_draft, open_game, picture, play, shelve, short_hop, stamps,
+  title_and_pins, try_it, verdict,
 }
-import ../shelf { shelve, short_hop }
-import ../trial { go_back, go_the_long_way, go_the_short_way, make_short_desk, try_it }
 
 with test_tabs
 
 fn shown(tab: BrowserTab) -> List<Text> {
   [tab.value("Title"), picture(tab), stamps(tab), verdict(tab)] + tab.texts(css(".size"))
-}
-
-pub fn offers_draft(tab: BrowserTab) -> Bool {
-  tab.click("Desks")
-  is_offered = tab.is_visible("Go on with my draft")
-  tab.click("Close")
-  is_offered
-}
-
-pub fn go_on(tab: BrowserTab) { play(tab, ["Desks", "Go on with my draft"]) }
-
-pub fn title_and_pins(tab: BrowserTab) -> (Text, Text) {
-  (tab.value("Title"), picture(tab).cut_text("Pins: ").1 else "")
 }
 
 test "a reload comes back to the draft as it was, and so can a new tab" {

@@ -1,11 +1,7 @@
 import test_tabs { BrowserTab, css }
-import ../helpers { count, make_blank, picture, stamps }
+import ../helpers { count, make_blank, picture, press_all, stamps }
 
 with test_tabs
-
-fn press_all(tab: BrowserTab, keys: Str) {
-  for key in keys.words() { tab.press(key) }
-}
 
 test "a desk can be laid out with the keyboard alone" {
   set_time_limit(120s)

@@ -1,5 +1,5 @@
 import test_tabs { BrowserTab, css, wait }
-import ../helpers { are_in_view, click_all, make_blank, picture, remark, square, stamps }
+import ../helpers { are_in_view, click_all, make_blank, picture, remark, square, stamps, tap_all }
 
 with test_tabs
 
@@ -37,8 +37,7 @@ test "on a phone held either way, the whole mat stays in view while things are c
   tab.resize(width, height)
   steps = "Wider Wider Taller Taller Cube G3 A1 Envelope J7 Stamp violet Upright J1 Narrower Pin A7"
   for step in steps.words() {
-    tab.tap(if step.size == 2 { css(square(step)) } else { step })
-    wait(1s)  // A tap just after one on another button in the same place is ignored.
+    tap_all(tab, [step], pause: 1s)
     expect are_in_view(tab.bounding_boxes(css(".target, .trouble:not(.verdict)")), width, height)
 
     // Two of the steps are refused, and their reasons have to be in view too.

@@ -3,7 +3,7 @@
 // been carried further by just those whose titles start with its own.
 import random
 import test_tabs { BrowserTab, css, wait }
-import ../helpers { open_game }
+import ../helpers { go_on, open_game }
 
 with test_tabs
 
