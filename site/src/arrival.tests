@@ -1,7 +1,7 @@
 import test_tabs { BrowserTab, css, open_blank_tab, wait }
 import ./helpers {
-  count, everything_stored, fold_over, follow_link, go_to_desk, my_desks, open_game, picture, play,
-  short_hop, unfold_over,
+  count, everything_stored, fold_over, follow_link, go_the_short_way, go_to_desk, my_desks,
+  open_game, picture, play, short_desk, short_flaps, unfold_over,
 }
 import ./rules/design { Design, drawn }
 import ./rules/link { forged }
@@ -39,14 +39,14 @@ test "a link starts its desk and adds it once, and one that's cut short changes 
 
 test "a link opens the desk with its title and layout where it was left, and no other" {
   tab = open_game()
-  follow_link(tab, address_of("Hop", short_hop()))
-  unfold_over(tab, "C3 D3 D4 E4 F4")
-  for (title, design) in [("Skip", short_hop()), ("Hop", Design.blank())] {
+  follow_link(tab, address_of("Hop", short_desk()))
+  unfold_over(tab, short_flaps)
+  for (title, design) in [("Skip", short_desk()), ("Hop", Design.blank())] {
     follow_link(tab, address_of(title, design))
     expect count(tab) == 0
   }
 
-  follow_link(tab, address_of("Hop", short_hop()))
+  follow_link(tab, address_of("Hop", short_desk()))
   expect count(tab) == 1 and tab.is_visible("Fold up")
   expect my_desks(tab) == ["Hop: par 1, Under way", "Skip: par 1", "Hop: par 2"]
 }
@@ -55,11 +55,11 @@ test "a link that's refused says why, and changes nothing" {
   (address, reason) = each(
     ("/#des", "This link is damaged. It may have been cut short, so ask for it again."),
     (
-      "/#desk={forged(short_hop(), "x", [(2, 1)])}",
+      "/#desk={forged(short_desk(), "x", [(2, 1)])}",
       "This link's desk breaks the rules. A desk has just one cube.",
     ),
     (
-      "/#desk={forged(short_hop(), "")}",
+      "/#desk={forged(short_desk(), "")}",
       "This link's desk breaks the rules. A title has 1 to 40 characters.",
     ),
     (
@@ -79,11 +79,11 @@ test "a link that's refused says why, and changes nothing" {
 
 test "a link that's canceled, or overtaken by another, adds nothing" {
   tab = open_game()
-  tab.visit(address_of("Canceled", short_hop()))
+  tab.visit(address_of("Canceled", short_desk()))
   expect tab.texts(css("dialog p")) == ["Working out the par of “Canceled”…"]
   tab.click("Cancel")
   wait(1s)
-  tab.visit(address_of("Overtaken", short_hop()))
+  tab.visit(address_of("Overtaken", short_desk()))
   follow_link(tab, address_of("Latest", Design.blank()))
   expect my_desks(tab) == ["Latest: par 2"]
 }
@@ -91,7 +91,7 @@ test "a link that's canceled, or overtaken by another, adds nothing" {
 test "tabs that open links at the same time keep every desk, and each just once" {
   tabs = [open_game(), open_game(), open_game()]
   for index, title in ["Same", "Same", "Other"] {
-    tabs[index].visit(address_of(title, short_hop()))
+    tabs[index].visit(address_of(title, short_desk()))
   }
 
   wait(1s)
@@ -103,21 +103,21 @@ test "tabs that open links at the same time keep every desk, and each just once"
 test "where the browser can't save, the page says so, and the desk can still be played" {
   tab = open_game()
   tab.set_storage_full(true)
-  follow_link(tab, address_of("Hop", short_hop()))
+  follow_link(tab, address_of("Hop", short_desk()))
   expect tab.has_text(css(".slip"), "This browser couldn't save this desk")
-  fold_over(tab, "C3 D3 D4 E4 F4", "F4")
+  go_the_short_way(tab)
   expect tab.is_visible("Delivered!")
   expect my_desks(tab) == ["Hop: best 1, par 1, Couldn't be saved"]
 }
 
 test "after a query with a backslash, a link still opens or is refused, and leaves the address" {
   page = `/?a=b\c|d`
-  address = address_of("Hop", short_hop()).replace("/#", "{page}#")
+  address = address_of("Hop", short_desk()).replace("/#", "{page}#")
   open_game().close()
   tab = open_blank_tab()
   follow_link(tab, address)
   expect tab.count(css("dialog")) == 0 and tab.address() == page
-  fold_over(tab, "C3 D3 D4 E4 F4", "F4")
+  go_the_short_way(tab)
   expect tab.is_visible("Delivered!")
   play(tab, ["Desks", "Delete Hop", css(".confirm .danger")])
   tab.reload()

@@ -181,6 +181,7 @@ pub fn try_it(tab: BrowserTab) {
 
 pub fn go_back(tab: BrowserTab) { play(tab, [css(".trial button")]) }
 
+// Tries the draft, delivers it by `go`, and comes back.
 pub fn deliver_trial(tab: BrowserTab, go: fn(BrowserTab)) {
   try_it(tab)
   go(tab)
@@ -230,27 +231,36 @@ pub fn follow_link(tab: BrowserTab, address: Str) {
 }
 
 // # The short desk
+// It's the blank mat, 8 by 5 with the cube on B3, with its envelope moved. Its par is 1.
 
-// The empty 8 by 5 mat, with the cube on B3 and the envelope on F4. Its par is 1.
-pub fn short_hop() -> Design {
-  Design.blank().changed(:move(cell_named("G3"), cell_named("F4")))
+const short_envelope = "F4"
+
+pub fn short_desk() -> Design {
+  blank = Design.blank()
+  blank.changed(:move(blank.desk().envelope, cell_named(short_envelope)))
 }
 
-pub fn make_short_desk() -> BrowserTab {
-  tab = make_blank()
-  click_all(tab, "Envelope F4")
-  tab
+// The tab has to be making a blank mat.
+pub fn lay_out_short_desk(tab: BrowserTab) { click_all(tab, "Envelope {short_envelope}") }
+
+pub fn make_short_desk(tab: BrowserTab) {
+  play(tab, ["Desks", "Make a desk"])
+  lay_out_short_desk(tab)
 }
 
-pub fn save_short_hop(tab: BrowserTab, title: Str) {
-  play(tab, ["Desks", "Make a desk", "Envelope", "F4"])
+pub fn save_short_desk(tab: BrowserTab, title: Str) {
+  make_short_desk(tab)
   tab.type("Title", title)
   press_save(tab)
 }
 
-pub fn go_the_short_way(tab: BrowserTab) { fold_over(tab, "C3 D3 D4 E4 F4", "F4") }
+pub const short_flaps = "C3 D3 D4 E4 F4"
+
+pub fn go_the_short_way(tab: BrowserTab) { fold_over(tab, short_flaps, "F4") }
+pub fn go_halfway(tab: BrowserTab) { fold_over(tab, short_flaps, "E4") }
+pub fn go_the_other_half(tab: BrowserTab) { fold_over(tab, "D4 E3 E5 F4 G4", "F4") }
 
 pub fn go_the_long_way(tab: BrowserTab) {
-  fold_over(tab, "C3 D3 D4 E4 F4", "E4")
-  fold_over(tab, "D4 E3 E5 F4 G4", "F4")
+  go_halfway(tab)
+  go_the_other_half(tab)
 }

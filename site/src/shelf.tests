@@ -1,7 +1,7 @@
 import test_tabs { BrowserTab, css }
 import ./helpers {
-  count, fold_over, go_to_desk, mine, my_desks, open_game, open_mine, play, shelve, short_hop,
-  unfold_over,
+  count, fold_over, go_the_short_way, go_to_desk, mine, my_desks, open_game, open_mine, play,
+  shelve, short_desk, short_flaps, unfold_over,
 }
 import ./rules/design { Design, cell_named }
 
@@ -12,10 +12,10 @@ test "one of My desks has its own journey and best result, though it's named lik
   expect my_desks(tab).is_empty()
   go_to_desk(tab, 10)
   fold_over(tab, "A5 B4 B6 C5 D5", "D5")
-  for id in ["my/1", "my/2"] { shelve(tab, id, "Dead Letter Office", short_hop(), par: 1) }
+  for id in ["my/1", "my/2"] { shelve(tab, id, "Dead Letter Office", short_desk(), par: 1) }
   open_mine(tab, 1)
   expect count(tab) == 0
-  unfold_over(tab, "C3 D3 D4 E4 F4")
+  unfold_over(tab, short_flaps)
   tab.reload()
   expect tab.texts(css(".slip hgroup p, .count, .move")) == ["My desks", "1", "Fold up"]
   expect my_desks(tab) == ["Dead Letter Office: par 1, Under way", "Dead Letter Office: par 1"]
@@ -30,10 +30,10 @@ test "one of My desks has its own journey and best result, though it's named lik
 
 test "a tab that's still playing a replaced layout leaves nothing on the new one" {
   tab = open_game()
-  shelve(tab, "my/1", "Hop", short_hop(), par: 1)
+  shelve(tab, "my/1", "Hop", short_desk(), par: 1)
   open_mine(tab, 1)
   shelve(tab, "my/1", "Hop", Design.blank(), par: 2)
-  unfold_over(tab, "C3 D3 D4 E4 F4")
+  unfold_over(tab, short_flaps)
   expect my_desks(tab) == ["Hop: par 2"]
   play(tab, ["F4"])
   expect tab.is_visible("Delivered!") and my_desks(tab) == ["Hop: par 2"]
@@ -53,9 +53,9 @@ test "a damaged desk is left out, even if only its par is wrong, and the others 
 
 test "a desk is deleted once that's confirmed, along with its journey and its best result" {
   tab = open_game()
-  for id in ["my/1", "my/2"] { shelve(tab, id, "Hop", short_hop(), par: 1) }
+  for id in ["my/1", "my/2"] { shelve(tab, id, "Hop", short_desk(), par: 1) }
   open_mine(tab, 1)
-  fold_over(tab, "C3 D3 D4 E4 F4", "F4")
+  go_the_short_way(tab)
   play(tab, ["Play again", "Unfold", "Desks", mine(1, "[aria-label='Delete Hop']"), "Cancel"])
   expect tab.count(css(".mine li")) == 2
   play(tab, [mine(1, "[aria-label='Delete Hop']"), css(".confirm .danger"), "Close"])

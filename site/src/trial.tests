@@ -1,16 +1,17 @@
 import test_tabs { BrowserTab, css, wait }
 import ./helpers {
-  are_in_view, click_all, copy_desk, copy_link, count, first_route, fold_over, follow_hints,
-  follow_link, go_back, go_the_long_way, go_the_short_way, go_to_desk, make_blank, make_short_desk,
-  my_desks, open_game, open_mine, picture, play, press_all, remark, shelve, short_hop, slip, stamps,
-  tap_all, try_it, unfold_over, verdict,
+  are_in_view, click_all, copy_desk, copy_link, count, first_route, follow_hints, follow_link,
+  go_back, go_halfway, go_on, go_the_long_way, go_the_short_way, go_to_desk, make_blank,
+  make_short_desk, my_desks, open_game, open_mine, picture, play, press_all, remark, shelve,
+  short_desk, short_flaps, slip, stamps, tap_all, try_it, unfold_over, verdict,
 }
 
 with test_tabs
 
 test "a trial is marked as one, earns stars, and has no link and no place among My desks" {
   set_time_limit(120s)
-  tab = make_short_desk()
+  tab = open_game()
+  make_short_desk(tab)
   try_it(tab)
   expect slip(tab) == ["Trial", "My desk", "0", "par 1"] and tab.is_visible("This is a trial.")
   expect tab.count(css("[aria-label^=Share]")) == 0
@@ -31,7 +32,7 @@ test "an unfinished trial isn't kept, and the draft comes back with its Undo his
   tab = make_blank()
   click_all(tab, "Pin A1")
   try_it(tab)
-  fold_over(tab, "C3 D3 D4 E4 F4", "E4")
+  go_halfway(tab)
   tab.click(css(".trial button"))
   expect tab.texts(css(".verdict")) == ["The par is 2."]  // There's no wait for it.
   expect picture(tab) == "The cube is on B3, and the envelope on G3. Pins: A1."
@@ -76,7 +77,8 @@ test "a trial of a copy goes just as the desk itself does" {
 
 test "a trial is played by keyboard, and its keys leave the draft alone" {
   set_time_limit(120s)
-  tab = make_short_desk()
+  tab = open_game()
+  make_short_desk(tab)
   wait(1s)
   tab.press_in("Try it", "enter")
   press_all(tab, "u z z delete h u u", pause: 3s)
@@ -89,25 +91,26 @@ test "a trial is played by keyboard, and its keys leave the draft alone" {
 
 test "each way out of a trial keeps the draft" {
   set_time_limit(120s)
-  tab = make_short_desk()
+  tab = open_game()
+  make_short_desk(tab)
   try_it(tab)
-  unfold_over(tab, "C3 D3 D4 E4 F4")
+  unfold_over(tab, short_flaps)
   match each("reload", "list", "same desk", "other desk", "link") {
     "reload" => tab.reload()
-    "list" => play(tab, ["Desks", "Go on with my draft"])
+    "list" => go_on(tab)
     "link" => {
       friend = open_game(browser: "friend")
-      shelve(friend, "my/1", "Hop", short_hop(), par: 1)
+      shelve(friend, "my/1", "Hop", short_desk(), par: 1)
       open_mine(friend, 1)
       follow_link(tab, copy_link(friend))
       expect slip(tab) == ["My desks", "Hop", "0", "par 1"]
-      play(tab, ["Desks", "Go on with my draft"])
+      go_on(tab)
     }
     way => {
       number = if way == "same desk" { 1 } else { 2 }
       go_to_desk(tab, number)
       expect tab.is_visible("Desk {number} of 12") and count(tab) == 0
-      play(tab, ["Desks", "Go on with my draft"])
+      go_on(tab)
     }
   }
 
@@ -118,9 +121,9 @@ test "each way out of a trial keeps the draft" {
 test "the desk that was being played waits just as it was, even if it's the one that's tried" {
   set_time_limit(120s)
   tab = open_game()
-  shelve(tab, "my/1", "Hop", short_hop(), par: 1)
+  shelve(tab, "my/1", "Hop", short_desk(), par: 1)
   open_mine(tab, 1)
-  fold_over(tab, "C3 D3 D4 E4 F4", "E4")
+  go_halfway(tab)
   play(tab, ["Restart", "Desks", "Edit Hop"])
   try_it(tab)
   play(tab, ["Unfold"])
@@ -141,7 +144,7 @@ test "deleting the desk that waits doesn't disturb the trial" {
   set_time_limit(120s)
   tab = open_game()
   play(tab, first_route)
-  shelve(tab, "my/1", "Hop", short_hop(), par: 1)
+  shelve(tab, "my/1", "Hop", short_desk(), par: 1)
   open_mine(tab, 1)
   play(tab, ["Desks", "Copy Hop"])
   try_it(tab)
@@ -164,7 +167,7 @@ test "on a phone held either way, the mat and the way back are in view, and a re
   tab = make_blank()
   tab.resize(width, height)
   tap_all(tab, ["Envelope", "F4", "Try it"])
-  unfold_over(tab, "C3 D3 D4 E4 F4")
+  unfold_over(tab, short_flaps)
   expect_trial_in_view(tab, width, height)
   tab.reload()
   expect verdict(tab) == "The par is 1."
@@ -174,7 +177,8 @@ test "on a phone held either way, the mat and the way back are in view, and a re
 test "on a phone, a trial of the largest mat starts in view and is delivered by touch" {
   set_time_limit(240s)
   (width, height) = each((390, 844), (844, 390), (320, 568), (568, 320))
-  tab = make_short_desk()
+  tab = open_game()
+  make_short_desk(tab)
   tab.resize(width, height)
   tap_all(tab, ["Wider", "Wider", "Taller", "Taller"])  // These scroll to the foot of the page.
   expect not tab.overflows_horizontally(css(".bench"))
@@ -212,7 +216,8 @@ test "How to play explains trials, and doesn't end one" {
 
 test "a double click on the way back presses nothing in the maker, though Save appears in its place" {
   set_time_limit(120s)
-  tab = make_short_desk()
+  tab = open_game()
+  make_short_desk(tab)
   tab.resize(1280, 800)
   try_it(tab)
   play(tab, ["Hint", "Unfold", "Fold up"])
@@ -224,7 +229,8 @@ test "a double click on the way back presses nothing in the maker, though Save a
 
 test "random clicks and reloads never break a trial" {
   set_time_limit(240s)
-  tab = make_short_desk()
+  tab = open_game()
+  make_short_desk(tab)
   try_it(tab)
   tab.run_random_steps(60)
 }

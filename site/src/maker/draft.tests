@@ -1,9 +1,9 @@
 import test_tabs { BrowserTab, css, wait }
 import ../helpers {
-  click_all, copy_desk, copy_link, count, deliver_trial, everything_stored, first_route, fold_over,
-  follow_link, go_on, go_the_long_way, go_the_short_way, go_to_desk, make_blank, make_short_desk,
-  my_desks, offers_draft, open_game, open_mine, picture, play, press_save, save_short_hop, slip,
-  stamps, title_and_pins, unfold_over, verdict,
+  click_all, copy_desk, copy_link, count, deliver_trial, everything_stored, first_route,
+  follow_link, go_halfway, go_on, go_the_long_way, go_the_short_way, go_to_desk, make_blank,
+  make_short_desk, my_desks, offers_draft, open_game, open_mine, picture, play, press_save,
+  save_short_desk, short_flaps, slip, stamps, title_and_pins, unfold_over, verdict,
 }
 
 with test_tabs
@@ -67,8 +67,8 @@ test "a desk that's saved and shared reaches a friend just as it was made" {
 test "a new title keeps the best result, a new layout drops it, and an old link still opens the old" {
   set_time_limit(120s)
   tab = open_game()
-  save_short_hop(tab, "Dead Letter Office")
-  fold_over(tab, "C3 D3 D4 E4 F4", "F4")
+  save_short_desk(tab, "Dead Letter Office")
+  go_the_short_way(tab)
   address = copy_link(tab)
   play(tab, ["Desks", "Edit Dead Letter Office"])
   tab.type("Title", "Short Hop")
@@ -91,8 +91,8 @@ test "a new title keeps the best result, a new layout drops it, and an old link 
 test "a journey outlasts a new title but not a new layout, and doesn't return with the old one" {
   set_time_limit(120s)
   (tab, stale) = (open_game(), open_game())
-  save_short_hop(tab, "Hop")
-  unfold_over(tab, "C3 D3 D4 E4 F4")
+  save_short_desk(tab, "Hop")
+  unfold_over(tab, short_flaps)
   play(tab, ["Desks", "Edit Hop"])
   tab.type("Title", "Skip")
   press_save(tab)
@@ -122,7 +122,7 @@ test "two tabs that make desks side by side keep both" {
 test "an edit that can't be saved is played and shared, and the older desk is there after a reload" {
   set_time_limit(120s)
   (tab, friend) = (open_game(), open_game(browser: "friend"))
-  save_short_hop(tab, "Hop")
+  save_short_desk(tab, "Hop")
   tab.set_storage_full(true)
   play(tab, ["Desks", "Edit Hop", "Envelope", "G3", "Save", "Save anyway"])
   expect slip(tab) == ["My desks", "Hop", "0", "par 2"]
@@ -135,7 +135,8 @@ test "an edit that can't be saved is played and shared, and the older desk is th
 
 test "saving makes the best trial the desk's best result, whose stars aren't among the 36" {
   set_time_limit(120s)
-  tab = make_short_desk()
+  tab = open_game()
+  make_short_desk(tab)
   deliver_trial(tab, go_the_short_way)
   expect verdict(tab) == "The par is 1. Your best is 1." and my_desks(tab).is_empty()
   tab.type("Title", "Short Hop")
@@ -154,7 +155,7 @@ test "saving makes the best trial the desk's best result, whose stars aren't amo
 test "of a best trial and the best result that a desk keeps, the lower stands" {
   set_time_limit(120s)
   tab = open_game()
-  save_short_hop(tab, "Hop")
+  save_short_desk(tab, "Hop")
   expect my_desks(tab) == ["Hop: par 1"]
   go_the_long_way(tab)
   play(tab, ["Desks", "Edit Hop"])
@@ -170,7 +171,8 @@ test "of a best trial and the best result that a desk keeps, the lower stands" {
 
 test "a new layout gets its own best trial, and neither the old result nor another layout's trial" {
   set_time_limit(120s)
-  tab = make_short_desk()
+  tab = open_game()
+  make_short_desk(tab)
   deliver_trial(tab, go_the_short_way)
   press_save(tab)
   play(tab, ["Desks", "Edit My desk", "Pin", "A1"])
@@ -188,7 +190,7 @@ test "a new layout gets its own best trial, and neither the old result nor anoth
 test "a better result from another tab outlasts the saving of a trial" {
   set_time_limit(120s)
   tab = open_game()
-  save_short_hop(tab, "Hop")
+  save_short_desk(tab, "Hop")
   other = open_game()
   play(tab, ["Desks", "Edit Hop"])
   deliver_trial(tab, go_the_long_way)
@@ -203,7 +205,8 @@ fn says_unsaved(tab: BrowserTab) -> Bool {
 
 test "a Save that fails leaves the draft with its best trial, and saving again makes one desk" {
   set_time_limit(120s)
-  tab = make_short_desk()
+  tab = open_game()
+  make_short_desk(tab)
   tab.type("Title", "Keep me")
   deliver_trial(tab, go_the_short_way)
   tab.set_storage_full(true)
@@ -227,10 +230,10 @@ test "a Save that fails leaves the draft with its best trial, and saving again m
 test "an edit that can't be saved leaves the older desk's journey and best result, and the draft" {
   set_time_limit(120s)
   tab = open_game()
-  save_short_hop(tab, "Hop")
+  save_short_desk(tab, "Hop")
   go_the_short_way(tab)
   play(tab, ["Play again"])
-  fold_over(tab, "C3 D3 D4 E4 F4", "E4")
+  go_halfway(tab)
   play(tab, ["Desks", "Edit Hop", "Pin", "A1"])
   tab.type("Title", "Hop, with a much longer title")
   tab.set_storage_full(true)
@@ -246,7 +249,7 @@ test "an edit that can't be saved leaves the older desk's journey and best resul
 test "with storage full, nothing that's done to a draft harms what was kept" {
   set_time_limit(240s)
   tab = open_game()
-  save_short_hop(tab, "Hop")
+  save_short_desk(tab, "Hop")
   go_the_long_way(tab)
   play(tab, ["Play again", "Unfold", "Desks", each("Edit Hop", "Copy Hop")])
   deliver_trial(tab, go_the_short_way)
@@ -265,7 +268,7 @@ test "with storage full, nothing that's done to a draft harms what was kept" {
 test "after a failed edit, the older desk's journey and best result go only when its layout does" {
   set_time_limit(120s)
   tab = open_game()
-  save_short_hop(tab, "Hop")
+  save_short_desk(tab, "Hop")
   go_the_short_way(tab)
   play(tab, ["Play again", "Unfold", "Desks", "Edit Hop", "Pin", "A1"])
   tab.set_storage_full(true)

@@ -1,8 +1,8 @@
 import test_tabs { BrowserTab, css, wait }
 import ../helpers {
-  click_all, copy_desk, follow_hints, go_back, go_on, go_the_long_way, go_the_short_way, make_blank,
-  make_short_desk, my_desks, offers_draft, open_game, picture, play, shelve, short_hop, stamps,
-  title_and_pins, try_it, verdict,
+  click_all, copy_desk, deliver_trial, follow_hints, go_back, go_on, go_the_long_way,
+  go_the_short_way, lay_out_short_desk, make_blank, make_short_desk, my_desks, offers_draft,
+  open_game, picture, play, shelve, short_desk, stamps, title_and_pins, try_it, verdict,
 }
 
 with test_tabs
@@ -21,7 +21,7 @@ test "a reload comes back to the draft as it was, and so can a new tab" {
   expect shown(tab) == before
   tab.close()
   later = open_game()
-  play(later, ["Desks", "Go on with my draft"])
+  go_on(later)
   expect shown(later) == before
 }
 
@@ -55,7 +55,7 @@ test "a draft that's left is kept, until its maker agrees to discard it" {
 test "an edit is still of the same desk after a reload" {
   set_time_limit(120s)
   tab = open_game()
-  shelve(tab, "my/1", "Hop", short_hop(), par: 1)
+  shelve(tab, "my/1", "Hop", short_desk(), par: 1)
   play(tab, ["Desks", "Edit Hop"])
   tab.type("Title", "Skip")
   tab.reload()
@@ -90,24 +90,24 @@ test "where the browser can't save the draft, the page says so" {
 
 test "the best trial is shown beside the par, and outlasts a reload and a worse one" {
   set_time_limit(120s)
-  tab = make_short_desk()
+  tab = open_game()
+  make_short_desk(tab)
   try_it(tab)
   go_the_long_way(tab)
   expect tab.count(css(".earned")) == 2
   go_back(tab)
   tab.reload()
   expect verdict(tab) == "The par is 1. Your best is 2."
-  for is_short in [true, false] {
-    try_it(tab)
-    if is_short { go_the_short_way(tab) } else { go_the_long_way(tab) }
-    go_back(tab)
-    expect verdict(tab) == "The par is 1. Your best is 1."
-  }
+  deliver_trial(tab, go_the_short_way)
+  expect verdict(tab) == "The par is 1. Your best is 1."
+  deliver_trial(tab, go_the_long_way)
+  expect verdict(tab) == "The par is 1. Your best is 1."
 }
 
 test "a delivery counts even if the page is reloaded before its receipt" {
   set_time_limit(120s)
-  tab = make_short_desk()
+  tab = open_game()
+  make_short_desk(tab)
   try_it(tab)
   play(tab, ["Hint", "Unfold"])
   tab.click("Fold up")
@@ -117,18 +117,15 @@ test "a delivery counts even if the page is reloaded before its receipt" {
 
 test "a best trial belongs to its layout, and Undo doesn't take it back" {
   set_time_limit(120s)
-  tab = make_short_desk()
+  tab = open_game()
+  make_short_desk(tab)
   tab.type("Title", "Hop")
-  try_it(tab)
-  go_the_long_way(tab)
-  go_back(tab)
+  deliver_trial(tab, go_the_long_way)
   click_all(tab, "Undo")
   expect tab.value("Title") == "My desk" and verdict(tab) == "The par is 1. Your best is 2."
   click_all(tab, "Pin A1")
   expect verdict(tab) == "The par is 1."
-  try_it(tab)
-  go_the_short_way(tab)
-  go_back(tab)
+  deliver_trial(tab, go_the_short_way)
   answers = ["Undo", "Undo", "Envelope F4 Pin A1"].map(clicks => {
     click_all(tab, clicks)
     verdict(tab)
@@ -141,14 +138,12 @@ test "a best trial belongs to its layout, and Undo doesn't take it back" {
 test "a best trial is kept through Leave even if nothing was changed, until it's discarded" {
   set_time_limit(120s)
   tab = make_blank()
-  try_it(tab)
-  follow_hints(tab, 2)
-  go_back(tab)
+  deliver_trial(tab, it => follow_hints(it, 2))
   click_all(tab, "Pin A1 Undo Leave")
   expect offers_draft(tab)
   tab.close()
   later = open_game()
-  play(later, ["Desks", "Go on with my draft"])
+  go_on(later)
   expect verdict(later) == "The par is 2. Your best is 2."
   try_it(later)
   play(later, ["Desks", "Make a desk"])
@@ -160,7 +155,7 @@ test "a best trial is kept through Leave even if nothing was changed, until it's
 test "two tabs that try their drafts side by side each keep their own best" {
   set_time_limit(120s)
   (first, second) = (make_blank(), make_blank())
-  for tab in [first, second] { click_all(tab, "Envelope F4") }
+  for tab in [first, second] { lay_out_short_desk(tab) }
   for tab in [first, second] { try_it(tab) }
   go_the_short_way(first)
   go_the_long_way(second)
@@ -172,7 +167,7 @@ test "two tabs that try their drafts side by side each keep their own best" {
 test "a draft that was kept before there were trials opens, and is gone once it's discarded" {
   set_time_limit(120s)
   tab = open_game()
-  layout = link.written_design(short_hop())
+  layout = link.written_design(short_desk())
   for area in [test_tabs.TabStorageArea.local, :session] {
     tab.store(
       area,
@@ -190,7 +185,8 @@ test "a draft that was kept before there were trials opens, and is gone once it'
 
 test "where the browser can't save a best trial, the page says so, and the draft isn't lost" {
   set_time_limit(120s)
-  tab = make_short_desk()
+  tab = open_game()
+  make_short_desk(tab)
   try_it(tab)
   tab.set_storage_full(true)
   go_the_short_way(tab)
@@ -221,14 +217,13 @@ test "an older tab goes on with the later work, and so do a reload and a new tab
 
 test "the tab that began a draft goes on with another's later work, and its best trial" {
   set_time_limit(120s)
-  first = make_short_desk()
+  first = open_game()
+  make_short_desk(first)
   click_all(first, "Leave")
   second = open_game()
   go_on(second)
   click_all(second, "Pin A1")
-  try_it(second)
-  go_the_short_way(second)
-  go_back(second)
+  deliver_trial(second, go_the_short_way)
   click_all(second, "Leave")
   second.close()
   go_on(first)
@@ -255,7 +250,7 @@ test "a draft from before changes were counted is carried further like any other
   set_time_limit(120s)
   older = open_game()
   text = `{"title":"Old","layout":"`
-    + link.written_design(short_hop())
+    + link.written_design(short_desk())
     + `","id":null,"is_changed":true}`
   for area in [test_tabs.TabStorageArea.local, :session] { older.store(area, "draft", text) }
   older.reload()
@@ -268,7 +263,8 @@ test "a draft from before changes were counted is carried further like any other
 
 test "a trial that betters nothing is only a look, and leaves another tab's later work" {
   set_time_limit(120s)
-  first = make_short_desk()
+  first = open_game()
+  make_short_desk(first)
   try_it(first)
   go_the_short_way(first)
   second = open_game()
@@ -309,10 +305,9 @@ fn alter_best(tab: BrowserTab, from: Int, to: Int) {
 
 test "a best trial that's below the par isn't shown or saved" {
   set_time_limit(120s)
-  tab = make_short_desk()
-  try_it(tab)
-  go_the_short_way(tab)
-  go_back(tab)
+  tab = open_game()
+  make_short_desk(tab)
+  deliver_trial(tab, go_the_short_way)
   alter_best(tab, from: 1, to: -4)
   expect verdict(tab) == "The par is 1."
   expect picture(tab) == "The cube is on B3, and the envelope on F4."
@@ -324,9 +319,7 @@ test "a kept best trial is shown only beside a par that allows it, and otherwise
   set_time_limit(120s)
   kept = each(0, 1, 2, 3)
   tab = make_blank()
-  try_it(tab)
-  follow_hints(tab, 2)
-  go_back(tab)
+  deliver_trial(tab, it => follow_hints(it, 2))
   alter_best(tab, from: 2, to: kept)
   expect verdict(tab)
     == if kept < 2 { "The par is 2." } else { "The par is 2. Your best is {kept}." }
@@ -334,8 +327,6 @@ test "a kept best trial is shown only beside a par that allows it, and otherwise
   wait(1s)
   tab.click("Undo")
   expect tab.texts(css(".verdict")) == ["Working out the par…"]
-  try_it(tab)
-  follow_hints(tab, 2)
-  go_back(tab)
+  deliver_trial(tab, it => follow_hints(it, 2))
   expect verdict(tab) == "The par is 2. Your best is 2."
 }
