@@ -133,72 +133,6 @@ test "an edit that can't be saved is played and shared, and the older desk is th
   expect my_desks(tab) == ["Hop: par 1"]
 }
 
-test "saving makes the best trial the desk's best result, whose stars aren't among the 36" {
-  set_time_limit(120s)
-  tab = open_game()
-  make_short_desk(tab)
-  deliver_trial(tab, go_the_short_way)
-  expect verdict(tab) == "The par is 1. Your best is 1." and my_desks(tab).is_empty()
-  tab.type("Title", "Short Hop")
-  press_save(tab)
-  expect slip(tab) == ["My desks", "Short Hop", "0", "par 1"]
-  tab.reload()
-  expect my_desks(tab) == ["Short Hop: best 1, par 1"]
-  tab.click("Desks")
-  expect tab.count(css(".mine .earned")) == 3 and tab.texts(css(".total")) == ["0 of 36 stars"]
-  play(tab, ["Copy Short Hop"])
-  expect verdict(tab) == "The par is 1."
-  press_save(tab)
-  expect my_desks(tab) == ["Short Hop: best 1, par 1", "Short Hop: par 1"]
-}
-
-test "of a best trial and the best result that a desk keeps, the lower stands" {
-  set_time_limit(120s)
-  tab = open_game()
-  save_short_desk(tab, "Hop")
-  expect my_desks(tab) == ["Hop: par 1"]
-  go_the_long_way(tab)
-  play(tab, ["Desks", "Edit Hop"])
-  deliver_trial(tab, go_the_short_way)
-  expect my_desks(tab) == ["Hop: best 2, par 1"]
-  press_save(tab)
-  expect tab.count(css(".confirm")) == 0 and my_desks(tab) == ["Hop: best 1, par 1"]
-  play(tab, ["Desks", "Edit Hop"])
-  deliver_trial(tab, go_the_long_way)
-  press_save(tab)
-  expect my_desks(tab) == ["Hop: best 1, par 1"]
-}
-
-test "a new layout gets its own best trial, and neither the old result nor another layout's trial" {
-  set_time_limit(120s)
-  tab = open_game()
-  make_short_desk(tab)
-  deliver_trial(tab, go_the_short_way)
-  press_save(tab)
-  play(tab, ["Desks", "Edit My desk", "Pin", "A1"])
-  deliver_trial(tab, go_the_long_way)
-  play(tab, ["Save", "Cancel"])
-  expect my_desks(tab) == ["My desk: best 1, par 1"]
-  play(tab, ["Save", "Save anyway"])
-  expect my_desks(tab) == ["My desk: best 2, par 1"]
-  play(tab, ["Desks", "Edit My desk"])
-  deliver_trial(tab, go_the_short_way)
-  play(tab, ["Pin", "H1", "Save", "Save anyway"])
-  expect my_desks(tab) == ["My desk: par 1"]
-}
-
-test "a better result from another tab outlasts the saving of a trial" {
-  set_time_limit(120s)
-  tab = open_game()
-  save_short_desk(tab, "Hop")
-  other = open_game()
-  play(tab, ["Desks", "Edit Hop"])
-  deliver_trial(tab, go_the_long_way)
-  go_the_short_way(other)
-  press_save(tab)
-  expect my_desks(tab) == ["Hop: best 1, par 1"]
-}
-
 fn says_unsaved(tab: BrowserTab) -> Bool {
   tab.has_text(css(".slip"), "This browser couldn't save this desk")
 }

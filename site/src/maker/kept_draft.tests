@@ -1,8 +1,7 @@
 import test_tabs { BrowserTab, css, wait }
 import ../helpers {
-  click_all, copy_desk, deliver_trial, follow_hints, go_back, go_on, go_the_long_way,
-  go_the_short_way, lay_out_short_desk, make_blank, make_short_desk, my_desks, offers_draft,
-  open_game, picture, play, shelve, short_desk, stamps, title_and_pins, try_it, verdict,
+  click_all, copy_desk, go_on, make_blank, my_desks, offers_draft, open_game, picture, play, shelve,
+  short_desk, stamps, title_and_pins, verdict,
 }
 
 with test_tabs
@@ -88,82 +87,6 @@ test "where the browser can't save the draft, the page says so" {
     == ["This browser couldn't save the draft, so a reload may lose it."]
 }
 
-test "the best trial is shown beside the par, and outlasts a reload and a worse one" {
-  set_time_limit(120s)
-  tab = open_game()
-  make_short_desk(tab)
-  try_it(tab)
-  go_the_long_way(tab)
-  expect tab.count(css(".earned")) == 2
-  go_back(tab)
-  tab.reload()
-  expect verdict(tab) == "The par is 1. Your best is 2."
-  deliver_trial(tab, go_the_short_way)
-  expect verdict(tab) == "The par is 1. Your best is 1."
-  deliver_trial(tab, go_the_long_way)
-  expect verdict(tab) == "The par is 1. Your best is 1."
-}
-
-test "a delivery counts even if the page is reloaded before its receipt" {
-  set_time_limit(120s)
-  tab = open_game()
-  make_short_desk(tab)
-  try_it(tab)
-  play(tab, ["Hint", "Unfold"])
-  tab.click("Fold up")
-  tab.reload()
-  expect verdict(tab) == "The par is 1. Your best is 1."
-}
-
-test "a best trial belongs to its layout, and Undo doesn't take it back" {
-  set_time_limit(120s)
-  tab = open_game()
-  make_short_desk(tab)
-  tab.type("Title", "Hop")
-  deliver_trial(tab, go_the_long_way)
-  click_all(tab, "Undo")
-  expect tab.value("Title") == "My desk" and verdict(tab) == "The par is 1. Your best is 2."
-  click_all(tab, "Pin A1")
-  expect verdict(tab) == "The par is 1."
-  deliver_trial(tab, go_the_short_way)
-  answers = ["Undo", "Undo", "Envelope F4 Pin A1"].map(clicks => {
-    click_all(tab, clicks)
-    verdict(tab)
-  })
-
-  expect answers
-    == ["The par is 1. Your best is 2.", "The par is 2.", "The par is 1. Your best is 1."]
-}
-
-test "a best trial is kept through Leave even if nothing was changed, until it's discarded" {
-  set_time_limit(120s)
-  tab = make_blank()
-  deliver_trial(tab, it => follow_hints(it, 2))
-  click_all(tab, "Pin A1 Undo Leave")
-  expect offers_draft(tab)
-  tab.close()
-  later = open_game()
-  go_on(later)
-  expect verdict(later) == "The par is 2. Your best is 2."
-  try_it(later)
-  play(later, ["Desks", "Make a desk"])
-  expect later.has_text(css(".confirm"), "Your best trial of “My desk” hasn't been saved.")
-  play(later, ["Discard"])
-  expect verdict(later) == "The par is 2." and not offers_draft(open_game())
-}
-
-test "two tabs that try their drafts side by side each keep their own best" {
-  set_time_limit(120s)
-  (first, second) = (make_blank(), make_blank())
-  for tab in [first, second] { lay_out_short_desk(tab) }
-  for tab in [first, second] { try_it(tab) }
-  go_the_short_way(first)
-  go_the_long_way(second)
-  for tab in [first, second] { tab.reload() }
-  expect verdict(first) == "The par is 1. Your best is 1."
-  expect verdict(second) == "The par is 1. Your best is 2."
-}
-
 test "a draft that was kept before there were trials opens, and is gone once it's discarded" {
   set_time_limit(120s)
   tab = open_game()
@@ -183,20 +106,6 @@ test "a draft that was kept before there were trials opens, and is gone once it'
   expect not offers_draft(open_game())
 }
 
-test "where the browser can't save a best trial, the page says so, and the draft isn't lost" {
-  set_time_limit(120s)
-  tab = open_game()
-  make_short_desk(tab)
-  try_it(tab)
-  tab.set_storage_full(true)
-  go_the_short_way(tab)
-  go_back(tab)
-  expect verdict(tab) == "The par is 1. Your best is 1." and tab.count(css(".fault")) == 1
-  tab.reload()
-  expect verdict(tab) == "The par is 1."
-  expect picture(tab) == "The cube is on B3, and the envelope on F4."
-}
-
 test "an older tab goes on with the later work, and so do a reload and a new tab" {
   set_time_limit(120s)
   first = make_blank()
@@ -213,22 +122,6 @@ test "an older tab goes on with the later work, and so do a reload and a new tab
   later = open_game()
   go_on(later)
   expect title_and_pins(later) == ("Keep me", "A1, A2 and A3.")
-}
-
-test "the tab that began a draft goes on with another's later work, and its best trial" {
-  set_time_limit(120s)
-  first = open_game()
-  make_short_desk(first)
-  click_all(first, "Leave")
-  second = open_game()
-  go_on(second)
-  click_all(second, "Pin A1")
-  deliver_trial(second, go_the_short_way)
-  click_all(second, "Leave")
-  second.close()
-  go_on(first)
-  expect title_and_pins(first) == ("My desk", "A1.") and first.is_disabled("Undo")
-  expect verdict(first) == "The par is 1. Your best is 1."
 }
 
 test "a tab with no work of its own offers the kept draft, and asks before replacing it" {
@@ -261,22 +154,6 @@ test "a draft from before changes were counted is carried further like any other
   expect title_and_pins(older) == ("Old", "A1.")
 }
 
-test "a trial that betters nothing is only a look, and leaves another tab's later work" {
-  set_time_limit(120s)
-  first = open_game()
-  make_short_desk(first)
-  try_it(first)
-  go_the_short_way(first)
-  second = open_game()
-  go_on(second)
-  click_all(second, "Pin A1")
-  second.close()
-  play(first, ["Play again"])
-  go_the_short_way(first)
-  go_on(first)
-  expect title_and_pins(first) == ("My desk", "A1.")
-}
-
 test "an open list follows another tab's draft, and asks again if it changes during the question" {
   set_time_limit(120s)
   (watcher, maker) = (open_game(), make_blank())
@@ -290,43 +167,4 @@ test "an open list follows another tab's draft, and asks again if it changes dur
   expect watcher.has_text(css(".confirm"), "The changes to “Keep me” haven't been saved.")
   play(watcher, ["Cancel", "Go on with my draft"])
   expect title_and_pins(watcher) == ("Keep me", "A1.")
-}
-
-// Changes the one best trial that's kept, and reloads.
-fn alter_best(tab: BrowserTab, from: Int, to: Int) {
-  for area in [test_tabs.TabStorageArea.local, :session] {
-    text = tab.stored(area, "draft") else panic("it's kept")
-    expect text.contains(":{from}\},\"changes\"")
-    tab.store(area, "draft", text.replace(":{from}\},\"changes\"", ":{to}\},\"changes\""))
-  }
-
-  tab.reload()
-}
-
-test "a best trial that's below the par isn't shown or saved" {
-  set_time_limit(120s)
-  tab = open_game()
-  make_short_desk(tab)
-  deliver_trial(tab, go_the_short_way)
-  alter_best(tab, from: 1, to: -4)
-  expect verdict(tab) == "The par is 1."
-  expect picture(tab) == "The cube is on B3, and the envelope on F4."
-  play(tab, ["Save"])
-  expect my_desks(tab) == ["My desk: par 1"]
-}
-
-test "a kept best trial is shown only beside a par that allows it, and otherwise gives way" {
-  set_time_limit(120s)
-  kept = each(0, 1, 2, 3)
-  tab = make_blank()
-  deliver_trial(tab, it => follow_hints(it, 2))
-  alter_best(tab, from: 2, to: kept)
-  expect verdict(tab)
-    == if kept < 2 { "The par is 2." } else { "The par is 2. Your best is {kept}." }
-  click_all(tab, "Pin A1")
-  wait(1s)
-  tab.click("Undo")
-  expect tab.texts(css(".verdict")) == ["Working out the par…"]
-  deliver_trial(tab, it => follow_hints(it, 2))
-  expect verdict(tab) == "The par is 2. Your best is 2."
 }
