@@ -1,6 +1,7 @@
 import test_tabs { BrowserTab, css }
 import ./helpers {
-  choice, count, fold_over, go_to_desk, open_game, picture, planned, play, unfold_over,
+  choice, count, fold_over, go_halfway, go_to_desk, open_game, picture, planned, play,
+  save_short_desk, short_flaps, slip, unfold_over,
 }
 
 with test_tabs
@@ -178,6 +179,18 @@ test "two tabs that move by turns on different desks each keep their own" {
   expect is_at(first, 10, "D5", 1) and is_at_b3_with_the_crown(second)
   go_to_desk(first, 12)
   expect is_at_b3_with_the_crown(first)
+}
+
+test "of two tabs on one desk, each plays on as it was, and the last to move is kept" {
+  first = open_game()
+  save_short_desk(first, "Hop")
+  second = open_game()
+  expect slip(second) == ["My desks", "Hop", "0", "par 1"]
+  go_halfway(first)
+  fold_over(second, short_flaps, "D4")
+  expect picture(first).starts_with("The cube is on E4,")
+  first.reload()
+  expect picture(first).starts_with("The cube is on D4,") and count(first) == 1
 }
 
 test "the list marks a desk from its first unfolding to its delivery, as another tab plays" {

@@ -1,9 +1,10 @@
 import test_tabs { BrowserTab, css, wait }
 import ./helpers {
   are_in_view, click_all, copy_desk, copy_link, count, first_route, follow_hints, follow_link,
-  go_back, go_halfway, go_on, go_the_long_way, go_the_short_way, go_to_desk, make_blank,
-  make_short_desk, my_desks, open_game, open_mine, picture, play, press_all, remark, shelve,
-  short_desk, short_flaps, slip, stamps, tap_all, try_it, unfold_over, verdict,
+  go_back, go_halfway, go_on, go_the_long_way, go_the_other_half, go_the_short_way, go_to_desk,
+  make_blank, make_short_desk, my_desks, open_game, open_mine, picture, play, press_all, remark,
+  save_short_desk, shelve, short_desk, short_flaps, slip, stamps, tap_all, try_it, unfold_over,
+  verdict,
 }
 
 with test_tabs
@@ -116,6 +117,24 @@ test "each way out of a trial keeps the draft" {
 
   expect picture(tab) == "The cube is on B3, and the envelope on F4."
   expect verdict(tab) == "The par is 1." and not tab.is_visible("This is a trial.")
+}
+
+test "a damaged link doesn't end a trial, whose best is the copy's and not the desk's" {
+  set_time_limit(120s)
+  tab = open_game()
+  save_short_desk(tab, "Hop")
+  address = copy_link(tab)
+  play(tab, ["Desks", "Copy Hop"])
+  try_it(tab)
+  go_halfway(tab)
+  follow_link(tab, address.first_bytes(address.size - 5))
+  expect tab.has_text(css("dialog"), "This link is damaged.")
+  tab.click("Close")
+  expect slip(tab) == ["Trial", "Hop", "1", "par 1"]
+  expect picture(tab).starts_with("The cube is on E4,")
+  go_the_other_half(tab)
+  go_back(tab)
+  expect verdict(tab) == "The par is 1. Your best is 2." and my_desks(tab) == ["Hop: par 1"]
 }
 
 test "the desk that was being played waits just as it was, even if it's the one that's tried" {

@@ -1,9 +1,10 @@
 import test_tabs { BrowserTab, css, wait }
 import ../helpers {
   click_all, copy_desk, copy_link, count, deliver_trial, everything_stored, first_route,
-  follow_link, go_halfway, go_on, go_the_long_way, go_the_short_way, go_to_desk, make_blank,
-  make_short_desk, my_desks, offers_draft, open_game, open_mine, picture, play, press_save,
-  save_short_desk, short_flaps, slip, stamps, title_and_pins, unfold_over, verdict,
+  follow_link, go_back, go_halfway, go_on, go_the_long_way, go_the_short_way, go_to_desk,
+  make_blank, make_short_desk, mine, my_desks, offers_draft, open_game, open_mine, picture, play,
+  press_save, save_short_desk, short_flaps, slip, stamps, title_and_pins, try_it, unfold_over,
+  verdict,
 }
 
 with test_tabs
@@ -37,6 +38,26 @@ test "a title has 1 to 40 characters, and a spell of typing is undone at once" {
 
   tab.click("Undo")
   expect tab.value("Title") == "My desk" and tab.is_disabled("Undo")
+}
+
+test "a title that's too long stays as typed, and a saved one loses only the spaces at its ends" {
+  set_time_limit(120s)
+  (tab, friend) = (open_game(), open_game(browser: "friend"))
+  make_short_desk(tab)
+  tab.type("Title", "x".repeat(41))
+  try_it(tab)
+  expect slip(tab) == ["Trial", "My draft", "0", "par 1"]
+  go_back(tab)
+  expect tab.value("Title") == "x".repeat(41)
+  tab.type("Title", "  Short  hop  ")
+  press_save(tab)
+  follow_link(friend, copy_link(tab))
+
+  // The page's text is read with its spaces run together, but a field's isn't.
+  for owner in [tab, friend] {
+    play(owner, ["Desks", mine(1, "[aria-label^=Edit]")])
+    expect owner.value("Title") == "Short  hop"
+  }
 }
 
 test "a copy is saved as a desk of its own, and the original doesn't change" {
@@ -117,6 +138,39 @@ test "two tabs that make desks side by side keep both" {
     tab.reload()
     expect my_desks(tab).sorted() == ["First: par 2", "Second: par 2"]
   }
+}
+
+test "of two tabs that edit one desk, the last to save is kept, after a warning" {
+  set_time_limit(120s)
+  (first, second) = (open_game(), open_game())
+  save_short_desk(first, "Hop")
+  for tab in [first, second] { play(tab, ["Desks", "Edit Hop"]) }
+  click_all(first, "Pin A1")
+  second.type("Title", "Skip")
+  press_save(first)
+  play(first, ["Save anyway"])
+  press_save(second)
+  expect second.has_text(css(".confirm"), "“Hop” will lose its journey and its best result.")
+  play(second, ["Save anyway"])
+  first.reload()
+  expect my_desks(first) == ["Skip: par 1"] and not offers_draft(first)
+  open_mine(first, 1)
+  expect picture(first) == "The cube is on B3, and the envelope on F4."
+}
+
+test "an edit outlasts the deleting of its desk, and is saved with no question and no best result" {
+  set_time_limit(120s)
+  tab = open_game()
+  save_short_desk(tab, "Hop")
+  go_the_short_way(tab)
+  play(tab, ["Desks", "Edit Hop"])
+  tab.type("Title", "Skip")
+  play(tab, ["Desks", "Delete Hop", css(".confirm .danger"), "Close"])
+  expect my_desks(tab).is_empty() and tab.value("Title") == "Skip"
+  press_save(tab)
+  expect tab.count(css(".confirm")) == 0 and slip(tab) == ["My desks", "Skip", "0", "par 1"]
+  tab.reload()
+  expect my_desks(tab) == ["Skip: par 1"]
 }
 
 test "an edit that can't be saved is played and shared, and the older desk is there after a reload" {
@@ -234,4 +288,27 @@ test "an untouched copy that can't be saved is offered, and a later Save keeps w
     expect my_desks(tab) == ["First Post: best 2, par 2"] and not offers_draft(tab)
     tab.reload()
   }
+}
+
+test "an untouched copy that can't be saved needs saving, even after a change is undone" {
+  set_time_limit(120s)
+  tab = copy_desk(1)
+  tab.set_storage_full(true)
+  press_save(tab)
+  tab.set_storage_full(false)
+  go_on(tab)
+  click_all(tab, "Pin A1 Undo")
+  later = open_game()
+  play(later, ["Desks", "Make a desk"])
+  expect later.has_text(css(".confirm"), "The changes to “First Post” haven't been saved.")
+}
+
+test "a copy that has only been tried is asked about for its best trial, even after a failed Save" {
+  set_time_limit(120s)
+  tab = copy_desk(1)
+  deliver_trial(tab, it => play(it, first_route))
+  tab.set_storage_full(true)
+  press_save(tab)
+  play(tab, ["Desks", "Make a desk"])
+  expect tab.has_text(css(".confirm"), "Your best trial of “First Post” hasn't been saved.")
 }

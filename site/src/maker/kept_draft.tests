@@ -87,6 +87,19 @@ test "where the browser can't save the draft, the page says so" {
     == ["This browser couldn't save the draft, so a reload may lose it."]
 }
 
+test "with storage full, a reload brings back the draft as it was kept, but never a discarded one" {
+  set_time_limit(120s)
+  tab = make_blank()
+  click_all(tab, "Pin A1")
+  tab.set_storage_full(true)
+  click_all(tab, "A2")
+  tab.reload()
+  expect title_and_pins(tab) == ("My desk", "A1.")
+  play(tab, ["Desks", "Copy First Post", "Discard"])
+  tab.reload()
+  expect tab.is_visible("Desk 1 of 12") and not offers_draft(tab)
+}
+
 test "a draft that was kept before there were trials opens, and is gone once it's discarded" {
   set_time_limit(120s)
   tab = open_game()
@@ -167,4 +180,18 @@ test "an open list follows another tab's draft, and asks again if it changes dur
   expect watcher.has_text(css(".confirm"), "The changes to “Keep me” haven't been saved.")
   play(watcher, ["Cancel", "Go on with my draft"])
   expect title_and_pins(watcher) == ("Keep me", "A1.")
+}
+
+test "a draft that's discarded in another tab is still its maker's, and a change keeps it again" {
+  set_time_limit(120s)
+  maker = make_blank()
+  click_all(maker, "Pin A1 Leave")
+  play(open_game(), ["Desks", "Make a desk", "Discard"])
+  watcher = open_game()
+  expect not offers_draft(watcher)
+  go_on(maker)
+  expect title_and_pins(maker) == ("My desk", "A1.") and not offers_draft(watcher)
+  click_all(maker, "Pin A2")
+  go_on(watcher)
+  expect title_and_pins(watcher) == ("My desk", "A1 and A2.")
 }
