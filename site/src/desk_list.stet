@@ -5,11 +5,13 @@ import widgets/dialog
 import ./game
 import ./journeys
 import ./maker/draft
-import ./maker/kept_draft { Draft }
+import ./maker/kept_draft
+import ./maker/tab_draft
 import ./maker/tools
 import ./receipt { Stars }
 import ./records
 import ./rules/desk { Desk }
+import ./rules/drafts { Draft }
 import ./rules/levels { Level, levels }
 import ./share { ShareButton }
 import ./shelf
@@ -17,13 +19,13 @@ import ./shelf
 pub lazy view DeskList(on.play, on.close) {
   var mine = shelf.desks()
   var under_way = (levels + @mine).filter(level => journeys.is_under_way(level))
-  var has_draft = draft.offered() is not none
+  var has_draft = tab_draft.offered() is not none
   live other_drafts = storage.watch(kept_draft.draft_key, on.outside_change: look_again())
   live other_journeys = storage.watch(journeys.key_prefix, on.outside_change: look_again())
   live other_desks = storage.watch(shelf.id_prefix, on.outside_change: look_again())
 
   fn look_again() {
-    @has_draft = draft.offered() is not none
+    @has_draft = tab_draft.offered() is not none
     @mine = shelf.desks()
     @under_way = (levels + @mine).filter(level => journeys.is_under_way(level))
   }
@@ -31,24 +33,11 @@ pub lazy view DeskList(on.play, on.close) {
   action make(fresh: Draft) {
     skip if running
 
-    while draft.offered() is some(doomed) {
-      if not await may_discard(doomed) { return }
-
-      // If another tab has changed it meanwhile, the answer wasn't about that work.
-      if draft.offered() == doomed {
-        kept_draft.discard(doomed)
-        break
-      }
-    }
-
-    draft.start_over(fresh)
-    open_draft()
+    if await draft.begin(fresh) { open_draft() }
   }
 
   fn go_on() {
-    offered = draft.offered() else return look_again()
-    if offered != draft.current { draft.start_over(offered) }
-    open_draft()
+    if draft.go_on_with_offered() { open_draft() } else { look_again() }
   }
 
   fn open_draft() {
@@ -79,7 +68,7 @@ pub lazy view DeskList(on.play, on.close) {
       </button>
     </header>
     <div class="making">
-      <button on.click={make(draft.blank())}><Icon name={icons.plus}/>"Make a desk"</button>
+      <button on.click={make(Draft.blank())}><Icon name={icons.plus}/>"Make a desk"</button>
       if @has_draft {
         <button on.click={go_on()}><Icon name={icons.pencil}/>"Go on with my draft"</button>
       }
@@ -104,7 +93,7 @@ pub lazy view DeskList(on.play, on.close) {
             <button
               class="ghost small"
               aria-label="Edit {level.title}"
-              on.click={make(draft.edit_of(level))}
+              on.click={make(Draft.edit_of(level))}
             >
               <Icon name={icons.pencil}/>"Edit"
             </button>
@@ -122,16 +111,6 @@ pub lazy view DeskList(on.play, on.close) {
       }
     </ul>
   </dialog.Dialog>
-}
-
-fn may_discard(doomed: Draft) -> Bool {
-  detail = if doomed.is_changed {
-    "The changes to “{doomed.title}” haven't been saved."
-  } else {
-    "Your best trial of “{doomed.title}” hasn't been saved."
-  }
-
-  await dialog.confirm("Discard your draft?", detail, accept: "Discard", is_destructive: true)
 }
 
 view Card(level: Level, is_under_way: Bool, on.choose) {
@@ -165,7 +144,7 @@ view CopyButton(level: Level, on.make: Draft) {
   <button
     class="ghost small"
     aria-label="Copy {level.title}"
-    on.click={on.make(draft.copy_of(level))}
+    on.click={on.make(Draft.copy_of(level))}
   >
     <Icon name={icons.copy_plus}/>"Copy"
   </button>

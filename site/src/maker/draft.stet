@@ -1,51 +1,43 @@
-// The desk that's being made, and every change to it.
-import page
+// The desk that's being made, and every change to it. tab_draft.stet says which draft that is.
 import unicode
 import extra/undo
 import widgets/dialog
 import ../game
 import ../rules/design { Breach, Change, Design }
+import ../rules/drafts { Draft }
+import ../rules/holding { Holding }
 import ../rules/levels { Level }
 import ../rules/link { Parcel, Title }
 import ../shelf
-import ./kept_draft { Draft }
+import ./kept_draft
+import ./tab_draft
 
-pub fn blank() -> Draft { Draft { title: "My desk", design: Design.blank() } }
-
-pub fn copy_of(level: Level) -> Draft { Draft { title: level.title, design: level.design() } }
-
-pub fn edit_of(level: Level) -> Draft { Draft { ..copy_of(level), id: level.id() } }
-
-pub var current = kept_draft.resume() else blank()
 pub var is_open = kept_draft.was_open()
-pub var is_kept = true
 var history = undo.History<Draft>.new(max_steps: Size.largest())
 var is_typing = false
-var run = page.uuid()
 
-// A desk that couldn't be saved is listed until a reload, and the next Save takes its place.
-var failed_id: Text? = none
-
+pub live current = tab_draft.held.draft
 pub live design = @current.design
 pub live title: Title? = Title.of(unicode.trim(@current.title))
 pub live can_undo = @history.can_undo()
 
-fn set(next: Draft) {
-  @current = Draft { ..next, lineage: @current.lineage.after_change(@run), is_borrowed: false }
-  @is_kept = kept_draft.keep(@current)
-  @is_typing = false
+// Begins a new draft, in place of any that's offered. Returns false if its maker keeps that one.
+pub fn begin(fresh: Draft) -> Bool {
+  if not await tab_draft.make_way() { return false }
+  switch_to(Holding { draft: fresh })
+  true
 }
 
-// The draft that Desks offers. Another tab can change this at any time.
-pub fn offered() -> Draft? { kept_draft.offered(@current) }
+// Returns false if no draft is offered.
+pub fn go_on_with_offered() -> Bool {
+  offered = tab_draft.offered() else return false
+  if offered != tab_draft.held { switch_to(offered) }
+  true
+}
 
-// Taking up a draft isn't a change, so the one that the browser keeps stays as it is.
-pub fn start_over(next: Draft) {
-  if not next.lineage.follows(@current.lineage) { @failed_id = none }
-  @current = next
-  @is_kept = kept_draft.hold(next)
+fn switch_to(next: Holding) {
+  tab_draft.take_up(next)
   @history.clear()
-  @run = page.uuid()
 }
 
 pub fn open() {
@@ -61,17 +53,22 @@ fn set_open(is_wanted: Bool) {
   kept_draft.note_open(is_wanted)
 }
 
+fn set(next: Draft) {
+  tab_draft.change_to(next)
+  stop_typing()
+}
+
 pub fn change(wanted: Change) fails Breach {
   changed = @design.changed(wanted)
   if changed == @design { return }
   @history.record(@current)
-  set(Draft { ..@current, design: changed, is_changed: true })
+  set(Draft { ..@current, design: changed, needs_saving: true })
 }
 
 // A spell of typing is one step to undo.
 pub fn retitle(typed: Str) {
   if not @is_typing { @history.record(@current) }
-  set(Draft { ..@current, title: typed, is_changed: true })
+  set(Draft { ..@current, title: typed, needs_saving: true })
   @is_typing = true
 }
 
@@ -103,7 +100,7 @@ pub action save(par: Int) {
   skip if running
 
   parcel = Parcel { title: @title else return, design: @design }
-  id = @current.id else @failed_id else shelf.new_id()
+  id = tab_draft.id_to_save_under()
   if shelf.versions(id).first() is some(saved) and saved.design() != parcel.design {
     warning = "“{saved.title}” will lose its journey and its best result."
     if not await dialog.confirm(
@@ -117,13 +114,10 @@ pub action save(par: Int) {
   }
 
   if game.save(id, parcel, par, @current.trials.best_on(parcel.design, par)) {
-    kept_draft.finish(@current)
-    start_over(blank())
+    tab_draft.note_saved()
+    switch_to(Holding { draft: Draft.blank() })
   } else {
-    // It's now this tab's unsaved work, even if it's an untouched copy or came from another tab.
-    @failed_id = id
-    @current.is_borrowed = false
-    if not @current.is_worth_keeping() { @current.is_changed = true }
+    tab_draft.note_failed_save(id)
   }
 
   close()

@@ -6,6 +6,7 @@ import ../rules/par { Appraisal }
 import ../wording
 import ./draft
 import ./mat { Mat }
+import ./tab_draft
 import ./toolbox { PostagePicker, Toolbox }
 import ./tools
 
@@ -80,7 +81,7 @@ pub lazy view Maker() {
     if draft.title is none {
       <p role="alert" class="fault trouble">{wording.title_rule}</p>
     }
-    if not draft.is_kept {
+    if not tab_draft.is_kept {
       <p role="alert" class="fault trouble">
         "This browser couldn't save the draft, so a reload may lose it."
       </p>
