@@ -4,6 +4,7 @@ import router
 import widgets/dialog
 import ./appraiser { appraisal_of }
 import ./game
+import ./made_desks
 import ./rules/levels { Level }
 import ./rules/link { Parcel }
 import ./shelf
@@ -27,7 +28,7 @@ pub lazy view Arrival(fragment: Str, on.open) {
     @state = :checking(parcel.title)
     match await appraisal_of(parcel.design) {
       // Another tab may have added it meanwhile.
-      :par(par) => open(kept(parcel) else shelf.save(shelf.new_id(), parcel, par))
+      :par(par) => open(kept(parcel) else made_desks.add(parcel, par))
       :hopeless(_) => @state = :refused("This link's desk has no par, since it can't be delivered.")
       :at_least(_) =>
         @state = :refused("This link's desk has no par, since the search for one gave up.")

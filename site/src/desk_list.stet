@@ -4,6 +4,7 @@ import storage
 import widgets/dialog
 import ./game
 import ./journeys
+import ./made_desks
 import ./maker/draft
 import ./maker/kept_draft
 import ./maker/tab_draft
@@ -54,7 +55,7 @@ pub lazy view DeskList(on.play, on.close) {
       accept: "Delete",
       is_destructive: true,
     ) {
-      game.delete(level)
+      made_desks.delete(level)
       look_again()
     }
   }

@@ -8,11 +8,9 @@ import ./records
 import ./rules/grid { Cell }
 import ./rules/journey { Journey, Refusal }
 import ./rules/levels { Level, levels }
-import ./rules/link { Parcel }
 import ./rules/nets { Layout, Net }
 import ./rules/plan { Choices, Plan }
 import ./rules/route { Route }
-import ./shelf
 
 // Undo brings back the plan too, so that a near miss is easy to adjust. While the paper is open,
 // the plan's aim is the square that's to stay put.
@@ -54,7 +52,7 @@ pub type Phase = planning | open | delivered
 // What Unfold would do.
 pub type Forecast = opens(Journey) | refused(Refusal)
 
-pub var level = journeys.desk_being_played() else records.first_undelivered() else levels[0]
+pub var level = journeys.desk_being_played() else default_desk()
 var turn = turn_for(journeys.left_on(@level))
 var history = undo.History<Turn>.new()
 
@@ -81,6 +79,8 @@ pub live forecast: Forecast? = if @phase == :planning { try_plan() } else { none
 fn try_plan() -> Forecast {
   Forecast.opens(@journey.unfolded(@plan.layout)) catch refusal { :refused(refusal) }
 }
+
+fn default_desk() -> Level { records.first_undelivered() else levels[0] }
 
 pub fn start(next: Level) {
   if not next.is_trial() {
@@ -110,47 +110,12 @@ pub fn choose(next: Level) {
   if next != @level or @phase == :delivered { start(next) }
 }
 
-// Saves one of My desks and starts it. Its journey and best result last only if its layout does.
-// Returns false if the browser wouldn't take it, and then any stored version is just as it was.
-pub fn save(id: Str, parcel: Parcel, par: Int, best_trial: Int?) -> Bool {
-  desk = shelf.level_of(id, parcel, par)
-  before = shelf.versions(id)
-
-  // It may have had this layout once before, and another tab may have played on since.
-  if not has_layout_of(before, desk) { forget(desk) }
-
-  // There may be room for only one of the two. The best goes in first, as that can be taken back.
-  earlier_best = records.best_on(desk)
-  has_room = (best_trial else earlier_best).map(best => records.note_delivery(desk, best)) else true
-  if has_room { _ = shelf.save(id, parcel, par) } else { shelf.hold(id, desk) }
-  is_saved = not shelf.is_unsaved(desk)
-  if not is_saved and shelf.stored(id)?.key() == desk.key() { records.put_back(desk, earlier_best) }
-  for replaced in before {
-    if not has_layout_of(shelf.versions(id), replaced) { forget(replaced) }
-  }
-
-  start(desk)
-  is_saved
-}
-
-fn has_layout_of(versions: [Level], desk: Level) -> Bool {
-  versions.any(version => version.key() == desk.key())
-}
-
-pub fn delete(doomed: Level) {
-  id = doomed.id() else return
-  for version in shelf.versions(id) + [doomed] { forget(version) }
-  shelf.remove(id)
-  if @chosen.id() != id { return }
-  next = records.first_undelivered() else levels[0]
+// The chosen desk has been deleted, so another takes its place. A trial goes on undisturbed.
+pub fn replace_chosen() {
+  next = default_desk()
   if not @level.is_trial() { return start(next) }
   @set_aside = sitting_at(next)
   journeys.note_desk(journeys.name_of(next))
-}
-
-fn forget(gone: Level) {
-  journeys.forget(gone)
-  records.forget(gone)
 }
 
 pub fn restart() {

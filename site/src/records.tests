@@ -74,7 +74,8 @@ test "on every desk, a kept best is shown and earns stars just if it's at least 
   over_par = each(-100, -2, -1, 0, 1)
   tab = open_game()
   shelve(tab, "my/1", "Blank", Design.blank(), par: 2)
-  desks = levels + [shelf.level_of("my/1", Parcel { title: "Blank", design: Design.blank() }, 2)]
+  parcel = Parcel { title: "Blank", design: Design.blank() }
+  desks = levels + [shelf.Entry { id: "my/1", parcel, par: 2 }.level()]
   fewest_foldings = Map.of(desks, desk => (desk.key(), desk.par + over_par))
   tab.store(:local, "records", json.encode(Records { fewest_foldings }))
   tab.click("Desks")

@@ -6,15 +6,18 @@ import ./rules/link { Parcel }
 
 pub const id_prefix = "my/"
 
+// One of My desks, as it's stored.
+pub data Entry { id: Text, parcel: Parcel, par: Int }
+
+pub fn Entry.level(self) -> Level {
+  Level { title: @parcel.title, note: "", par: @par, source: :made(@id, @parcel.design) }
+}
+
 // What the browser wouldn't take lasts as long as the page does.
 var unsaved = Map<Text, Level>()
 
 // Ids sort in the order that they were made.
 pub fn new_id() -> Text { "{id_prefix}{Clock.now().ms().zero_pad(14)}-{page.uuid()}" }
-
-pub fn level_of(id: Str, parcel: Parcel, par: Int) -> Level {
-  Level { title: parcel.title, note: "", par, source: :made(id, parcel.design) }
-}
 
 // This is none if the desk is damaged, or has been deleted.
 pub fn find(id: Str) -> Level? { @unsaved.get(id) else stored(id) }
@@ -22,7 +25,7 @@ pub fn find(id: Str) -> Level? { @unsaved.get(id) else stored(id) }
 // The version that a reload would find.
 pub fn stored(id: Str) -> Level? {
   (parcel, par) = link.read_with_par(try Storage.get(:local, id)) catch _ { return none }
-  level_of(id, parcel, par)
+  Entry { id, parcel, par }.level()
 }
 
 // The stored version of a desk, and then any that couldn't be saved in its place.
@@ -33,20 +36,15 @@ pub fn desks() -> List<Level> {
   (ids + @unsaved.keys()).sorted().filter_map(id => find(id))
 }
 
-// If the browser won't take it, any older version stays there, and comes back after a reload.
-pub fn save(id: Str, parcel: Parcel, par: Int) -> Level {
-  level = level_of(id, parcel, par)
-  if Storage.set(:local, id, link.written_with_par(parcel, u32(par))) {
-    _ = @unsaved.swap_remove(id)
-  } else {
-    hold(id, level)
-  }
-
-  level
+// Returns false if the browser won't take it. Any older version then stays there.
+pub fn store(entry: Entry) -> Bool {
+  is_stored = Storage.set(:local, entry.id, link.written_with_par(entry.parcel, u32(entry.par)))
+  if is_stored { _ = @unsaved.swap_remove(entry.id) }
+  is_stored
 }
 
-// Lists it until a reload, without trying to store it.
-pub fn hold(id: Str, level: Level) { @unsaved[id] = level }
+// Lists a desk that couldn't be stored, until a reload.
+pub fn list_unsaved(entry: Entry) { @unsaved[entry.id] = entry.level() }
 
 pub fn remove(id: Str) {
   _ = Storage.set(:local, id, none)

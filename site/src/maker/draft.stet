@@ -3,6 +3,7 @@ import unicode
 import extra/undo
 import widgets/dialog
 import ../game
+import ../made_desks
 import ../rules/design { Breach, Change, Design }
 import ../rules/drafts { Draft }
 import ../rules/holding { Holding }
@@ -113,7 +114,7 @@ pub action save(par: Int) {
     }
   }
 
-  if game.save(id, parcel, par, @current.trials.best_on(parcel.design, par)) {
+  if made_desks.save(shelf.Entry { id, parcel, par }, @current.trials.best_on(parcel.design, par)) {
     tab_draft.note_saved()
     switch_to(Holding { draft: Draft.blank() })
   } else {
