@@ -25,7 +25,7 @@ type Popup = desks | help
 var popup: Popup? = none
 
 // The draft stays open behind its trial, so that a reload comes back to it.
-live is_making = draft.is_open and not game.level.is_trial()
+live is_making = draft.is_open and not game.is_on_trial
 
 view Page() {
   <main

@@ -45,7 +45,7 @@ pub fn delete(doomed: Level) {
   id = doomed.id() else return
   for version in shelf.versions(id) + [doomed] { forget(version) }
   shelf.remove(id)
-  if game.chosen.id() == id { game.replace_chosen() }
+  if game.chosen.id() == id { game.leave_chosen() }
 }
 
 fn forget_unless_among(desk: Level, versions: [Level]) {

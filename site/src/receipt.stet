@@ -32,8 +32,8 @@ pub view Receipt(on.finish) {
       }
     </ol>
     <footer>
-      <button on.click={game.start(game.level)}>"Play again"</button>
-      if game.level.is_trial() {
+      <button on.click={game.play_again()}>"Play again"</button>
+      if game.is_on_trial {
         <button class="primary" autofocus on.click={game.end_trial()}>"Back to my draft"</button>
       } else if next < levels.size {
         <button class="primary" autofocus on.click={game.start(levels[next])}>"Next desk"</button>

@@ -1,7 +1,7 @@
 // The postal slip, which says what this desk asks for and how the journey is going.
 import ./game
 import ./picture/print { StampPrint }
-import ./rules/levels { levels }
+import ./rules/levels { Level, levels }
 import ./rules/stamps { Stamp }
 import ./share { ShareButton }
 import ./shelf
@@ -11,15 +11,7 @@ import ./wording
 pub view Slip() {
   <section class="slip note" aria-label="This desk">
     <hgroup>
-      <p>
-        if game.level.number() is some(number) {
-          "Desk {number} of {levels.size}"
-        } else if game.level.is_trial() {
-          "Trial"
-        } else {
-          "My desks"
-        }
-      </p>
+      <p>{kind_of(game.level)}</p>
       <h2>{game.level.title}</h2>
     </hgroup>
     <p class="postmark">
@@ -27,12 +19,12 @@ pub view Slip() {
       <b class="count">{game.journey.foldings.size}</b>
       <small class="par">"par {game.level.par}"</small>
     </p>
-    if game.level.is_trial() {
-      <TrialTag/>
-    } else if game.level.id() is none {
-      <p class="brief">{game.level.note}</p>
-    } else {
-      <div class="brief"><ShareButton key={game.level.key()} level={game.level}/></div>
+    match game.level.source {
+      :drawn(_) => <p class="brief">{game.level.note}</p>
+      :made(_, _) => <div class="brief">
+        <ShareButton key={game.level.key()} level={game.level}/>
+      </div>
+      :trial(_) => <TrialTag/>
     }
     if shelf.is_unsaved(game.level) {
       <p class="brief unsaved" role="alert">
@@ -45,6 +37,14 @@ pub view Slip() {
       </ul>
     }
   </section>
+}
+
+fn kind_of(level: Level) -> Text {
+  match level.source {
+    :drawn(_) => "Desk {level.number() else panic("it's one of the twelve")} of {levels.size}"
+    :made(_, _) => "My desks"
+    :trial(_) => "Trial"
+  }
 }
 
 view Request(stamp: Stamp) {

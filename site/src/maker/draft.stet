@@ -87,13 +87,7 @@ pub fn best(par: Int) -> Int? { @current.trials.best_on(@design, par) }
 // `par` has to be that of the draft as it is now.
 pub fn try_out(par: Int) {
   stop_typing()
-  game.start(Level { title: @title else "My draft", note: "", par, source: :trial(@design) })
-}
-
-pub fn note_delivery(tried: Design, foldings: Int, par: Int) {
-  var trials = copy @current.trials
-  trials.note_delivery(tried, foldings, par)
-  if trials != @current.trials { set(Draft { ..@current, trials }) }
+  game.start_trial(Level { title: @title else "My draft", note: "", par, source: :trial(@design) })
 }
 
 // `par` has to be that of the draft as it is now.

@@ -1,6 +1,7 @@
 // Which draft this tab holds, and how it comes by another.
 import page
 import widgets/dialog
+import ../rules/design { Design }
 import ../rules/drafts { Draft }
 import ../rules/holding { Holding }
 import ../shelf
@@ -54,6 +55,13 @@ pub fn take_up(next: Holding) {
 pub fn change_to(next: Draft) {
   @held = @held.changed_to(next, @run)
   @is_kept = kept_draft.keep(@held)
+}
+
+// A trial that betters nothing is no change.
+pub fn note_delivery(tried: Design, foldings: Int, par: Int) {
+  var next = copy @held.draft
+  next.trials.note_delivery(tried, foldings, par)
+  if next != @held.draft { change_to(next) }
 }
 
 pub fn id_to_save_under() -> Text { @held.draft.id else @failed_id else shelf.new_id() }
