@@ -10,8 +10,6 @@ import ./rules/link { Parcel }
 import ./shelf
 import ./wording
 
-pub const link_prefix = "desk="
-
 type State = checking(title: Text) | refused(reason: Text)
 
 // This is drawn for as long as the address has a fragment.
@@ -19,7 +17,7 @@ pub lazy view Arrival(fragment: Str, on.open) {
   var state: State? = none
 
   task receive {
-    parcel = link.read(fragment.strip_prefix(link_prefix) else "") catch fault {
+    parcel = link.read(fragment.strip_prefix(link.fragment_prefix) else "") catch fault {
       @state = :refused(wording.about_link(fault))
       return
     }

@@ -16,20 +16,24 @@ import ./rules/drafts { Draft }
 import ./rules/levels { Level, levels }
 import ./share { ShareButton }
 import ./shelf
+import ./title_bar { TitleBar }
+
+// What the list shows of the browser's storage, which has to be read again when that changes.
+data Stock { mine: List<Level>, under_way: List<Level>, has_draft: Bool }
+
+fn take_stock() -> Stock {
+  mine = shelf.desks()
+  under_way = (levels + mine).filter(level => journeys.is_under_way(level))
+  Stock { mine, under_way, has_draft: tab_draft.offered() is not none }
+}
 
 pub lazy view DeskList(on.play, on.close) {
-  var mine = shelf.desks()
-  var under_way = (levels + @mine).filter(level => journeys.is_under_way(level))
-  var has_draft = tab_draft.offered() is not none
+  var stock = take_stock()
   live other_drafts = storage.watch(kept_draft.draft_key, on.outside_change: look_again())
   live other_journeys = storage.watch(journeys.key_prefix, on.outside_change: look_again())
   live other_desks = storage.watch(shelf.id_prefix, on.outside_change: look_again())
 
-  fn look_again() {
-    @has_draft = tab_draft.offered() is not none
-    @mine = shelf.desks()
-    @under_way = (levels + @mine).filter(level => journeys.is_under_way(level))
-  }
+  fn look_again() { @stock = take_stock() }
 
   action make(fresh: Draft) {
     skip if running
@@ -61,35 +65,31 @@ pub lazy view DeskList(on.play, on.close) {
   }
 
   <dialog.Dialog class="desks" aria-label="Choose a desk" on.close={on.close()}>
-    <header class="dialog-title">
-      <h2>"Choose a desk"</h2>
+    <TitleBar title="Choose a desk" on.close={on.close()}>
       <span class="total">"{records.total_stars} of {levels.size * 3} stars"</span>
-      <button class="ghost icon" aria-label="Close" on.click={on.close()}>
-        <Icon name={icons.x}/>
-      </button>
-    </header>
+    </TitleBar>
     <div class="making">
       <button on.click={make(Draft.blank())}><Icon name={icons.plus}/>"Make a desk"</button>
-      if @has_draft {
+      if @stock.has_draft {
         <button on.click={go_on()}><Icon name={icons.pencil}/>"Go on with my draft"</button>
       }
     </div>
     <ul class="cards" aria-label="The twelve">
       for index, level in levels key index {
         <li>
-          <Card level={level} is_under_way={@under_way.has(level)} on.choose={on.play()}/>
+          <Card level={level} is_under_way={@stock.under_way.has(level)} on.choose={on.play()}/>
           <div class="actions"><CopyButton level={level} on.make={make(value)}/></div>
         </li>
       }
     </ul>
     <h3>"My desks"</h3>
-    if @mine.is_empty() {
+    if @stock.mine.is_empty() {
       <p class="empty-shelf">"Desks that you make, or open from a link, are kept here."</p>
     }
     <ul class="cards mine" aria-label="My desks" tabindex="-1">
-      for level in @mine key level.key() {
+      for level in @stock.mine key level.key() {
         <li>
-          <Card level={level} is_under_way={@under_way.has(level)} on.choose={on.play()}/>
+          <Card level={level} is_under_way={@stock.under_way.has(level)} on.choose={on.play()}/>
           <div class="actions">
             <button
               class="ghost small"

@@ -5,13 +5,12 @@ import widgets/shortcuts
 import ./keys
 import ./maker/keys as maker_keys
 import ./picture/clutter { Envelope, Eraser, Pin }
-import ./picture/folding { tumbling }
-import ./picture/pieces { Paper }
+import ./picture/figures { CubeFigure, Figure }
 import ./picture/print { StampPrint }
 import ./picture/space { Point }
-import ./rules/cube { Cube }
 import ./rules/grid { origin }
 import ./rules/stamps { Stamp }
+import ./title_bar { TitleBar }
 import ./tray { NetIcon }
 
 const sample_stamp = Stamp {
@@ -23,12 +22,7 @@ const sample_stamp = Stamp {
 
 pub lazy view Help(on.close) {
   <dialog.Dialog class="help" aria-label="How to play" on.close={on.close()}>
-    <header class="dialog-title">
-      <h2>"How to play"</h2>
-      <button class="ghost icon" aria-label="Close" on.click={on.close()}>
-        <Icon name={icons.x}/>
-      </button>
-    </header>
+    <TitleBar title="How to play" on.close={on.close()}/>
     <Rules/>
     <details>
       <summary>"Keyboard"</summary>
@@ -134,16 +128,4 @@ view Making() {
       </p>
     </li>
   </ul>
-}
-
-pub view CubeFigure() {
-  <svg viewBox="-85 -85 170 170" aria-hidden="true">
-    for panel in tumbling(Cube { cell: origin }, 0.0) key panel.square.face() {
-      <Paper panel={panel} stamps={[]}/>
-    }
-  </svg>
-}
-
-pub view Figure(children: view()) {
-  <svg viewBox="-58 -58 116 100" aria-hidden="true">children()</svg>
 }

@@ -1,11 +1,11 @@
 // The journeys that are under way, and the desk that's being played, which the browser keeps. Each
 // desk has a key of its own, so neither damage nor a tab on another desk can touch its journey.
-import page
 import ./rules/diary
 import ./rules/journey { Journey }
 import ./rules/levels { Level, levels }
 import ./rules/route { Route }
 import ./shelf
+import ./storing { store_or_remove }
 
 pub const key_prefix = "journey/"
 
@@ -29,7 +29,7 @@ pub fn keep(level: Level, route: Route) {
   proved require not level.is_trial()
 
   text = diary.written(route)
-  if store(:local, key_of(level), text) {
+  if store_or_remove(:local, key_of(level), text) {
     _ = @unsaved.swap_remove(key_of(level))
   } else {
     @unsaved[key_of(level)] = text
@@ -46,8 +46,8 @@ pub fn forget(level: Level) {
 pub fn name_of(level: Level) -> Text { level.id() else level.title }
 
 pub fn note_desk(name: Str) {
-  _ = store(:session, desk_key, name)
-  _ = store(:local, desk_key, name)
+  _ = store_or_remove(:session, desk_key, name)
+  _ = store_or_remove(:local, desk_key, name)
 }
 
 pub fn desk_being_played() -> Level? {
@@ -60,11 +60,4 @@ fn noted_desk() -> Text {
 }
 
 // Even before its first move, a tab doesn't follow another to its desk.
-task hold_desk { _ = store(:session, desk_key, noted_desk()) }
-
-// If the new text won't go in, the old is removed, so that it can't come back as the latest.
-pub fn store(area: page.StorageArea, key: Str, text: Str) -> Bool {
-  is_stored = Storage.set(area, key, text)
-  if not is_stored { _ = Storage.set(area, key, none) }
-  is_stored
-}
+task hold_desk { _ = store_or_remove(:session, desk_key, noted_desk()) }

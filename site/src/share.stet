@@ -3,9 +3,9 @@ import browser
 import icons { Icon }
 import router
 import widgets/dialog
-import ./arrival { link_prefix }
 import ./rules/levels { Level }
 import ./rules/link { Parcel }
+import ./title_bar { TitleBar }
 
 pub view ShareButton(level: Level) {
   var is_open = false
@@ -32,12 +32,7 @@ lazy view Share(level: Level, on.close) {
   }
 
   <dialog.Dialog class="share" aria-label="Post it to a friend" on.close={on.close()}>
-    <header class="dialog-title">
-      <h2>"Post it to a friend"</h2>
-      <button class="ghost icon" aria-label="Close" on.click={on.close()}>
-        <Icon name={icons.x}/>
-      </button>
-    </header>
+    <TitleBar title="Post it to a friend" on.close={on.close()}/>
     <p>"This link holds all of “{level.title}”, as it is now."</p>
     <textarea readonly aria-label="Link" value={@address}></textarea>
     <footer>
@@ -52,5 +47,5 @@ lazy view Share(level: Level, on.close) {
 fn link_to(level: Level) -> Text {
   path = router.url.cut('#').0.cut('?').0
   parcel = Parcel { title: level.title, design: level.design() }
-  "{path}#{link_prefix}{link.written(parcel)}"
+  "{path}#{link.fragment_prefix}{link.written(parcel)}"
 }

@@ -3,13 +3,13 @@
 import crc { crc32 }
 import json { Json }
 import page
-import ../journeys { store }
 import ../rules/drafts { Draft }
 import ../rules/holding { Holding, carried_on, chosen }
 import ../rules/lineage { Lineage }
 import ../rules/link
 import ../rules/trials { Trials }
 import ../shelf
+import ../storing { store_or_remove }
 
 // Browsers already hold these names. `layout` is the design, and `is_changed` is `needs_saving`.
 data Kept {
@@ -96,7 +96,7 @@ pub fn resume() -> Holding? {
 pub fn hold(held: Holding) -> Bool {
   claim before Storage.set(area, _, _) { area == :session }
 
-  store(:session, draft_key, written(held))
+  store_or_remove(:session, draft_key, written(held))
 }
 
 // Keeps a draft that has just been changed. Returns false if the browser won't take it. Unlike

@@ -1,7 +1,7 @@
 // The tools to pick from, and the choices for a stamp.
 import icons { Icon }
-import ../help { CubeFigure, Figure }
 import ../picture/clutter { Envelope, Eraser, Pin }
+import ../picture/figures { CubeFigure, Figure }
 import ../picture/print { Motif, StampPrint, degrees }
 import ../picture/space { Point }
 import ../rules/cube { Face }

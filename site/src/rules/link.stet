@@ -7,6 +7,9 @@ import ./cube { Face }
 import ./design { Breach, Design, Postage, Thing, square_count }
 import ./grid { Heading }
 
+// In an address, this comes between the # and the desk.
+pub const fragment_prefix = "desk="
+
 pub const most_title_characters = 40
 
 pub type Title = Text
