@@ -24,7 +24,7 @@ async function editHop(tab) {
 // Each begins with the short desk in the maker, and ends with a draft that has a best trial.
 const kinds = {
   "a new desk": { presses: ["Save"], saved: "best 1, par 1", async prepare() {} },
-  "a new layout": {
+  "a new design": {
     presses: ["Save", "Save anyway"],
     saved: "best 1, par 1",
     async prepare(tab) {

@@ -3,7 +3,7 @@ import ./helpers {
   count, everything_stored, fold_over, follow_link, go_the_short_way, go_to_desk, my_desks,
   open_game, picture, play, short_desk, short_flaps, unfold_over,
 }
-import ./rules/design { Design, drawn }
+import ./rules/design { Design, design_from }
 import ./rules/link { forged }
 
 with test_tabs
@@ -15,7 +15,7 @@ fn address_of(title: link.Title, design: Design) -> Text {
 }
 
 fn postage_due(stamp: Str) -> Design {
-  drawn(". . . . . *\n. . . . . .\n. . {stamp} . . .\n. C . . E .\n. * . . . .")
+  design_from(". . . . . *\n. . . . . .\n. . {stamp} . . .\n. C . . E .\n. * . . . .")
 }
 
 test "a link starts its desk and adds it once, and one that's cut short changes nothing" {
@@ -37,7 +37,7 @@ test "a link starts its desk and adds it once, and one that's cut short changes 
   expect my_desks(tab) == ["{odd_title}: best 1, par 1"] and tab.address() == "/"
 }
 
-test "a link opens the desk with its title and layout where it was left, and no other" {
+test "a link opens the desk with its title and design where it was left, and no other" {
   tab = open_game()
   follow_link(tab, address_of("Hop", short_desk()))
   unfold_over(tab, short_flaps)

@@ -73,7 +73,7 @@ pub fn leave_chosen() { switch_chosen(default_desk()) }
 
 // A trial goes on undisturbed.
 fn switch_chosen(next: Level) {
-  journeys.note_desk(journeys.name_of(next))
+  journeys.note_desk(next)
   if @is_on_trial { @waiting = resumed(next) } else { take_up(resumed(next)) }
 }
 

@@ -35,7 +35,7 @@ pub fn keep(level: Level, route: Route) {
     @unsaved[key_of(level)] = text
   }
 
-  note_desk(if route.end.is_delivered() { "" } else { name_of(level) })
+  if route.end.is_delivered() { note_in_play("") } else { note_desk(level) }
 }
 
 pub fn forget(level: Level) {
@@ -43,9 +43,9 @@ pub fn forget(level: Level) {
   _ = @unsaved.swap_remove(key_of(level))
 }
 
-pub fn name_of(level: Level) -> Text { level.id() else level.title }
+pub fn note_desk(level: Level) { note_in_play(level.id() else level.title) }
 
-pub fn note_desk(name: Str) {
+fn note_in_play(name: Str) {
   _ = store_or_remove(:session, desk_key, name)
   _ = store_or_remove(:local, desk_key, name)
 }

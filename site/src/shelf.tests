@@ -28,7 +28,7 @@ test "one of My desks has its own journey and best result, though it's named lik
   expect count(tab) == 1
 }
 
-test "a tab that's still playing a replaced layout leaves nothing on the new one" {
+test "a tab that's still playing a replaced design leaves nothing on the new one" {
   tab = open_game()
   shelve(tab, "my/1", "Hop", short_desk(), par: 1)
   open_mine(tab, 1)

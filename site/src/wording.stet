@@ -1,4 +1,4 @@
-// What the page says about a move.
+// What the page says about moves, stamps, the making of a desk, links and the desk as a whole.
 import ./rules/design { Breach, Thing, least_side, most_erasers, most_height, most_width }
 import ./rules/desk { name_of }
 import ./rules/grid { Cell, Heading }
@@ -10,6 +10,8 @@ import ./rules/stamps { Stamp }
 pub data Remark { text: Text, is_warning: Bool = false }
 
 pub fn warning(text: Str) -> Remark { Remark { text, is_warning: true } }
+
+// # Moves
 
 pub const invitation = Remark { text: "Pick a shape, or click a square to aim at it. Then unfold." }
 
@@ -53,6 +55,8 @@ pub fn about_closing(journey: Journey, kept: Cell) -> Remark {
   Remark { text: "Now choose the square that stays put." }
 }
 
+// # Stamps
+
 fn fault_of(stamp: Stamp) -> Text {
   stuck = stamp.stuck else panic("a loose stamp has no fault")
   if stuck.face != stamp.requested { return "on the {stuck.face.name} face" }
@@ -71,6 +75,8 @@ pub fn state_of(stamp: Stamp) -> Text {
     :on_wrong_face | :crooked => "stuck {fault_of(stamp)}"
   }
 }
+
+// # Making a desk
 
 pub table direction_of(heading: Heading) -> Str {
   :north => "up"
@@ -131,6 +137,8 @@ fn about_misfit(misfit: Misfit) -> Text {
 
 pub const title_rule: Text = "A title has 1 to {most_title_characters} characters."
 
+// # Links
+
 pub fn about_link(fault: Unreadable) -> Text {
   match fault {
     :damaged => "This link is damaged. It may have been cut short, so ask for it again."
@@ -138,6 +146,8 @@ pub fn about_link(fault: Unreadable) -> Text {
     :breaks(breach) => "This link's desk breaks the rules. {about_breach(breach)}"
   }
 }
+
+// # The whole desk
 
 // The desk in words, for someone who can't see it. The slip says where the stamps are.
 pub fn picture_of(journey: Journey) -> Text {

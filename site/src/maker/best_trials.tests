@@ -41,7 +41,7 @@ test "a delivery counts even if the page is reloaded before its receipt" {
   expect verdict(tab) == "The par is 1. Your best is 1."
 }
 
-test "a best trial belongs to its layout, and Undo doesn't take it back" {
+test "a best trial belongs to its design, and Undo doesn't take it back" {
   set_time_limit(120s)
   tab = open_game()
   make_short_desk(tab)
@@ -172,7 +172,7 @@ test "of a best trial and the best result that a desk keeps, the lower stands" {
   expect my_desks(tab) == ["Hop: best 1, par 1"]
 }
 
-test "a new layout gets its own best trial, and neither the old result nor another layout's trial" {
+test "a new design gets its own best trial, and neither the old result nor another design's trial" {
   set_time_limit(120s)
   tab = open_game()
   make_short_desk(tab)

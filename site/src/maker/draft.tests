@@ -85,7 +85,7 @@ test "a desk that's saved and shared reaches a friend just as it was made" {
   expect picture(friend) == picture(tab) and stamps(friend) == "violet C3 rotate(90) upright"
 }
 
-test "a new title keeps the best result, a new layout drops it, and an old link still opens the old" {
+test "a new title keeps the best result, a new design drops it, and an old link still opens the old" {
   set_time_limit(120s)
   tab = open_game()
   save_short_desk(tab, "Dead Letter Office")
@@ -109,7 +109,7 @@ test "a new title keeps the best result, a new layout drops it, and an old link 
   expect my_desks(tab) == ["Dead Letter Office: par 1"]
 }
 
-test "a journey outlasts a new title but not a new layout, and doesn't return with the old one" {
+test "a journey outlasts a new title but not a new design, and doesn't return with the old one" {
   set_time_limit(120s)
   (tab, stale) = (open_game(), open_game())
   save_short_desk(tab, "Hop")
@@ -253,7 +253,7 @@ test "with storage full, nothing that's done to a draft harms what was kept" {
   }
 }
 
-test "after a failed edit, the older desk's journey and best result go only when its layout does" {
+test "after a failed edit, the older desk's journey and best result go only when its design does" {
   set_time_limit(120s)
   tab = open_game()
   save_short_desk(tab, "Hop")

@@ -103,12 +103,12 @@ test "with storage full, a reload brings back the draft as it was kept, but neve
 test "a draft that was kept before there were trials opens, and is gone once it's discarded" {
   set_time_limit(120s)
   tab = open_game()
-  layout = link.written_design(short_desk())
+  design = link.written_design(short_desk())
   for area in [test_tabs.TabStorageArea.local, :session] {
     tab.store(
       area,
       "draft",
-      `{"title":"Old","layout":"` + layout + `","id":null,"is_changed":true}`,
+      `{"title":"Old","layout":"` + design + `","id":null,"is_changed":true}`,
     )
   }
 

@@ -5,7 +5,7 @@ import ../rules/design { Design }
 import ../rules/par { Appraisal }
 import ../wording
 import ./draft
-import ./mat { Mat }
+import ./mat { DraftMat }
 import ./tab_draft
 import ./toolbox { PostagePicker, Toolbox }
 import ./tools
@@ -34,7 +34,7 @@ pub lazy view Maker() {
 
   verdict = wording.about_par(@appraisal)
 
-  <Mat/>
+  <DraftMat/>
   <Toolbox/>
   <section class="bench note" aria-label="Your change">
     <p role="status" class="remark" class.trouble={tools.remark.is_warning}>{tools.remark.text}</p>

@@ -77,7 +77,7 @@ test "making a desk leaves the journey as it was" {
   expect tab.is_visible("Desk 4 of 12") and tab.count(css(".eraser")) == 4
 }
 
-test "the par follows each change, and an earlier layout's is never shown" {
+test "the par follows each change, and an earlier design's is never shown" {
   set_time_limit(120s)
   tab = make_blank()
   expect verdict(tab) == "The par is 2."

@@ -13,7 +13,7 @@ import ../wording
 import ./draft
 import ./tools
 
-pub view Mat() {
+pub view DraftMat() {
   live journey = Journey(draft.design.desk())
   var held: Cell? = none
 

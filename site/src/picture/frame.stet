@@ -71,18 +71,18 @@ fn hopping_in(journey: Journey, progress: F64) -> List<Panel> {
 }
 
 pub type Kind = paper(Panel) | eraser(index: Int) | pin(Cell)
-pub data Thing { key name: Text, kind: Kind, middle: Point }
+pub data Piece { key name: Text, kind: Kind, middle: Point }
 
 // SVG paints in order, so what lies flat comes first, and then the rest from back to front.
-pub fn Frame.in_painting_order(self) -> List<Thing> {
-  var things = @panels.map(panel => Thing {
+pub fn Frame.in_painting_order(self) -> List<Piece> {
+  var pieces = @panels.map(panel => Piece {
     name: panel.square.face().name,
     kind: :paper(panel),
     middle: panel.plate.center,
   })
 
   for index, at in @erasers {
-    things.push(Thing {
+    pieces.push(Piece {
       name: "eraser {index}",
       kind: :eraser(index),
       middle: at + Point { z: 0.15 },
@@ -90,12 +90,12 @@ pub fn Frame.in_painting_order(self) -> List<Thing> {
   }
 
   for index, cell in @pins {
-    things.push(Thing {
+    pieces.push(Piece {
       name: "pin {index}",
       kind: :pin(cell),
       middle: center_of(cell) + Point { z: 0.4 },
     })
   }
 
-  things.sorted_by(thing => (thing.middle.z > 0.01, thing.middle.nearness()))
+  pieces.sorted_by(piece => (piece.middle.z > 0.01, piece.middle.nearness()))
 }

@@ -21,8 +21,8 @@ pub view Pieces(frame: Frame, pin_in_the_way: Cell?, is_see_through: Bool) {
     for panel in frame.panels key panel.square.face() { <polygon points={panel.plate.shadow()}/> }
   </g>
   <g class="pieces" class.see-through={is_see_through}>
-    for thing in frame.in_painting_order() {
-      match thing.kind {
+    for piece in frame.in_painting_order() {
+      match piece.kind {
         :paper(panel) => <Paper panel={panel} stamps={frame.stamps}/>
         :eraser(index) => {
           at = frame.erasers[index]

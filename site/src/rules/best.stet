@@ -1,4 +1,4 @@
-// The fewest foldings in which a layout has been delivered, as far as what's kept can be trusted.
+// The fewest foldings in which a design has been delivered, as far as what's kept can be trusted.
 
 // A par can't be beaten, so a best that's below it has been damaged.
 pub fn believed(kept: Int?, par: Int) -> Int? {

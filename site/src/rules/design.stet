@@ -1,4 +1,5 @@
-// A desk's layout as its maker sees it: a mat, and at most one thing on each square.
+// A desk as its maker sees it: a mat, and at most one thing on each square. The page calls this a
+// layout, but the code keeps that word for a net that lies around the cube.
 import ./cube { Face }
 import ./desk { Desk }
 import ./grid { Cell, Heading }

@@ -9,7 +9,7 @@ fn Design.with_on(self, thing: Thing, names: Str) -> Design {
   design
 }
 
-pub fn drawn(drawing: Str) -> Design { Design.of(Desk.read(drawing)) }
+pub fn design_from(drawing: Str) -> Design { Design.of(Desk.read(drawing)) }
 
 fn random_change(edit rng: random.Rng) -> Change {
   cell = Cell { x: rng.below(12) - 1, y: rng.below(9) - 1 }
@@ -50,7 +50,7 @@ test "a mat is resized within its limits, and never so as to cut something off" 
   expect blank.changed(:resize(10, 7)).desk() == Desk { ..blank.desk(), width: 10, height: 7 }
   expect blank.changed(:resize(6, 5)) fails Breach.off_mat(Cell { x: 6, y: 2 })
   expect blank.with_on(:pin, "A5").changed(:resize(8, 4)) fails Breach.off_mat(Cell { x: 0, y: 4 })
-  small = drawn("C E . .\n. . . .\n. . . .\n. . . .")
+  small = design_from("C E . .\n. . . .\n. . . .\n. . . .")
   for width in [3, 11] {
     expect small.changed(:resize(width, 4)) fails Breach.bad_width
   }

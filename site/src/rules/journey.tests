@@ -4,7 +4,7 @@ import ./nets { layouts }
 import ./stamps { Stuck }
 
 // Finds a layout from its picture, in which C is the cube and # is a flap.
-pub fn drawn(picture: Str) -> Layout {
+pub fn layout_from(picture: Str) -> Layout {
   var cells = List<Cell>(), base = Cell { x: 0, y: 0 }
   for y, row in picture.split('/').list() {
     for x, mark in row.bytes {
@@ -17,7 +17,7 @@ pub fn drawn(picture: Str) -> Layout {
 }
 
 fn open_cross(drawing: Str) -> Journey {
-  Journey(Desk.read(drawing)).unfolded(drawn(".#../C###/.#.."))
+  Journey(Desk.read(drawing)).unfolded(layout_from(".#../C###/.#.."))
 }
 
 fn close_at(journey: Journey, x: Int, y: Int) -> Journey {
@@ -65,7 +65,7 @@ test "a stamp that has to be upright must line up with its face's outline" {
 test "a stamp stays as it was stuck, though another face lands where it lay" {
   closed = close_at(open_cross(". . . .\nC . . b^\n. . . E\n. . . ."), 1, 2)
   expect closed.stamps[0].stuck == Stuck { face: :orange, top: :violet }
-  again = closed.unfolded(drawn("...#/#C##/#..."))
+  again = closed.unfolded(layout_from("...#/#C##/#..."))
   expect again.sheet?.square_at(Cell { x: 3, y: 1 })?.face() == :blue
   expect again.stamps == closed.stamps
 }

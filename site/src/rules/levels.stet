@@ -29,8 +29,8 @@ pub fn Level.id(self) -> Text? {
 
 pub fn Level.is_trial(self) -> Bool { @source is :trial(_) }
 
-// What its journey and its best result are kept under. A tab may still be playing a layout that
-// another has replaced, so the key has the layout in it.
+// What its journey and its best result are kept under. A tab may still be playing a design that
+// another has replaced, so the key has the design in it.
 pub fn Level.key(self) -> Text {
   match @source {
     :drawn(_) => @title
@@ -206,8 +206,8 @@ const all_are_tidy: Bool = levels.all(level => level.desk().is_tidy())
 // The build works this out, so a slip in a drawing can't reach a player as a panic.
 pub proof fn every_desk_is_tidy() { claim all_are_tidy }
 
-// No two desks that players have made share a key, unless they're one desk with one layout.
-pub proof fn a_key_belongs_to_one_desk_and_layout(a: Level, b: Level) {
+// No two desks that players have made share a key, unless they're one desk with one design.
+pub proof fn a_key_belongs_to_one_desk_and_design(a: Level, b: Level) {
   require a.source is :made(_, _) and b.source is :made(_, _)
   claim (a.key() == b.key()) == (a.source == b.source)
 }

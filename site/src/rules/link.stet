@@ -55,14 +55,14 @@ fn square_of(byte: u8) -> Thing? {
   }
 }
 
-const layout_size = 2 + square_count
+const design_size = 2 + square_count
 
 fn bytes_of(design: Design) -> List<u8> {
   [u8(design.width), u8(design.height)] + design.squares.map(byte_of)
 }
 
 fn design_of(bytes: [u8]) -> Design fails Unreadable {
-  if bytes.size != layout_size or not bytes[2..].all(is_square) { fail Unreadable.damaged }
+  if bytes.size != design_size or not bytes[2..].all(is_square) { fail Unreadable.damaged }
   Design(bytes[0], bytes[1], bytes[2..].map(square_of)) catch breach {
     fail Unreadable.breaks(breach)
   }
@@ -111,9 +111,9 @@ fn packed_with_par(parcel: Parcel, par: u32) -> List<u8> {
 }
 
 fn unpacked(bytes: [u8]) -> Parcel fails Unreadable {
-  if bytes.size < layout_size { fail Unreadable.damaged }
-  design = design_of(bytes[..layout_size])
-  words = bytes[layout_size..].utf8() else fail Unreadable.damaged
+  if bytes.size < design_size { fail Unreadable.damaged }
+  design = design_of(bytes[..design_size])
+  words = bytes[design_size..].utf8() else fail Unreadable.damaged
   Parcel { title: Title.of(words) else fail Unreadable.bad_title, design }
 }
 
@@ -150,7 +150,7 @@ proof fn a_parcel_unpacks(parcel: Parcel) {
   claim unpacked(packed(parcel)) == parcel
 
   a_design_unpacks(parcel.design)
-  prove packed(parcel)[layout_size..] == parcel.title.bytes
+  prove packed(parcel)[design_size..] == parcel.title.bytes
 }
 
 proof fn a_design_unpacks(design: Design) {

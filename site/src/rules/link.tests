@@ -1,9 +1,9 @@
-import ./design { drawn, random_design }
+import ./design { design_from, random_design }
 
 fn sample() -> Parcel {
   Parcel {
     title: "Zoë's <b>post</b> & #1 100%",
-    design: drawn(". . . . . *\n. . . . . .\n. . V> . . .\n. C . . E .\n. * . . = ."),
+    design: design_from(". . . . . *\n. . . . . .\n. . V> . . .\n. C . . E .\n. * . . = ."),
   }
 }
 

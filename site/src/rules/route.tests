@@ -3,7 +3,7 @@ import ./desk { Desk, name_of }
 import ./levels { levels }
 import ./nets { layouts }
 
-// Reads a move as the ticket words it: the five squares to unfold over, or the one to keep.
+// Reads a move, which names the five squares to unfold over, or the one to keep.
 pub fn step_named(journey: Journey, move: Str) -> Step {
   cells = journey.desk.cells().filter(cell => move.words().list().has(name_of(cell)))
   if cells is [kept] { return :close(kept) }

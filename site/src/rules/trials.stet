@@ -1,9 +1,9 @@
-// The fewest foldings in which a maker has delivered each layout of a draft.
+// The fewest foldings in which a maker has delivered each design of a draft.
 import ./best { after_delivery, believed }
 import ./design { Design }
 import ./link
 
-// The keys are layouts, as link.stet writes them.
+// The keys are designs, as link.stet writes them.
 pub data Trials { fewest_foldings: Map<Text, Int> = Map() }
 
 pub fn Trials.is_empty(self) -> Bool { @fewest_foldings.is_empty() }
@@ -21,7 +21,7 @@ pub fn Trials.best_on(self, design: Design, par: Int) -> Int? {
 pub fn Trials.note_delivery(edit self, design: Design, foldings: Int, par: Int) {
   claim @kept_on(design) == min(foldings, (old self).best_on(design, par) else foldings)
 
-  // No true result is lost or made worse, and none turns up on a layout that wasn't delivered.
+  // No true result is lost or made worse, and none turns up on a design that wasn't delivered.
   claim every any_design: Design {
     if (old self).best_on(any_design, par) is some(was) {
       @kept_on(any_design) is some(now) and now <= was

@@ -1,6 +1,6 @@
 import ./design { cell_named }
 
-test "each layout's best is the least of its own deliveries" (deliveries: List<(Bool, u8)>) {
+test "each design's best is the least of its own deliveries" (deliveries: List<(Bool, u8)>) {
   blank = Design.blank()
   pinned = blank.changed(:place(cell_named("A1"), :pin))
   var trials = Trials {}
