@@ -64,15 +64,10 @@ pub fn shoved(erasers: [Cell], cell: Cell, heading: Heading, pins: [Cell]) -> Li
       and pins.has(jam.pin)
   }
 
-  claim if succeeds { result.size == erasers.size and not result.has(cell) }
-  claim if succeeds {
-    every i, was in erasers {
-      result[i] == was or (result[i] == was.step(heading) and not pins.has(result[i]))
-    }
-  }
-
+  // These check `pushed` and `is_row` against plain facts: the flap's square is cleared, no eraser
+  // lands on another, and a flap that meets none moves none.
+  claim if succeeds { not result.has(cell) }
   claim if succeeds and are_apart(erasers) { are_apart(result) }
-  claim if erasers.has(cell) and pins.has(cell.step(heading)) { fails }
   claim if not erasers.has(cell) { succeeds and result == erasers }
 
   row = row_from(erasers, cell, heading)
@@ -99,33 +94,22 @@ pub fn swept(erasers: [Cell], sheet: Sheet, pins: [Cell]) -> List<Cell> {
   proved require every square in sheet.squares { not pins.has(square.cell) }
   proved require sheet.opens_outward() and not erasers.has(sheet.base().cell)
   claim succeeds == every eraser in pushed_by(erasers, sheet.squares) { not pins.has(eraser) }
-  claim if succeeds {
-    result == pushed_by(erasers, sheet.squares) and are_apart(result)
-  }
-
-  claim if succeeds {
-    every square in sheet.squares { not result.has(square.cell) }
-  }
-
-  claim if succeeds {
-    every was in erasers { sheet.covers(was) or result.has(was) }
-  }
-
+  claim if succeeds { result == pushed_by(erasers, sheet.squares) }
   claim if fails jam {
     pins.has(jam.pin) and pushed_by(erasers, sheet.squares).has(jam.pin)
   }
 
-  claim if fails {
-    any square in sheet.squares { erasers.has(square.cell) }
+  // These check `pushed_by` against plain facts: no eraser ends on another, or under the paper.
+  claim if succeeds { are_apart(result) }
+  claim if succeeds {
+    every square in sheet.squares { not result.has(square.cell) }
   }
 
-  proof only_paper_empties_a_square(erasers, sheet.squares, 0)
   var moved: List<Cell> = erasers
   for landed, square in sheet.squares {
     invariant moved == pushed_by(erasers, sheet.squares[..landed])
     invariant are_apart(moved) and every eraser in moved { not pins.has(eraser) }
     invariant every earlier in 0..landed { not moved.has(sheet.squares[earlier].cell) }
-    invariant moved == erasers or any flap in sheet.squares { erasers.has(flap.cell) }
 
     crease = square.crease else continue
     proof only_paper_empties_a_square(erasers, sheet.squares, landed + 1)

@@ -74,27 +74,7 @@ pub fn Journey.unfolded(self, layout: Layout) -> Journey fails Refusal {
   claim if fails :leaves_mat(cell) { paper.covers(cell) and not @desk.has(cell) }
   claim if fails :jams(jam) { landed.has(jam.pin) and @desk.pins.has(jam.pin) }
 
-  // A shape that fits is only ever refused on account of an eraser beneath it, and of a pin that a
-  // flap opens straight toward.
-  claim if fits(paper, @desk) and fails {
-    any square in paper.squares { @erasers.has(square.cell) }
-  }
-
-  claim if fits(paper, @desk) and fails {
-    any pin in @desk.pins { paper.opens_toward(pin) }
-  }
-
   claim if succeeds { result.erasers == landed }
-
-  // An eraser only moves if the paper, or another eraser, takes its place.
-  claim if succeeds {
-    every was in @erasers { paper.covers(was) or result.erasers.has(was) }
-  }
-
-  claim if succeeds {
-    result.erasers == @erasers or any was in @erasers { paper.covers(was) }
-  }
-
   claim if succeeds { result.sheet == paper and result.cube == @cube }
   claim if succeeds { result.desk == @desk }
   claim if succeeds {

@@ -128,12 +128,6 @@ pub fn Sheet.shifted(self, shift: Cell) -> Sheet {
   Sheet { squares: @squares.map(square => Square { ..square, cell: shift.plus(square.cell) }) }
 }
 
-pub spec fn Sheet.opens_toward(self, cell: Cell) -> Bool {
-  any flap in @squares {
-    flap.crease is some(crease) and cell.is_along(flap.cell, crease.heading)
-  }
-}
-
 // Whether no flap opens toward a square that has already landed.
 pub fn Sheet.opens_outward(self) -> Bool {
   claim result == every index, flap in @squares {
